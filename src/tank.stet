@@ -1,0 +1,150 @@
+// A storage tank, as a stack of equal layers of water. Heat is counted in whole joules, so that
+// rounding never makes or loses any.
+import json { Json }
+
+pub const layer_count = 20
+
+// A layer's position, from 0 at the bottom.
+pub type Layer = Int where 0 <= it < layer_count
+pub type Celsius = Decimal(1)
+pub type Millimetres = Int where 0 <= it <= 3000
+
+type Litres = Int where 10 <= it <= 2000
+type Height = Int where 300 <= it <= 3000
+type DailyLoss = Decimal(3) where 0 <= it <= 20
+
+// The figures on a tank's data sheet.
+pub data Shape { litres: Litres, height_mm: Height, loss_kwh_per_day: DailyLoss }
+pub Shape is Json
+
+const joules_per_litre_degree = 4180
+
+// Australian data sheets give the standing loss with the water this much warmer than the air.
+const rated_loss_degrees = 55
+
+// Still water conducts 0.6 W per metre and degree, and the steel wall brings that to about 1.
+const conduction_watts_per_metre_degree = 1
+
+const billion = 1_000_000_000
+
+// Returns the layer that's this far above the tank's floor.
+pub fn Shape.layer_at(self, height_mm: Millimetres) -> Layer {
+  require height_mm < @height_mm
+
+  height_mm * layer_count / @height_mm
+}
+
+pub fn Shape.layer_millilitres(self) -> Int { @litres * 1000 / layer_count }
+
+fn Shape.layer_joules_per_degree(self) -> Int { @litres * joules_per_litre_degree / layer_count }
+
+// Returns the heat in a layer at this temperature, counted from 0 °C.
+pub fn Shape.heat_at(self, temperature: Celsius) -> Int {
+  @layer_joules_per_degree() * temperature.units / 10
+}
+
+// The billionths of its heat above the air's that a layer loses in a minute.
+fn Shape.loss_rate(self) -> Int {
+  joules_per_day = @loss_kwh_per_day.units * 3600
+  joules_per_day * billion / (24 * 60 * rated_loss_degrees * joules_per_litre_degree * @litres)
+}
+
+// The billionths of the difference between two neighbouring layers that crosses in a minute.
+fn Shape.conduction_rate(self) -> Int {
+  square_mm_per_minute =
+    billion * conduction_watts_per_metre_degree * 60 * 1000 / joules_per_litre_degree
+  square_mm_per_minute * layer_count * layer_count / (@height_mm * @height_mm)
+}
+
+pub type Tank { pub readonly shape: Shape, pub readonly layers: [Int; layer_count] }
+
+pub fn Tank.new(shape: Shape, temperature: Celsius) -> Tank {
+  Tank { shape, layers: [shape.heat_at(temperature); layer_count] }
+}
+
+pub fn Tank.degrees(self, layer: Layer) -> F64 {
+  F64(@layers[layer]) / F64(@shape.layer_joules_per_degree())
+}
+
+pub fn Tank.has_reached(self, layer: Layer, temperature: Celsius) -> Bool {
+  @layers[layer] >= @shape.heat_at(temperature)
+}
+
+// Returns the joules that would bring all the water from this layer up to the temperature.
+pub fn Tank.room(self, from: Layer, temperature: Celsius) -> Int {
+  full = @shape.heat_at(temperature)
+  @layers[from..].sum(heat => max(full - heat, 0))
+}
+
+// Puts heat into one layer, from where it rises.
+pub fn Tank.heat(edit self, layer: Layer, joules: Int) {
+  claim @layers.sum() == old @layers.sum() + joules
+  claim @layers.is_sorted()
+
+  @layers[layer] += joules
+  rise(edit @layers)
+}
+
+// Lets a minute pass, in which heat spreads between the layers and leaks to the air. Returns the
+// joules that leaked.
+pub fn Tank.stand(edit self, air: Celsius) -> Int {
+  claim @layers.sum() == old @layers.sum() - result
+  claim @layers.is_sorted()
+
+  conduction_rate = @shape.conduction_rate()
+  for upper in 1..layer_count {
+    conducted = (@layers[upper] - @layers[upper - 1]) * conduction_rate / billion
+    @layers[upper] -= conducted
+    @layers[upper - 1] += conducted
+  }
+
+  air_heat = @shape.heat_at(air)
+  loss_rate = @shape.loss_rate()
+  var lost = 0
+  for layer in 0..layer_count {
+    leaked = (@layers[layer] - air_heat) * loss_rate / billion
+    @layers[layer] -= leaked
+    lost += leaked
+  }
+
+  rise(edit @layers)
+  lost
+}
+
+// Mixes each layer that's warmer than the water above it into that water.
+fn rise(edit layers: [Int; layer_count]) {
+  claim layers.sum() == old layers.sum()
+  claim layers.is_sorted()
+
+  for start in reverse 0..layer_count - 1 {
+    invariant layers.sum() == old layers.sum()
+    invariant every at in start + 1..layer_count { layers[at - 1] <= layers[at] }
+
+    if layers[start] <= layers[start + 1] { continue }
+    var end = start + 1, total = layers[start]
+    while end < layer_count and layers[end] * (end - start) < total {
+      invariant total == layers[start..end].sum()
+
+      total += layers[end]
+      end += 1
+    }
+
+    share_evenly(edit layers[start..end], total)
+  }
+}
+
+// The joules that don't divide evenly go to the highest layers.
+fn share_evenly(edit layers: [Int], total: Int) {
+  require layers.size > 0
+  claim layers.sum() == total
+  claim every at in 1..layers.size { layers[at - 1] <= layers[at] }
+  claim (layers[layers.size - 1] - 1) * layers.size < total
+
+  share = total.floor_div(layers.size)
+  first_with_extra = layers.size - total.floor_mod(layers.size)
+  for at in 0..layers.size {
+    invariant layers[..at].sum() == share * at + max(at - first_with_extra, 0)
+
+    layers[at] = if at < first_with_extra { share } else { share + 1 }
+  }
+}
