@@ -3,6 +3,7 @@
 import json { Json }
 
 pub const layer_count = 20
+const top_layer = layer_count - 1
 
 // A layer's position, from 0 at the bottom.
 pub type Layer = Int where 0 <= it < layer_count
@@ -34,7 +35,7 @@ pub fn Shape.layer_at(self, height_mm: Millimetres) -> Layer {
   height_mm * layer_count / @height_mm
 }
 
-pub fn Shape.layer_millilitres(self) -> Int { @litres * 1000 / layer_count }
+fn Shape.layer_millilitres(self) -> Int { @litres * 1000 / layer_count }
 
 fn Shape.layer_joules_per_degree(self) -> Int { @litres * joules_per_litre_degree / layer_count }
 
@@ -109,6 +110,52 @@ pub fn Tank.stand(edit self, air: Celsius) -> Int {
 
   rise(edit @layers)
   lost
+}
+
+// What a tap got: the joules above those of mains water, and whether all of it was warm enough.
+pub data Delivery { joules: Int, is_warm: Bool }
+
+// The mixer at a tap, which blends the tank's water with mains water to reach its target.
+pub data Mixer { mains: Celsius, target: Celsius, too_cool_below: Celsius } where mains < target
+
+// Supplies this much blended water. Hot water leaves the top, and mains water enters the bottom.
+pub fn Tank.draw(edit self, millilitres: Int, mixer: Mixer) -> Delivery {
+  claim @layers.sum() == old @layers.sum() - result.joules
+  claim @layers.is_sorted()
+
+  layer_millilitres = @shape.layer_millilitres()
+  mains = @shape.heat_at(mixer.mains)
+  target = @shape.heat_at(mixer.target)
+  var delivery = Delivery { joules: 0, is_warm: true }, left = millilitres
+  while left > 0 {
+    // Water can only move up by one layer at a time.
+    blended = min(left, layer_millilitres)
+    left -= blended
+    if not @has_reached(top_layer, mixer.too_cool_below) { delivery.is_warm = false }
+
+    top = @layers[top_layer]
+    hot = if top > target { blended * (target - mains) / (top - mains) } else { blended }
+    delivery.joules += push_up(edit @layers, mains, hot, layer_millilitres)
+  }
+
+  rise(edit @layers)
+  delivery
+}
+
+// Moves part of each layer into the one above, and refills the bottom from the mains. Returns the
+// heat that left the top, less the heat that came in.
+fn push_up(edit layers: [Int; layer_count], mains: Int, part: Int, whole: Int) -> Int {
+  claim layers.sum() == old layers.sum() - result
+
+  entering = mains * part / whole
+  var moving = entering
+  for layer in 0..layer_count {
+    leaving = layers[layer] * part / whole
+    layers[layer] += moving - leaving
+    moving = leaving
+  }
+
+  moving - entering
 }
 
 // Mixes each layer that's warmer than the water above it into that water.

@@ -61,3 +61,41 @@ test "mixing makes no layer hotter than the hottest or colder than the coldest" 
   rise(edit layers)
   expect heats.any(heat => heat <= layers[0]) and heats.any(heat => heat >= layers[19])
 }
+
+const mixer = Mixer { mains: 15, target: 40, too_cool_below: 38 }
+
+test "a draw takes just the heat that the blend needs, and leaves the cold water at the bottom" {
+  var tank = Tank.new(shape, 65)
+  expect tank.draw(30_000, mixer) == Delivery { joules: 30 * 4180 * 25, is_warm: true }
+
+  // Half of the blend was hot water, which is one layer's worth.
+  expect is_near(F64(tank.layers.sum()) / F64(15 * 4180), 19.0 * 65.0 + 15.0, 0.001)
+  expect tank.degrees(0) < 30.0 and tank.degrees(2) == 65.0
+}
+
+test "water that's below the target is used unblended" {
+  var tank = Tank.new(shape, 39)
+  expect tank.draw(10_000, mixer) == Delivery { joules: 10 * 4180 * 24, is_warm: true }
+}
+
+test "water is warm enough at the limit, and too cool just below it" {
+  var at_limit = Tank.new(shape, 38), below = Tank.new(shape, 37.9)
+  expect at_limit.draw(9000, mixer).is_warm
+  expect not below.draw(9000, mixer).is_warm
+}
+
+test "layers keep the outlet warm until most of the heat has been used" {
+  var tank = Tank.new(shape, 65), litres = 0
+  while tank.draw(10_000, mixer).is_warm { litres += 10 }
+
+  // Perfect layers would give 600 litres, and a stirred tank about 320.
+  expect 540 <= litres <= 600
+}
+
+test "a draw that's larger than the tank runs cool, and can't take more heat than there was" {
+  var tank = Tank.new(shape, 65)
+  delivery = tank.draw(2_000_000, mixer)
+  expect not delivery.is_warm
+  expect 300 * 4180 * 49 < delivery.joules <= 300 * 4180 * 50
+  expect tank.has_reached(0, 15)
+}
