@@ -1,0 +1,31 @@
+const rule = Rule { degrees: 60, hold_minutes: 32, every_days: 7, start: ClockTime { minute: 840 } }
+
+fn Progress.stay_hot(edit self, from: Int, minutes: Int) {
+  for now in from..from + minutes { @record(rule, now, true) }
+}
+
+test "the first cycle is due on the first day, and stays due" {
+  progress = Progress.new(rule, 100)
+  expect not progress.is_due(rule, rule.start.on(100) - 1)
+  expect progress.is_due(rule, rule.start.on(100)) and progress.is_due(rule, 5000 * 1440)
+  expect progress.is_overdue(rule, 100)
+}
+
+test "a full hold puts the next cycle a week later, even if it wasn't due" {
+  var progress = Progress.new(rule, 100)
+  progress.stay_hot(98 * 1440, 33)
+  expect not progress.is_due(rule, rule.start.on(105) - 1)
+  expect progress.is_due(rule, rule.start.on(105))
+  expect not progress.is_overdue(rule, 104) and progress.is_overdue(rule, 105)
+}
+
+test "a hold that's broken starts again" {
+  var progress = Progress.new(rule, 100)
+  start = rule.start.on(100)
+  progress.stay_hot(start, 32)
+  progress.record(rule, start + 32, false)
+  progress.stay_hot(start + 33, 32)
+  expect progress.is_due(rule, start + 65)
+  progress.stay_hot(start + 65, 1)
+  expect not progress.is_due(rule, start + 66)
+}
