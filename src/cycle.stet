@@ -3,7 +3,7 @@ import json { Json }
 import ./schedule { ClockTime, minutes_per_day }
 import ./tank { Celsius }
 
-type Temperature = Celsius where 45 <= it <= 90
+pub type Temperature = Celsius where 45 <= it <= 90
 type Minutes = Int where 1 <= it <= minutes_per_day
 type Days = Int where 1 <= it <= 365
 

@@ -12,7 +12,7 @@ pub type Millimetres = Int where 0 <= it <= 3000
 
 type Litres = Int where 10 <= it <= 2000
 type Height = Int where 300 <= it <= 3000
-type DailyLoss = Decimal(3) where 0 <= it <= 20
+pub type DailyLoss = Decimal(3) where 0 <= it <= 20
 
 // The figures on a tank's data sheet.
 pub data Shape { litres: Litres, height_mm: Height, loss_kwh_per_day: DailyLoss }

@@ -1,0 +1,147 @@
+// A water heater: a tank with its elements and thermostats.
+import json { Json }
+import ./control { Calls, Control, Heating, Position, Rating }
+import ./cycle
+import ./readings { Reading }
+import ./schedule
+import ./tank { Celsius, Delivery, Layer, Millimetres, Mixer, Shape, Tank }
+
+type Setting = Celsius where 30 <= it <= 90
+type Deadband = Celsius where 0 <= it <= 20
+
+// A thermostat opens at its setting, and closes again once it has cooled by its deadband.
+pub data Thermostat { height_mm: Millimetres, degrees: Setting, deadband: Deadband = 5 }
+
+pub data Element { watts: Rating, height_mm: Millimetres, thermostat: Thermostat }
+  where thermostat.height_mm >= height_mm, "has its thermostat below it, where its heat never goes"
+
+pub data Design { tank: Shape, bottom: Element, top: Element? = none, cycle: cycle.Rule }
+  where bottom.thermostat.height_mm < tank.height_mm, "has a thermostat that's above the tank",
+    top is not some(upper) or upper.thermostat.height_mm < tank.height_mm,
+    "has a thermostat that's above the tank",
+    top is not some(higher) or higher.height_mm > bottom.height_mm,
+    "has a top element that isn't above the bottom one"
+
+pub Design is Json
+
+pub type Heater {
+  pub readonly design: Design,
+  pub readonly tank: Tank,
+  pub readonly progress: cycle.Progress,
+  is_bottom_closed: Bool = false,
+  is_top_closed: Bool = false,
+}
+  claim @tank.shape == @design.tank
+
+pub fn Heater.new(design: Design, temperature: Celsius, first_day: Int) -> Heater {
+  Heater {
+    design,
+    tank: Tank.new(design.tank, temperature),
+    progress: cycle.Progress.new(design.cycle, first_day),
+  }
+}
+
+pub fn Heater.draw(edit self, millilitres: Int, mixer: Mixer) -> Delivery {
+  @tank.draw(millilitres, mixer)
+}
+
+// Returns the joules that leak to the air in a minute.
+pub fn Heater.stand(edit self, air: Celsius) -> Int { @tank.stand(air) }
+
+// An element runs for less than a whole minute if the water gets hot enough first.
+pub type Seconds = Int where 1 <= it <= 60
+pub data Burn { heating: Heating, seconds: Seconds }
+
+pub fn Burn.joules(self) -> Int { @heating.watts * @seconds }
+
+// Runs the element that the control chooses for this minute, if there is one.
+pub fn Heater.run(edit self, control: Control, now: Int, reading: Reading) -> Burn? {
+  // Only one element runs, and the water gets just the power that's reported.
+  claim Tank.heat.calls.size <= 1
+  claim @tank.layers.sum()
+    == old @tank.layers.sum() + if result is some(burn) { burn.joules() } else { 0 }
+
+  // A diverter never makes the house import.
+  claim if result is some(burn) and burn.heating.reason is :diverter {
+    reading.house + burn.heating.watts <= reading.solar
+  }
+
+  // While a cycle is due, the water is hot enough or the bottom element runs at full power.
+  claim if (old @progress).is_due(@design.cycle, now) and not is_cycle_hot(old @tank, @design) {
+    result is some(burn)
+      and burn.heating.element is :bottom
+      and burn.heating.watts == @design.bottom.watts
+  }
+
+  // A minute only counts toward a cycle if the water really is hot enough.
+  claim if @progress.hot_minutes > 0 or @progress.last_day != old @progress.last_day {
+    is_cycle_hot(@tank, @design)
+  }
+
+  @read_thermostats()
+  var done: Burn? = none
+  if control.choose(schedule.minute_of(now), reading, @calls(now)) is some(heating) {
+    done = @apply(heating)
+
+    // A thermostat has to see the peak, or the next minute's cooling would keep it closed.
+    @read_thermostats()
+  }
+
+  @progress.record(@design.cycle, now, @is_hot_enough_for_cycle())
+  done
+}
+
+spec fn is_cycle_hot(water: Tank, design: Design) -> Bool {
+  every layer in design.bottom.height_mm * 20 / design.tank.height_mm..20 {
+    water.layers[layer] >= water.shape.heat_at(design.cycle.degrees)
+  }
+}
+
+fn Heater.is_hot_enough_for_cycle(self) -> Bool {
+  claim result == is_cycle_hot(@tank, @design)
+
+  for layer in @layer_at(@design.bottom.height_mm)..tank.layer_count {
+    if not @tank.has_reached(layer, @design.cycle.degrees) { return false }
+  }
+
+  true
+}
+
+fn Heater.layer_at(self, height_mm: Millimetres) -> Layer { @design.tank.layer_at(height_mm) }
+
+fn Heater.calls(self, now: Int) -> Calls {
+  needs_cycle = @progress.is_due(@design.cycle, now) and not @is_hot_enough_for_cycle()
+  Calls {
+    cycle: if needs_cycle { @design.bottom.watts } else { none },
+    bottom: if @is_bottom_closed { @design.bottom.watts } else { none },
+    top: if @is_top_closed { @design.top?.watts } else { none },
+  }
+}
+
+fn Heater.read_thermostats(edit self) {
+  @is_bottom_closed = @is_closed(@design.bottom.thermostat, @is_bottom_closed)
+  @is_top_closed = @design.top is some(top) and @is_closed(top.thermostat, @is_top_closed)
+}
+
+fn Heater.is_closed(self, thermostat: Thermostat, was_closed: Bool) -> Bool {
+  limit = if was_closed { thermostat.degrees } else { thermostat.degrees - thermostat.deadband }
+  not @tank.has_reached(@layer_at(thermostat.height_mm), limit)
+}
+
+fn Heater.element(self, position: Position) -> Element {
+  match position {
+    :bottom => @design.bottom
+    :top => @design.top else panic("only an element that's fitted calls for heat")
+  }
+}
+
+fn Heater.apply(edit self, heating: Heating) -> Burn {
+  element = @element(heating.element)
+  layer = @layer_at(element.height_mm)
+
+  // A forced cycle bypasses the thermostat, which may be set lower than the cycle needs.
+  limit = if heating.reason is :cycle { @design.cycle.target() } else { element.thermostat.degrees }
+  burn = Burn { heating, seconds: min(@tank.room(layer, limit).ceil_div(heating.watts), 60) }
+  @tank.heat(layer, burn.joules())
+  burn
+}

@@ -1,0 +1,83 @@
+import ./schedule { ClockTime, Hours }
+
+const design = Design {
+  tank: Shape { litres: 300, height_mm: 1500, loss_kwh_per_day: 2.2 },
+  bottom: Element {
+    watts: 3600,
+    height_mm: 150,
+    thermostat: Thermostat { height_mm: 300, degrees: 55 },
+  },
+  top: Element {
+    watts: 2400,
+    height_mm: 1125,
+    thermostat: Thermostat { height_mm: 1200, degrees: 50 },
+  },
+  cycle: cycle.Rule {
+    degrees: 60,
+    hold_minutes: 32,
+    every_days: 7,
+    start: ClockTime { minute: 0 },
+  },
+}
+
+const always_on = Control { name: "On", bottom_hours: [Hours { start: 0, end: 1440 }] }
+const diverter = Control { name: "Diverter", diverts_solar: true }
+const dark = Reading { solar: 0, house: 500 }
+
+// Runs from the start of day 0 with no water drawn, and returns each burn.
+fn Heater.run_for(edit self, minutes: Int, control: Control, reading: Reading) -> List<Burn> {
+  var burns = List<Burn>()
+  for now in 0..minutes {
+    _ = @stand(20)
+    if @run(control, now, reading) is some(burn) { burns.push(burn) }
+  }
+
+  burns
+}
+
+test "an element heats the water above it to its setting, and stops" {
+  var heater = Heater.new(design, 15, first_day: 5)
+  burns = heater.run_for(300, always_on, dark)
+
+  // Warming 270 litres by 40 degrees takes 209 minutes, and the losses take a few more.
+  expect 209 <= burns.size <= 216
+  expect burns[..burns.size - 1].all(burn => burn.seconds == 60)
+  expect 54.0 < heater.tank.degrees(19) < 55.0 and heater.tank.degrees(0) < 22.0
+}
+
+test "a thermostat stays open until the water has cooled by its deadband" {
+  var inside = Heater.new(design, 50.1, first_day: 5)
+  var below = Heater.new(design, 49.9, first_day: 5)
+  expect inside.run(always_on, 0, dark) is none
+  expect below.run(always_on, 0, dark) is not none
+}
+
+test "a higher thermostat lets more cold water in before it closes" {
+  (height_mm, closes) = each((300, true), (900, false))
+  thermostat = Thermostat { height_mm, degrees: 55 }
+  moved = Design { ..design, bottom: Element { ..design.bottom, thermostat } }
+  var heater = Heater.new(moved, 55, first_day: 5)
+  _ = heater.draw(120_000, Mixer { mains: 15, target: 40, too_cool_below: 38 })
+  expect (heater.run(always_on, 0, dark) is not none) == closes
+}
+
+test "a diverter fills the top of the tank, and then the rest" {
+  var heater = Heater.new(design, 15, first_day: 5)
+  var elements = heater.run_for(400, diverter, Reading { solar: 3500, house: 500 })
+    .map(burn => burn.heating.element)
+  elements.dedup()
+  expect elements == [:top, :bottom]
+  expect heater.tank.has_reached(10, 53)
+}
+
+test "a cycle runs in the dark, past a thermostat that's set lower, and then stops" {
+  var heater = Heater.new(design, 15, first_day: 0)
+  burns = heater.run_for(1440, diverter, dark)
+  expect heater.progress.last_day == 0
+  expect burns.all(burn => burn.heating.reason is :cycle) and 235 <= burns.size <= 260
+}
+
+test "a tank that's hot anyway needs no forced cycle" {
+  var heater = Heater.new(design, 65, first_day: 0)
+  expect heater.run_for(60, diverter, dark).is_empty() and heater.progress.last_day == 0
+}
