@@ -1,0 +1,37 @@
+const example: Str = embed "../examples/house.json"
+
+// Returns what's wrong with the example, once this part of it has been replaced.
+fn problem(part: Str, replacement: Str) -> Text {
+  _ = parse(example.replace(part, replacement)) catch e { return "{e}" }
+  "none"
+}
+
+test "temperatures are given for each month, or once for the year" {
+  water = parse(example).water
+  expect water.mixer(7) == Mixer { mains: 11, target: 40, too_cool_below: 38 }
+    and water.air(12) == 22
+  expect Water { ..water, air_degrees: [18] }.air(12) == 18
+}
+
+test "heights that couldn't work are refused" {
+  expect problem(`"height_mm": 250`, `"height_mm": 100`)
+    == `"heater.bottom": has its thermostat below it, where its heat never goes`
+  expect problem(`"height_mm": 1150`, `"height_mm": 1500`)
+    == `"heater": has a thermostat that's above the tank`
+  expect problem(`"height_mm": 1050`, `"height_mm": 150`)
+    == `"heater": has a top element that isn't above the bottom one`
+}
+
+test "a field that's out of range, misspelled or missing is named" {
+  expect problem(`"litres": 315`, `"litres": 0`) == `"heater.tank.litres": must be 10 to 2000`
+  expect problem("top_hours", "top_hour").ends_with("Did you mean top_hours?")
+  expect problem(`"every_days": 7, `, "") == `"heater.cycle.every_days": is needed`
+  expect problem("22:00-07:00", "10pm-7am").contains("must be two different times")
+}
+
+test "fields that disagree are refused" {
+  expect problem("[23, 23, 21, ", "[") == `"water": needs 1 or 12 numbers in mains_degrees`
+  expect problem(`"other_uses"`, `"too_cool_below": 41, "other_uses"`)
+    == `"water": has too_cool_below above shower_degrees`
+  expect problem("Diverter+boost", "Diverter") == `"options": must have different names`
+}
