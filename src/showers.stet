@@ -3,7 +3,7 @@ import json { Json }
 import ./schedule { ClockTime, Days, minutes_per_week }
 
 type Minutes = Int where 1 <= it <= schedule.minutes_per_day
-type Flow = Decimal(1) where 0.1 <= it <= 100
+pub type Flow = Decimal(1) where 0.1 <= it <= 100
 
 // A shower or another regular use. Its flow is of blended water, as it leaves the tap.
 pub data Draw { at: ClockTime, minutes: Minutes, litres_per_minute: Flow, days: Days = :every_day }

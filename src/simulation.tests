@@ -1,0 +1,70 @@
+import ./cycle
+import ./heater { Design }
+import ./house { Water }
+import ./samples { days_of, example_house }
+import ./schedule { ClockTime }
+import ./showers { Draw }
+
+const diverter = Control { name: "Diverter", diverts_solar: true }
+
+fn quietly(house: House, control: Control, readings: Readings) -> List<Day> {
+  run(house, control, readings, (_, _) => {})
+}
+
+test "on sunny days a diverter needs no grid, and costs only the feed-in" {
+  for day in quietly(example_house(), diverter, days_of([4500, 4500])) {
+    expect day.grid == 0 and day.showers == Count { comfortable: 4 }
+    expect day.cost == day.solar * 4 * 10_000
+    expect not day.is_cycle_forced and not day.is_cycle_overdue
+  }
+}
+
+test "a controlled load uses no solar power, and pays its own price" {
+  house = example_house()
+  [day] = quietly(house, house.options[0], days_of([4500])) else panic("there's one day")
+  expect day.solar == 0 and day.cost == day.grid * 21 * 10_000
+
+  // 303 litres are warmed from 12 to 40 degrees.
+  expect (day.delivered - 303 * 28 * 4180).abs() < 30_000
+}
+
+test "with no sun the showers run cool, and the cycle still runs each week at any price" {
+  example = example_house()
+  dear = House { ..example, tariff: tariff.Tariff { import_cents: 1000, feed_in_cents: 0 } }
+  days = quietly(dear, diverter, days_of(List.filled(15, 0)))
+  for index, day in days {
+    expect day.is_cycle_forced == (index % 7 == 0) and not day.is_cycle_overdue
+    expect day.grid == day.grid_for_cycle
+  }
+
+  expect days[0].showers == Count { comfortable: 2, too_cool: 2 }
+  expect days[4].showers == Count { too_cool: 4 }
+}
+
+test "a cycle that starts too late to finish is overdue, and carries on" {
+  example = example_house()
+  rule = cycle.Rule { ..example.heater.cycle, every_days: 3, start: ClockTime { minute: 1380 } }
+  late = House { ..example, heater: Design { ..example.heater, cycle: rule } }
+  days = quietly(late, diverter, days_of([0, 0, 0, 0]))
+  expect days.map(day => day.is_cycle_overdue) == [false, true, false, false]
+  expect days.map(day => day.is_cycle_forced) == [false, true, true, false]
+}
+
+test "a shower that runs cool after the last midnight is counted as too cool" {
+  example = example_house()
+  showers = [Draw { at: ClockTime { minute: 1435 }, minutes: 120, litres_per_minute: 9 }]
+  house = House { ..example, water: Water { ..example.water, showers } }
+  expect quietly(house, diverter, days_of([4500]))[0].showers == Count { too_cool: 1 }
+}
+
+test "a run of one whole cycle isn't helped by the heat that the tank starts with" {
+  days = quietly(example_house(), diverter, days_of(List.filled(7, 2000)))
+  stored = days.sum(day => day.solar + day.grid - day.delivered - day.lost)
+  expect stored.abs() < days[0].delivered / 100
+}
+
+// This is why the report gives no payback for readings that are shorter than a cycle.
+test "a run that's shorter than a cycle pays for heat that's left in the tank" {
+  [day] = quietly(example_house(), diverter, days_of([2000])) else panic("there's one day")
+  expect day.is_cycle_forced and day.solar + day.grid - day.delivered - day.lost > 5 * 3_600_000
+}
