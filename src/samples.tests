@@ -5,7 +5,9 @@ import ./readings { Readings }
 
 pub const house_json: Str = embed "../examples/house.json"
 
-pub fn example_house() -> House { house.parse(house_json) catch _ { panic("the example is valid") } }
+pub fn example_house() -> House {
+  house.parse(house_json) catch _ { panic("the example is valid") }
+}
 
 // Hourly readings from Monday 29 June 2026. The house always uses 500 W, and from 09:00 to 15:00 on
 // each day the roof makes that day's watts.

@@ -1,0 +1,72 @@
+// The comparison that the customer sees.
+import time
+import unicode
+import ./readings { Readings }
+import ./totals { Outcome }
+
+type Dollars = Decimal(2)
+
+pub fn dollars(cents: Int) -> Text {
+  sign = if cents < 0 { "-" } else { "" }
+  "{sign}${Dollars.units(cents.abs()).text().with_commas()}"
+}
+
+fn kilowatt_hours(joules: Int) -> Text { (F64(joules) / 3_600_000.0).to_fixed(1).with_commas() }
+
+// Lines up a column of labels, and then columns of figures.
+pub fn columns(rows: [List<Text>]) -> Text {
+  unicode.format_table(rows, List.filled_by(rows[0].size, at => if at == 0 {
+    :left
+  } else {
+    :right
+  }))
+}
+
+pub fn heading(readings: Readings) -> Text {
+  first = time.Date.from_day_number(readings.first_day)
+  last = time.Date.from_day_number(readings.end_day() - 1)
+  "Hot water from {first} to {last} ({readings.day_count().with_noun("day", "days")})\n"
+}
+
+pub fn comparison(outcomes: [Outcome]) -> Text {
+  sums = outcomes.map(outcome => totals.add_up(outcome.days))
+  columns([
+    row("", outcomes, outcome => outcome.control.name),
+    row("Cost", sums, sum => dollars(sum.cents)),
+    row("Comfortable showers", sums, sum => sum.comfortable.with_commas()),
+    row("Too cool showers", sums, sum => sum.too_cool.with_commas()),
+    row("Solar used (kWh)", sums, sum => kilowatt_hours(sum.solar)),
+    row("Grid used (kWh)", sums, sum => kilowatt_hours(sum.grid)),
+    row("  by forced cycles", sums, sum => kilowatt_hours(sum.grid_for_cycle)),
+    row("Days using the grid", sums, sum => sum.grid_days.with_commas()),
+    row("Days forcing a cycle", sums, sum => sum.forced_days.with_commas()),
+    row("Heat to taps (kWh)", sums, sum => kilowatt_hours(sum.delivered)),
+    row("Heat lost (kWh)", sums, sum => kilowatt_hours(sum.lost)),
+  ])
+}
+
+fn row<T>(label: Str, items: [T], cell: fn(T) -> Text) -> List<Text> {
+  var cells: List<Text> = [label]
+  for item in items { cells.push(cell(item)) }
+  cells
+}
+
+pub fn overdue_warnings(outcomes: [Outcome]) -> Text {
+  var text = ""
+  for outcome in outcomes {
+    overdue = totals.add_up(outcome.days).overdue_days
+    if overdue == 0 { continue }
+    text.add(
+      "Warning: with {outcome.control.name}, the high-temperature cycle was overdue on "
+        + "{overdue.with_noun("day", "days")}.\n  Start it earlier, or fit a stronger element.\n"
+    )
+  }
+
+  text
+}
+
+test dollars {
+  5       => "$0.05"
+  123_456 => "$1,234.56"
+  -50     => "-$0.50"
+}
