@@ -8,7 +8,7 @@ type Name = Text
   where not it.is_blank(), "can't be blank",
     not it.char_list().any(letter => letter.is_unsafe_to_print()), "can't have control characters"
 
-type Dollars = Decimal(2) where 0 <= it <= 1_000_000
+pub type Dollars = Decimal(2) where 0 <= it <= 1_000_000
 
 // An element's full power, in watts.
 pub type Rating = Int where 100 <= it <= 20_000

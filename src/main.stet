@@ -3,6 +3,7 @@ import cli
 import io
 import system
 import ./house { House }
+import ./payback
 import ./readings { Readings }
 import ./report
 import ./simulation
@@ -29,6 +30,7 @@ fn compare(home: House, recorded: Readings) -> Text {
   sections: List<Text> = [
     report.heading(recorded),
     report.comparison(outcomes),
+    payback.section(outcomes, recorded, home.heater.cycle),
     report.overdue_warnings(outcomes),
   ]
 

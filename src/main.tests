@@ -29,6 +29,8 @@ test "the options are compared side by side" with scenarios {
     Heat to taps (kWh)        19.7       19.7      17.6            19.7
     Heat lost (kWh)            3.3        2.7       1.8             2.2
 
+    A payback needs at least 7 days of readings.
+
     """
 
   with_tool(() => {

@@ -18,3 +18,7 @@ if grep Warning report.txt; then exit 1; fi
 code=0
 "$PROGRAM" "$examples/house.json" missing.csv || code=$?
 [ "$code" = 2 ]
+
+# With a year of readings for every minute, the payback needs no caveats.
+grep -q '^Diverter  *Day timer .* yr .* mo$' report.txt
+if grep Note report.txt; then exit 1; fi
