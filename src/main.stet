@@ -10,7 +10,11 @@ import ./simulation
 import ./totals { Outcome }
 
 // Compares ways to control a hot water tank, from a house file (JSON) and power readings (CSV).
-data Options { house: cli.File, readings: cli.File }
+data Options {
+  house: cli.File,
+  readings: cli.File,
+  months: Bool,  // also show each month's cost and cool showers
+}
 
 Options is cli.Cli { house as "HOUSE", readings as "READINGS" }
 
@@ -21,7 +25,7 @@ fn load<T: Owned, E: Shown>(file: cli.File, parse: fn(Str) -> T fails E) -> T {
   parse(text) catch e { fail BadInput { message: "{file.text()}: {e}" } }
 }
 
-fn compare(home: House, recorded: Readings) -> Text {
+fn compare(home: House, recorded: Readings, shows_months: Bool) -> Text {
   outcomes = home.options.map(control => Outcome {
     control,
     days: simulation.run(home, control, recorded, (_, _) => {}),
@@ -30,6 +34,7 @@ fn compare(home: House, recorded: Readings) -> Text {
   sections: List<Text> = [
     report.heading(recorded),
     report.comparison(outcomes),
+    if shows_months { report.by_month(outcomes, recorded) } else { "" },
     payback.section(outcomes, recorded, home.heater.cycle),
     report.overdue_warnings(outcomes),
   ]
@@ -40,7 +45,7 @@ fn compare(home: House, recorded: Readings) -> Text {
 fn run(options: Options) -> Text {
   home = load(options.house, text => house.parse(text))
   recorded = load(options.readings, text => readings.parse(text))
-  compare(home, recorded)
+  compare(home, recorded, options.months)
 }
 
 fn main() -> u8 {

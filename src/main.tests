@@ -65,3 +65,16 @@ test "a bad input is refused with its file and the place" with scenarios {
     expect run_command("house.json").exit_code == 2
   })
 }
+
+test "--months splits the days at the end of a month" with scenarios {
+  with_tool(() => {
+    write_file("power.csv", readings_csv([4500, 900, 900]))
+    expect run_command("house.json power.csv --months").stdout.contains("""
+      Month    Off-peak  Day timer        Diverter  Diverter+boost
+      2026-06     $5.00      $3.59  (3 cool) $0.78           $3.45
+      2026-07     $2.41      $3.17  (4 cool) $0.10           $3.03
+
+      A payback
+      """)
+  })
+}

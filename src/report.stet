@@ -14,7 +14,7 @@ pub fn dollars(cents: Int) -> Text {
 fn kilowatt_hours(joules: Int) -> Text { (F64(joules) / 3_600_000.0).to_fixed(1).with_commas() }
 
 // Lines up a column of labels, and then columns of figures.
-pub fn columns(rows: [List<Text>]) -> Text {
+fn columns(rows: [List<Text>]) -> Text {
   unicode.format_table(rows, List.filled_by(rows[0].size, at => if at == 0 {
     :left
   } else {
@@ -49,6 +49,29 @@ fn row<T>(label: Str, items: [T], cell: fn(T) -> Text) -> List<Text> {
   var cells: List<Text> = [label]
   for item in items { cells.push(cell(item)) }
   cells
+}
+
+// Shows the seasons, since a diverter that's free in summer may leave showers cool in winter.
+pub fn by_month(outcomes: [Outcome], readings: Readings) -> Text {
+  var rows: List<List<Text>> = [row("Month", outcomes, outcome => outcome.control.name)]
+  var start = 0
+  while start < readings.day_count() {
+    date = time.Date.from_day_number(readings.first_day + start)
+    days_left = time.days_in_month(date.year, date.month) - date.day + 1
+    end = min(start + days_left, readings.day_count())
+    rows.push(row("{date.year_month()}", outcomes, outcome => {
+      sum = totals.add_up(outcome.days[start..end])
+      if sum.too_cool == 0 {
+        dollars(sum.cents)
+      } else {
+        "({sum.too_cool} cool) {dollars(sum.cents)}"
+      }
+    }))
+
+    start = end
+  }
+
+  columns(rows)
 }
 
 pub fn overdue_warnings(outcomes: [Outcome]) -> Text {
