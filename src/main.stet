@@ -2,6 +2,8 @@
 import cli
 import io
 import system
+import time
+import ./day_view
 import ./house { House }
 import ./payback
 import ./readings { Readings }
@@ -13,10 +15,13 @@ import ./totals { Outcome }
 data Options {
   house: cli.File,
   readings: cli.File,
-  months: Bool,  // also show each month's cost and cool showers
-}
+  months: Bool,     // also show each month's cost and cool showers
+  day: time.Date?,  // show the tank's layers through this day, in place of the comparison
+} where day is none or not months, "--day and --months can't be used together"
 
-Options is cli.Cli { house as "HOUSE", readings as "READINGS" }
+Options is cli.Cli {
+  house as "HOUSE", readings as "READINGS", day as "--day DATE"
+}
 
 data BadInput { message: Text }
 
@@ -42,9 +47,18 @@ fn compare(home: House, recorded: Readings, shows_months: Bool) -> Text {
   sections.filter(section => not section.is_empty()).join("\n")
 }
 
+fn show_day(home: House, recorded: Readings, date: time.Date) -> Text {
+  if not (recorded.first_day <= date.day_number() < recorded.end_day()) {
+    fail BadInput { message: "the readings don't include {date}" }
+  }
+
+  home.options.map(control => day_view.show(home, control, recorded, date)).join("\n")
+}
+
 fn run(options: Options) -> Text {
   home = load(options.house, text => house.parse(text))
   recorded = load(options.readings, text => readings.parse(text))
+  if options.day is some(date) { return show_day(home, recorded, date) }
   compare(home, recorded, options.months)
 }
 

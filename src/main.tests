@@ -78,3 +78,27 @@ test "--months splits the days at the end of a month" with scenarios {
       """)
   })
 }
+
+test "--day shows the layers and what happened in each half hour" with scenarios {
+  with_tool(() => {
+    write_file("power.csv", readings_csv([4500, 900, 900]))
+    lines =
+      run_command("house.json power.csv --day 2026-06-30").stdout.lines().map(line => copy line)
+    expect lines.size == 4 * 50 + 3
+    expect lines[102] == "Diverter on 2026-06-30: each layer's °C at the end of the half hour"
+    expect lines[122]
+      == "09:00  12 12 12 12 12 13 14 15 17 19 23 27 32 37 49 49 49 52 54 55  top diverter 0.20 kWh"
+    expect lines[146].starts_with("21:00") and lines[146].ends_with("90 L TOO COOL")
+  })
+}
+
+test "--day needs a day of the readings, and doesn't go with --months" with scenarios {
+  with_tool(() => {
+    for date in ["2026-06-28", "2026-07-01"] {
+      expect run_command("house.json power.csv --day {date}")
+        == refusal("the readings don't include {date}")
+    }
+
+    expect run_command("house.json power.csv --day 2026-06-29 --months").exit_code == 2
+  })
+}
