@@ -6,8 +6,8 @@ import ./readings { Reading }
 import ./schedule
 import ./tank { Celsius, Delivery, Layer, Millimetres, Mixer, Shape, Tank }
 
-type Setting = Celsius where 30 <= it <= 90
-type Deadband = Celsius where 0 <= it <= 20
+pub type Setting = Celsius where 30 <= it <= 90
+pub type Deadband = Celsius where 0 <= it <= 20
 
 // A thermostat opens at its setting, and closes again once it has cooled by its deadband.
 pub data Thermostat { height_mm: Millimetres, degrees: Setting, deadband: Deadband = 5 }

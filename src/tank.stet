@@ -35,13 +35,14 @@ pub fn Shape.layer_at(self, height_mm: Millimetres) -> Layer {
   height_mm * layer_count / @height_mm
 }
 
-fn Shape.layer_millilitres(self) -> Int { @litres * 1000 / layer_count }
+fn Shape.layer_microlitres(self) -> Int { @litres * 1_000_000 / layer_count }
 
 fn Shape.layer_joules_per_degree(self) -> Int { @litres * joules_per_litre_degree / layer_count }
 
-// Returns the heat in a layer at this temperature, counted from 0 °C.
+// Returns the heat in a layer at this temperature, counted from 0 °C. It's rounded up, so that a
+// layer with this much heat is never short of the temperature.
 pub fn Shape.heat_at(self, temperature: Celsius) -> Int {
-  @layer_joules_per_degree() * temperature.units / 10
+  (@layer_joules_per_degree() * temperature.units).ceil_div(10)
 }
 
 // The billionths of its heat above the air's that a layer loses in a minute.
@@ -123,19 +124,20 @@ pub fn Tank.draw(edit self, millilitres: Int, mixer: Mixer) -> Delivery {
   claim @layers.sum() == old @layers.sum() - result.joules
   claim @layers.is_sorted()
 
-  layer_millilitres = @shape.layer_millilitres()
+  // Whole millilitres would shortchange a slow tap when its hot share is rounded.
+  layer_microlitres = @shape.layer_microlitres()
   mains = @shape.heat_at(mixer.mains)
   target = @shape.heat_at(mixer.target)
-  var delivery = Delivery { joules: 0, is_warm: true }, left = millilitres
+  var delivery = Delivery { joules: 0, is_warm: true }, left = millilitres * 1000
   while left > 0 {
     // Water can only move up by one layer at a time.
-    blended = min(left, layer_millilitres)
+    blended = min(left, layer_microlitres)
     left -= blended
     if not @has_reached(top_layer, mixer.too_cool_below) { delivery.is_warm = false }
 
     top = @layers[top_layer]
     hot = if top > target { blended * (target - mains) / (top - mains) } else { blended }
-    delivery.joules += push_up(edit @layers, mains, hot, layer_millilitres)
+    delivery.joules += push_up(edit @layers, mains, hot, layer_microlitres)
   }
 
   rise(edit @layers)

@@ -99,3 +99,83 @@ test "a draw that's larger than the tank runs cool, and can't take more heat tha
   expect 300 * 4180 * 49 < delivery.joules <= 300 * 4180 * 50
   expect tank.has_reached(0, 15)
 }
+
+// A plain model of a tank, in degrees, litres and metres.
+type Model { shape: Shape, degrees: List<F64> }
+
+fn Model.layer_litres(self) -> F64 { F64(@shape.litres) / 20.0 }
+
+// Averages any two neighbours that are upside down, until none are.
+fn Model.settle(edit self) {
+  var is_stable = false
+  while not is_stable {
+    is_stable = true
+    for at in 0..19 {
+      if @degrees[at] <= @degrees[at + 1] + 0.00001 { continue }
+      mean = (@degrees[at] + @degrees[at + 1]) / 2.0
+      @degrees[at] = mean
+      @degrees[at + 1] = mean
+      is_stable = false
+    }
+  }
+}
+
+fn Model.stand(edit self, air: F64) {
+  thickness = F64(@shape.height_mm) / 1000.0 / 20.0
+  area = @layer_litres() / 1000.0 / thickness
+  loss_watts_per_degree = F64(@shape.loss_kwh_per_day.units) / 24.0 / 55.0 / 20.0
+  before = copy @degrees
+  for at, now in before {
+    neighbours = before[max(at - 1, 0)] + before[min(at + 1, 19)]
+    watts = (neighbours - 2.0 * now) * area / thickness + (air - now) * loss_watts_per_degree
+    @degrees[at] += watts * 60.0 / (4180.0 * @layer_litres())
+  }
+}
+
+// Supplies up to a layer of water at 40 degrees, from mains at 15.
+fn Model.draw(edit self, litres: F64) {
+  hot_litres = if @degrees[19] > 40.0 { litres * 25.0 / (@degrees[19] - 15.0) } else { litres }
+  for at in reverse 0..20 {
+    below = if at == 0 { 15.0 } else { @degrees[at - 1] }
+    @degrees[at] += (below - @degrees[at]) * hot_litres / @layer_litres()
+  }
+}
+
+type DrawnLitres = Int where 1 <= it <= 15
+type Kilojoules = Int where 1 <= it <= 300
+type Step = heat(Layer, Kilojoules) | draw(DrawnLitres) | stand
+
+test "a tank agrees with a plain model" (steps: List<Step>) {
+  var tank = Tank.new(shape, 45), model = Model { shape, degrees: List.filled(20, 45.0) }
+  for step in steps {
+    match step {
+      :heat(layer, kilojoules) => {
+        tank.heat(layer, kilojoules * 1000)
+        model.degrees[layer] += F64(kilojoules) / (4.18 * model.layer_litres())
+      }
+      :draw(litres) => {
+        _ = tank.draw(litres * 1000, mixer)
+        model.draw(F64(litres))
+      }
+      :stand => {
+        _ = tank.stand(20)
+        model.stand(20.0)
+      }
+    }
+
+    model.settle()
+    for layer in 0..layer_count {
+      expect is_near(tank.degrees(layer), model.degrees[layer], 0.02)
+    }
+  }
+}
+
+test "a trickle gets all of its heat" {
+  var tank = Tank.new(shape, 62)
+  expect (tank.draw(100, mixer).joules - 418 * 25).abs() <= 1
+}
+
+test "a layer that has reached a temperature isn't short of it by part of a joule" {
+  tank = Tank.new(Shape { ..shape, litres: 11 }, 60.1)
+  expect tank.has_reached(0, 60.1) and tank.degrees(0) >= 60.1
+}
