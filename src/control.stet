@@ -23,6 +23,8 @@ pub data Control {
   top_hours: List<Hours> = [],
   controlled_load_cents: Price? = none,  // This feeds the bottom element in its hours.
 }
+  where controlled_load_cents is none or not bottom_hours.is_empty(),
+    "has a controlled load, but no bottom_hours in which it's on"
 
 pub Control is Json
 

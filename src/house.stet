@@ -38,6 +38,9 @@ type Options = List<Control>
     Set.of(it.map(control => control.name)).size == it.size, "must have different names"
 
 pub data House { heater: Design, water: Water, tariff: Tariff, options: Options }
+  where heater.top is not none or options.all(control => control.top_hours.is_empty()),
+    "has an option with top_hours, but no top element"
+
 House is Json
 
 // A misspelled field is an error, since leaving it at its default would skew the answer unseen.

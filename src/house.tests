@@ -35,3 +35,10 @@ test "fields that disagree are refused" {
     == `"water": has too_cool_below above shower_degrees`
   expect problem("Diverter+boost", "Diverter") == `"options": must have different names`
 }
+
+test "wiring that would be ignored is refused" {
+  top_line = example.lines().first_where(line => line.contains(`"top":`)) else panic("it has one")
+  expect problem(top_line, "") == "has an option with top_hours, but no top element"
+  expect problem(`"bottom_hours": ["22:00-07:00"], `, "")
+    == `"options[0]": has a controlled load, but no bottom_hours in which it's on`
+}

@@ -140,12 +140,13 @@ test "any house keeps the rules, and never boils" (
   rule: cycle.Rule,
   showers: FewDraws,
   prices: tariff.Tariff,
-  control: Control,
+  wiring: Control,
   sunshine: Sunshine,
 ) {
   set_time_limit(120s)
   bottom = bottom_part.fitted(shape, 0)
   top = top_part.map(part => part.fitted(shape, bottom.height_mm + 1))
+  control = if top is none { Control { ..wiring, top_hours: [] } } else { wiring }
   house = House {
     heater: Design { tank: shape, bottom, top, cycle: rule },
     water: Water { showers, mains_degrees: [12], air_degrees: [15] },
