@@ -66,6 +66,11 @@ pub fn Heater.run(edit self, control: Control, now: Int, reading: Reading) -> Bu
     reading.house + burn.heating.watts <= reading.solar
   }
 
+  // Whatever reason is given, power is only bought for a cycle that's due or in an element's hours.
+  claim if result is some(burn) and reading.house + burn.heating.watts > reading.solar {
+    (old @progress).is_due(@design.cycle, now) or is_timed(control, burn.heating.element, now)
+  }
+
   // While a cycle is due, the water is hot enough or the bottom element runs at full power.
   claim if (old @progress).is_due(@design.cycle, now) and not is_cycle_hot(old @tank, @design) {
     result is some(burn)
@@ -76,6 +81,12 @@ pub fn Heater.run(edit self, control: Control, now: Int, reading: Reading) -> Bu
   // A minute only counts toward a cycle if the water really is hot enough.
   claim if @progress.hot_minutes > 0 or @progress.last_day != old @progress.last_day {
     is_cycle_hot(@tank, @design)
+  }
+
+  // The next cycle is only put back by a full hold, which is counted a minute at a time.
+  claim @progress.hot_minutes == 0 or @progress.hot_minutes == old @progress.hot_minutes + 1
+  claim if @progress.last_day != old @progress.last_day {
+    old @progress.hot_minutes >= @design.cycle.hold_minutes and @progress.last_day * 1440 <= now
   }
 
   @read_thermostats()
@@ -89,6 +100,14 @@ pub fn Heater.run(edit self, control: Control, now: Int, reading: Reading) -> Bu
 
   @progress.record(@design.cycle, now, @is_hot_enough_for_cycle())
   done
+}
+
+spec fn is_timed(control: Control, element: Position, now: Int) -> Bool {
+  minute = now.floor_mod(1440)
+  match element {
+    :bottom => control.bottom_hours.any(hours => hours.includes(minute))
+    :top => control.top_hours.any(hours => hours.includes(minute))
+  }
 }
 
 spec fn is_cycle_hot(water: Tank, design: Design) -> Bool {
