@@ -61,6 +61,16 @@ pub fn Heater.run(edit self, control: Control, now: Int, reading: Reading) -> Bu
   claim @tank.layers.sum()
     == old @tank.layers.sum() + if result is some(burn) { burn.joules() } else { 0 }
 
+  // The reported element is fitted and within its rating, and the heat goes in at its height.
+  claim (result is not none) == Tank.heat called
+  claim every Tank.heat(_, layer, joules) returned _ {
+    result is some(burn)
+      and fitted(@design, burn.heating.element) is some(element)
+      and layer == element.height_mm * 20 / @design.tank.height_mm
+      and burn.heating.watts <= element.watts
+      and 0 < joules <= element.watts * 60
+  }
+
   // A diverter never makes the house import.
   claim if result is some(burn) and burn.heating.reason is :diverter {
     reading.house + burn.heating.watts <= reading.solar
@@ -100,6 +110,13 @@ pub fn Heater.run(edit self, control: Control, now: Int, reading: Reading) -> Bu
 
   @progress.record(@design.cycle, now, @is_hot_enough_for_cycle())
   done
+}
+
+spec fn fitted(design: Design, element: Position) -> Element? {
+  match element {
+    :bottom => design.bottom
+    :top => design.top
+  }
 }
 
 spec fn is_timed(control: Control, element: Position, now: Int) -> Bool {

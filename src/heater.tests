@@ -81,3 +81,13 @@ test "a tank that's hot anyway needs no forced cycle" {
   var heater = Heater.new(design, 65, first_day: 0)
   expect heater.run_for(60, diverter, dark).is_empty() and heater.progress.last_day == 0
 }
+
+test "each element heats from its own height, and no faster than its rating" {
+  (control, lowest, watts) = each((diverter, 15, 2400), (always_on, 2, 3600))
+  var heater = Heater.new(design, 15, first_day: 5)
+  cold = design.tank.heat_at(15)
+  _ = heater.run(control, 0, Reading { solar: 9000, house: 0 })
+  for layer, heat in heater.tank.layers {
+    expect heat - cold == if layer < lowest { 0 } else { watts * 60 / (20 - lowest) }
+  }
+}

@@ -59,6 +59,8 @@ fn Shape.conduction_rate(self) -> Int {
 }
 
 pub type Tank { pub readonly shape: Shape, pub readonly layers: [Int; layer_count] }
+  // No layer is ever left warmer than the one above it.
+  claim @layers.is_sorted()
 
 pub fn Tank.new(shape: Shape, temperature: Celsius) -> Tank {
   Tank { shape, layers: [shape.heat_at(temperature); layer_count] }
@@ -74,18 +76,39 @@ pub fn Tank.has_reached(self, layer: Layer, temperature: Celsius) -> Bool {
 
 // Returns the joules that would bring all the water from this layer up to the temperature.
 pub fn Tank.room(self, from: Layer, temperature: Celsius) -> Int {
+  claim result == shortfall(@layers[from..], @shape.heat_at(temperature))
+
   full = @shape.heat_at(temperature)
   @layers[from..].sum(heat => max(full - heat, 0))
 }
 
 // Puts heat into one layer, from where it rises.
 pub fn Tank.heat(edit self, layer: Layer, joules: Int) {
+  require joules >= 0
   claim @layers.sum() == old @layers.sum() + joules
   claim @layers.is_sorted()
 
+  // None of the heat goes in any lower, or any higher: enough of it warms this layer too.
+  claim every below in 0..layer { @layers[below] == old @layers[below] }
+  claim @layers[layer] >= old @layers[layer]
+  claim every level: Int {
+    if joules >= shortfall(old @layers[layer..], level) { @layers[layer] >= level }
+  }
+
+  prove every heat in @layers[layer..] { heat >= @layers[layer] }
+  prove shortfall(@layers[layer..], @layers[layer]) == 0
+  prove shortfall(@layers[layer + 1..], @layers[layer]) == 0
+  prove every level: Int {
+    shortfall(@layers[layer..], level)
+      == max(level - @layers[layer], 0) + shortfall(@layers[layer + 1..], level)
+  }
+
   @layers[layer] += joules
-  rise(edit @layers)
+  rise_from(edit @layers, layer)
 }
+
+// The joules that it takes to bring each of these layers up to a level.
+pub spec fn shortfall(layers: [Int], level: Int) -> Int { layers.sum(heat => max(level - heat, 0)) }
 
 // Lets a minute pass, in which heat spreads between the layers and leaks to the air. Returns the
 // joules that leaked.
@@ -128,14 +151,15 @@ pub fn Tank.draw(edit self, millilitres: Int, mixer: Mixer) -> Delivery {
   layer_microlitres = @shape.layer_microlitres()
   mains = @shape.heat_at(mixer.mains)
   target = @shape.heat_at(mixer.target)
+  coolest = @shape.heat_at(mixer.too_cool_below)
   var delivery = Delivery { joules: 0, is_warm: true }, left = millilitres * 1000
   while left > 0 {
     // Water can only move up by one layer at a time.
     blended = min(left, layer_microlitres)
     left -= blended
-    if not @has_reached(top_layer, mixer.too_cool_below) { delivery.is_warm = false }
-
     top = @layers[top_layer]
+    if top < coolest { delivery.is_warm = false }
+
     hot = if top > target { blended * (target - mains) / (top - mains) } else { blended }
     delivery.joules += push_up(edit @layers, mains, hot, layer_microlitres)
   }
@@ -169,17 +193,37 @@ fn rise(edit layers: [Int; layer_count]) {
     invariant layers.sum() == old layers.sum()
     invariant every at in start + 1..layer_count { layers[at - 1] <= layers[at] }
 
-    if layers[start] <= layers[start + 1] { continue }
-    var end = start + 1, total = layers[start]
-    while end < layer_count and layers[end] * (end - start) < total {
-      invariant total == layers[start..end].sum()
+    if layers[start] > layers[start + 1] { rise_from(edit layers, start) }
+  }
+}
 
-      total += layers[end]
-      end += 1
+// Mixes one layer with as much of the water above it as is cooler.
+fn rise_from(edit layers: [Int; layer_count], start: Layer) {
+  proved require every at in start + 2..layer_count { layers[at - 1] <= layers[at] }
+  claim layers.sum() == old layers.sum()
+  claim every at in start + 1..layer_count { layers[at - 1] <= layers[at] }
+  claim every below in 0..start { layers[below] == old layers[below] }
+
+  // The layer stays at any level that it has the heat to bring the others up to.
+  claim every level: Int {
+    if old layers[start] - level >= shortfall(old layers[start + 1..], level) {
+      layers[start] >= level
+    }
+  }
+
+  var end = start + 1, total = layers[start]
+  while end < layer_count and layers[end] * (end - start) < total {
+    invariant total == layers[start..end].sum()
+    invariant every level: Int {
+      total - level * (end - start) - shortfall(layers[end..], level)
+        >= layers[start] - level - shortfall(layers[start + 1..], level)
     }
 
-    share_evenly(edit layers[start..end], total)
+    total += layers[end]
+    end += 1
   }
+
+  share_evenly(edit layers[start..end], total)
 }
 
 // The joules that don't divide evenly go to the highest layers.
@@ -188,6 +232,9 @@ fn share_evenly(edit layers: [Int], total: Int) {
   claim layers.sum() == total
   claim every at in 1..layers.size { layers[at - 1] <= layers[at] }
   claim (layers[layers.size - 1] - 1) * layers.size < total
+  claim every level: Int {
+    if total >= level * layers.size { layers[0] >= level }
+  }
 
   share = total.floor_div(layers.size)
   first_with_extra = layers.size - total.floor_mod(layers.size)
