@@ -88,6 +88,20 @@ pub fn Heater.run(edit self, control: Control, now: Int, reading: Reading) -> Bu
       and burn.heating.watts == @design.bottom.watts
   }
 
+  // It only stops short of the whole minute once all that water is above the cycle's temperature.
+  claim if result is some(burn) and burn.heating.reason is :cycle and burn.seconds < 60 {
+    is_heated_to(@tank, @design, @design.cycle.degrees + 1)
+  }
+
+  // So a due cycle never leaves the water too cool while the element could have done more.
+  claim if (old @progress).is_due(@design.cycle, now) {
+    is_cycle_hot(@tank, @design) or is_full_burn(result, @design)
+  }
+
+  // Heating is put down to a forced cycle just when there's one to force.
+  claim (result is some(burn) and burn.heating.reason is :cycle)
+    == ((old @progress).is_due(@design.cycle, now) and not is_cycle_hot(old @tank, @design))
+
   // A minute only counts toward a cycle if the water really is hot enough.
   claim if @progress.hot_minutes > 0 or @progress.last_day != old @progress.last_day {
     is_cycle_hot(@tank, @design)
@@ -127,9 +141,22 @@ spec fn is_timed(control: Control, element: Position, now: Int) -> Bool {
   }
 }
 
+// Whether the bottom element ran at its full power for all sixty seconds.
+spec fn is_full_burn(done: Burn?, design: Design) -> Bool {
+  done is some(burn)
+    and burn.heating.element is :bottom
+    and burn.heating.watts == design.bottom.watts
+    and burn.seconds == 60
+}
+
 spec fn is_cycle_hot(water: Tank, design: Design) -> Bool {
+  is_heated_to(water, design, design.cycle.degrees)
+}
+
+// Whether all the water from the bottom element up is at least this hot.
+spec fn is_heated_to(water: Tank, design: Design, temperature: Celsius) -> Bool {
   every layer in design.bottom.height_mm * 20 / design.tank.height_mm..20 {
-    water.layers[layer] >= water.shape.heat_at(design.cycle.degrees)
+    water.layers[layer] >= water.shape.heat_at(temperature)
   }
 }
 

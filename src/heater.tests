@@ -91,3 +91,12 @@ test "each element heats from its own height, and no faster than its rating" {
     expect heat - cold == if layer < lowest { 0 } else { watts * 60 / (20 - lowest) }
   }
 }
+
+test "a forced cycle runs for the whole minute, unless that would pass its target" {
+  // Each degree takes 113 kJ in this small tank, and a whole minute gives 216 kJ.
+  (degrees, seconds): (Celsius, Int) = each((15, 60), (59, 60), (59.5, 48), (59.9, 35))
+  small = Design { ..design, tank: Shape { ..design.tank, litres: 30 } }
+  var heater = Heater.new(small, degrees, first_day: 0)
+  expect heater.run(diverter, 0, dark)?.seconds == seconds
+  expect heater.tank.has_reached(2, 61) == (seconds < 60)
+}
