@@ -5,6 +5,7 @@ import ./cycle
 import ./readings { Reading }
 import ./schedule
 import ./tank { Celsius, Delivery, Layer, Millimetres, Mixer, Shape, Tank }
+import ./tariff { watts_bought }
 
 pub type Setting = Celsius where 30 <= it <= 90
 pub type Deadband = Celsius where 0 <= it <= 20
@@ -54,6 +55,10 @@ pub data Burn { heating: Heating, seconds: Seconds }
 
 pub fn Burn.joules(self) -> Int { @heating.watts * @seconds }
 
+pub spec fn Burn.joules_bought(self, reading: Reading) -> Int {
+  watts_bought(@heating.watts, @heating.supply, reading) * @seconds
+}
+
 // Runs the element that the control chooses for this minute, if there is one.
 pub fn Heater.run(edit self, control: Control, now: Int, reading: Reading) -> Burn? {
   // Only one element runs, and the water gets just the power that's reported.
@@ -73,12 +78,21 @@ pub fn Heater.run(edit self, control: Control, now: Int, reading: Reading) -> Bu
 
   // A diverter never makes the house import.
   claim if result is some(burn) and burn.heating.reason is :diverter {
-    reading.house + burn.heating.watts <= reading.solar
+    reading.house + burn.heating.watts <= reading.solar and burn.joules_bought(reading) == 0
   }
 
   // Whatever reason is given, power is only bought for a cycle that's due or in an element's hours.
-  claim if result is some(burn) and reading.house + burn.heating.watts > reading.solar {
+  claim if result is some(burn) and burn.joules_bought(reading) > 0 {
     (old @progress).is_due(@design.cycle, now) or is_timed(control, burn.heating.element, now)
+  }
+
+  // A controlled load feeds the bottom element in its hours, at its own price, and nothing else.
+  claim if result is some(burn) {
+    is_live = burn.heating.element is :bottom and is_timed(control, :bottom, now)
+    match burn.heating.supply {
+      :controlled_load(price) => is_live and control.controlled_load_cents == price
+      :house => not is_live or control.controlled_load_cents is none
+    }
   }
 
   // While a cycle is due, the water is hot enough or the bottom element runs at full power.

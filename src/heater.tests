@@ -100,3 +100,12 @@ test "a forced cycle runs for the whole minute, unless that would pass its targe
   expect heater.run(diverter, 0, dark)?.seconds == seconds
   expect heater.tank.has_reached(2, 61) == (seconds < 60)
 }
+
+test "in full sun, a controlled load is used in its hours and never outside them" {
+  (now, is_live) = each((599, false), (600, true), (659, true), (660, false))
+  hours = Hours { start: 600, end: 660 }
+  control = Control { ..diverter, bottom_hours: [hours], controlled_load_cents: 20 }
+  var heater = Heater.new(Design { ..design, top: none }, 15, first_day: each(0, 5))
+  burn = heater.run(control, now, Reading { solar: 9000, house: 0 })
+  expect burn?.heating.supply == if is_live { :controlled_load(20) } else { :house }
+}

@@ -54,6 +54,9 @@ pub Hours is FromText {
 }
 
 pub fn Hours.includes(self, minute: MinuteOfDay) -> Bool {
+  // Going round the clock from the start, the minute comes no later than the span's last one.
+  claim result == ((minute - @start).floor_mod(1440) <= (@end - 1 - @start).floor_mod(1440))
+
   if @start < @end { @start <= minute < @end } else { minute >= @start or minute < @end }
 }
 

@@ -58,8 +58,17 @@ spec fn bill(solar: Int, demand: Int, rates: Rates) -> Int {
   (demand - solar) * rates.sell.units
 }
 
+// The part of an element's power that comes from the grid.
+pub spec fn watts_bought(watts: Int, supply: Supply, reading: Reading) -> Int {
+  match supply {
+    :house => max(reading.house + watts - reading.solar, 0) - max(reading.house - reading.solar, 0)
+    :controlled_load(_) => watts
+  }
+}
+
 pub fn charge(watts: Watts, supply: Supply, reading: Reading, rates: Rates) -> Charge {
   claim result.solar + result.grid == watts
+  claim result.grid == watts_bought(watts, supply, reading)
   claim result.solar == 0 or reading.house + result.solar <= reading.solar
   claim if supply is :house and reading.house + watts <= reading.solar { result.grid == 0 }
   claim result.cost == match supply {
