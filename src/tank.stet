@@ -42,6 +42,8 @@ fn Shape.layer_joules_per_degree(self) -> Int { @litres * joules_per_litre_degre
 // Returns the heat in a layer at this temperature, counted from 0 °C. It's rounded up, so that a
 // layer with this much heat is never short of the temperature.
 pub fn Shape.heat_at(self, temperature: Celsius) -> Int {
+  claim (result - 1) * 20 * 10 < @litres * 4180 * temperature.units <= result * 20 * 10
+
   (@layer_joules_per_degree() * temperature.units).ceil_div(10)
 }
 
@@ -140,12 +142,26 @@ pub fn Tank.stand(edit self, air: Celsius) -> Int {
 pub data Delivery { joules: Int, is_warm: Bool }
 
 // The mixer at a tap, which blends the tank's water with mains water to reach its target.
-pub data Mixer { mains: Celsius, target: Celsius, too_cool_below: Celsius } where mains < target
+pub data Mixer { mains: Celsius, target: Celsius, too_cool_below: Celsius }
+  where mains < too_cool_below <= target
 
 // Supplies this much blended water. Hot water leaves the top, and mains water enters the bottom.
 pub fn Tank.draw(edit self, millilitres: Int, mixer: Mixer) -> Delivery {
   claim @layers.sum() == old @layers.sum() - result.joules
   claim @layers.is_sorted()
+
+  // A draw is warm just when every part of it left the tank warm enough.
+  spec limit = (old @shape).heat_at(mixer.too_cool_below)
+  claim result.is_warm == every hot_share(_, outlet) returned _ { outlet >= limit }
+
+  // So the top layer alone decides a draw that it can hold.
+  claim if 0 < millilitres * 20 <= @shape.litres * 1000 {
+    result.is_warm == (old @layers[19] >= limit)
+  }
+
+  // No draw is called warm if the tank had no warm water, or cool if it still has some.
+  claim if millilitres > 0 and result.is_warm { old @layers[19] >= limit }
+  claim if not result.is_warm { millilitres > 0 and is_below(@layers, limit) }
 
   // Whole millilitres would shortchange a slow tap when its hot share is rounded.
   layer_microlitres = @shape.layer_microlitres()
@@ -154,13 +170,20 @@ pub fn Tank.draw(edit self, millilitres: Int, mixer: Mixer) -> Delivery {
   coolest = @shape.heat_at(mixer.too_cool_below)
   var delivery = Delivery { joules: 0, is_warm: true }, left = millilitres * 1000
   while left > 0 {
+    invariant is_stable(@layers, mains)
+    invariant delivery.is_warm == every hot_share(_, outlet) returned _ { outlet >= coolest }
+    invariant delivery.is_warm or millilitres > 0 and @layers[19] < coolest
+    invariant if old @layers[19] < coolest {
+      @layers[19] < coolest and (left == millilitres * 1000 or not delivery.is_warm)
+    }
+
     // Water can only move up by one layer at a time.
     blended = min(left, layer_microlitres)
     left -= blended
     top = @layers[top_layer]
     if top < coolest { delivery.is_warm = false }
 
-    hot = if top > target { blended * (target - mains) / (top - mains) } else { blended }
+    hot = hot_share(blended, top, target, mains)
     delivery.joules += push_up(edit @layers, mains, hot, layer_microlitres)
   }
 
@@ -168,14 +191,44 @@ pub fn Tank.draw(edit self, millilitres: Int, mixer: Mixer) -> Delivery {
   delivery
 }
 
+// Returns how much of the blended water has to come from the tank, given the heat at its outlet.
+fn hot_share(blended: Int, outlet: Int, target: Int, mains: Int) -> Int {
+  claim if blended >= 0 and mains <= target { 0 <= result <= blended }
+
+  if outlet > target { blended * (target - mains) / (outlet - mains) } else { blended }
+}
+
+spec fn is_below(layers: [Int; layer_count], level: Int) -> Bool {
+  every at in 0..layer_count { layers[at] < level }
+}
+
+// Whether the layers are in order, apart from mains water that has come in below colder water.
+spec fn is_stable(layers: [Int; layer_count], mains: Int) -> Bool {
+  every at in 1..layer_count { layers[at - 1] <= max(layers[at], mains) }
+}
+
 // Moves part of each layer into the one above, and refills the bottom from the mains. Returns the
 // heat that left the top, less the heat that came in.
 fn push_up(edit layers: [Int; layer_count], mains: Int, part: Int, whole: Int) -> Int {
+  proved require 0 <= part <= whole and whole > 0
   claim layers.sum() == old layers.sum() - result
+
+  // The outlet never gets warmer, unless the mains is warmer still.
+  claim if is_stable(old layers, mains) {
+    is_stable(layers, mains) and layers[19] <= max(old layers[19], mains)
+  }
 
   entering = mains * part / whole
   var moving = entering
   for layer in 0..layer_count {
+    invariant every at in layer..layer_count { layers[at] == old layers[at] }
+    invariant moving == heat_below(old layers, layer, mains) * part / whole
+    invariant every at in 0..layer {
+      below = heat_below(old layers, at, mains)
+      min(below, old layers[at]) <= layers[at] <= max(below, old layers[at])
+    }
+
+    proof blend_is_between(heat_below(old layers, layer, mains), layers[layer], part, whole)
     leaving = layers[layer] * part / whole
     layers[layer] += moving - leaving
     moving = leaving
@@ -184,12 +237,29 @@ fn push_up(edit layers: [Int; layer_count], mains: Int, part: Int, whole: Int) -
   moving - entering
 }
 
+spec fn heat_below(layers: [Int; layer_count], at: Int, mains: Int) -> Int {
+  layers.get(at - 1) else mains
+}
+
+// Even with rounding, a blend of two layers is no hotter or colder than both.
+proof fn blend_is_between(below: Int, heat: Int, part: Int, whole: Int) {
+  require 0 <= part <= whole, whole > 0
+  claim min(below, heat) <= heat + below * part / whole - heat * part / whole <= max(below, heat)
+}
+
 // Mixes each layer that's warmer than the water above it into that water.
 fn rise(edit layers: [Int; layer_count]) {
   claim layers.sum() == old layers.sum()
   claim layers.is_sorted()
+  claim every level: Int {
+    if is_below(old layers, level) { is_below(layers, level) }
+  }
 
   for start in reverse 0..layer_count - 1 {
+    invariant every level: Int {
+      if is_below(old layers, level) { is_below(layers, level) }
+    }
+
     invariant layers.sum() == old layers.sum()
     invariant every at in start + 1..layer_count { layers[at - 1] <= layers[at] }
 
@@ -203,6 +273,7 @@ fn rise_from(edit layers: [Int; layer_count], start: Layer) {
   claim layers.sum() == old layers.sum()
   claim every at in start + 1..layer_count { layers[at - 1] <= layers[at] }
   claim every below in 0..start { layers[below] == old layers[below] }
+  claim layers[19] <= max(old layers[start], old layers[19])
 
   // The layer stays at any level that it has the heat to bring the others up to.
   claim every level: Int {
@@ -214,6 +285,7 @@ fn rise_from(edit layers: [Int; layer_count], start: Layer) {
   var end = start + 1, total = layers[start]
   while end < layer_count and layers[end] * (end - start) < total {
     invariant total == layers[start..end].sum()
+    invariant total <= layers[start] * (end - start)
     invariant every level: Int {
       total - level * (end - start) - shortfall(layers[end..], level)
         >= layers[start] - level - shortfall(layers[start + 1..], level)

@@ -84,6 +84,13 @@ test "water is warm enough at the limit, and too cool just below it" {
   expect not below.draw(9000, mixer).is_warm
 }
 
+test "a draw that's larger than the warm layer is too cool, by as little as a millilitre" {
+  (millilitres, is_warm) = each((0, true), (15_000, true), (15_001, false))
+  var tank = Tank.new(shape, 15)
+  tank.heat(19, tank.room(19, 39))
+  expect tank.draw(millilitres, mixer).is_warm == is_warm
+}
+
 test "layers keep the outlet warm until most of the heat has been used" {
   var tank = Tank.new(shape, 65), litres = 0
   while tank.draw(10_000, mixer).is_warm { litres += 10 }
