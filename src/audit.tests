@@ -1,5 +1,5 @@
 // Keeps its own books of a run, using only the words of the rules. It must find each minute's
-// reading, hours and prices by itself: a helper that it shared with the program could hide a slip.
+// reading, month, flow and prices by itself: a helper shared with the program could hide a slip.
 import time { Date }
 import ./control { Control }
 import ./heater { Burn }
@@ -9,7 +9,7 @@ import ./readings { Reading }
 import ./schedule { Days, Hours }
 import ./showers { Count }
 import ./simulation { Day, Minute }
-import ./tank { Tank }
+import ./tank { Celsius, Tank }
 
 const weekday_names: [Str; 7] = [
   "monday", "tuesday", "wednesday", "thursday", "friday", "saturday", "sunday",
@@ -31,28 +31,116 @@ fn is_within(hours: Hours, now: Int) -> Bool {
   (now - hours.start).floor_mod(1440) < length
 }
 
+fn degrees(temperature: Celsius) -> F64 { F64(temperature.units) / 10.0 }
+
+// Outside its own days, a recording repeats.
+fn Recording.date_for(self, day: Int) -> Date {
+  @dates[(day - @dates[0].day_number()).floor_mod(@dates.size)]
+}
+
+fn in_month<T: Copy>(values: [T], date: Date) -> T {
+  if values.size == 1 { values[0] } else { values[date.month - 1] }
+}
+
 type Audit {
   house: House,
   control: Control,
   now: Int,
+  layers: [F64; 20],  // The tank's temperatures as this minute begins.
   last_cycle_day: Int,
   hot_run: Int = 0,
   cool: Set<Int> = Set(),
   books: Map<Int, Day> = Map(),
+  heat: Map<Int, Heat> = Map(),
 }
+
+// Joules that left the tank, and how far the program's rounding to whole joules could move them.
+data Heat { delivered: F64 = 0.0, lost: F64 = 0.0, rounding: F64 = 0.0 }
+
+fn Audit.layer_litres(self) -> F64 { F64(@house.heater.tank.litres) / 20.0 }
 
 fn Audit.day(self) -> Int { @now.floor_div(1440) }
 
 fn Audit.see(edit self, recording: Recording, minute: Minute, tank: Tank) {
   expect minute.now == @now
 
-  // The readings repeat before and after their own days.
   elapsed = (@now - recording.dates[0].day_number() * 1440).floor_mod(recording.minutes.size)
-  expect tank.degrees(19) < 100.0
-  if not minute.is_warm { @cool.add(@now) }
+  @see_water(minute, tank, recording.date_for(@day()))
   if minute.burn is some(burn) { @see_burn(burn, recording.minutes[elapsed]) }
   @see_cycle(minute.burn, tank)
   @now += 1
+}
+
+// The blended water that's wanted in this minute, by uses that began today or yesterday.
+fn Audit.millilitres_wanted(self) -> Int {
+  var wanted = 0
+  for draw in @house.water.showers + @house.water.other_uses {
+    for day in [@day() - 1, @day()] {
+      if 0 <= @now - day * 1440 - draw.at.minute < draw.minutes and falls_on(draw.days, day) {
+        wanted += draw.litres_per_minute.units * 100
+      }
+    }
+  }
+
+  wanted
+}
+
+data Tapped { joules: F64 = 0.0, coolest: F64 = 100.0, steps: Int = 0 }
+
+// Runs the taps in degrees and litres, a layer's worth at a time.
+fn Audit.tap(edit self, millilitres: Int, mains: F64) -> Tapped {
+  target = degrees(@house.water.shower_degrees)
+  layer_millilitres = @house.heater.tank.litres * 50
+  var tapped = Tapped { steps: millilitres.ceil_div(layer_millilitres) }
+  for step in 0..tapped.steps {
+    litres = F64(min(millilitres - step * layer_millilitres, layer_millilitres)) / 1000.0
+    outlet = @layers[19]
+    tapped.coolest = min(tapped.coolest, outlet)
+    tapped.joules += litres * 4180.0 * (min(outlet, target) - mains)
+    hot_litres = if outlet > target { litres * (target - mains) / (outlet - mains) } else { litres }
+    for at in reverse 0..20 {
+      below = if at == 0 { mains } else { @layers[at - 1] }
+      @layers[at] += (below - @layers[at]) * hot_litres / @layer_litres()
+    }
+  }
+
+  tapped
+}
+
+fn Audit.see_water(edit self, minute: Minute, tank: Tank, date: Date) {
+  expect minute.millilitres == @millilitres_wanted()
+  tapped = @tap(minute.millilitres, degrees(in_month(@house.water.mains_degrees, date)))
+
+  // Each step of a draw rounds a layer by under a joule, so the first is judged exactly.
+  joules_per_degree = 4180.0 * @layer_litres()
+  doubt = F64(max(tapped.steps - 1, 0)) / joules_per_degree
+  limit = degrees(@house.water.too_cool_below)
+  if minute.is_warm {
+    expect tapped.coolest >= limit - doubt
+  } else {
+    expect tapped.coolest < limit + doubt
+    @cool.add(@now)
+  }
+
+  // The data sheet's loss is for water that's 55 degrees above the air.
+  above_air = @layers.sum() / 20.0 - degrees(in_month(@house.water.air_degrees, date))
+  lost = F64(@house.heater.tank.loss_kwh_per_day.units) * 3600.0 / 1440.0 * above_air / 55.0
+  heated = if minute.burn is some(burn) { burn.heating.watts * burn.seconds } else { 0 }
+  stored = @layers.sum() * joules_per_degree - lost + F64(heated)
+
+  // Standing and each step of a draw round every layer by a joule or a little more.
+  rounding = F64(22 * (1 + tapped.steps))
+  expect (F64(tank.layers.sum()) - stored).abs() <= rounding
+
+  edit today = @heat.get_or_insert(@day(), Heat {})
+  today.delivered += tapped.joules
+  today.lost += lost
+  today.rounding += rounding
+  for at, heat in tank.layers {
+    @layers[at] = F64(heat) / F64(209 * @house.heater.tank.litres)
+  }
+
+  expect @layers[19] < 100.0
 }
 
 fn Audit.see_cycle(edit self, done: Burn?, tank: Tank) {
@@ -103,6 +191,10 @@ fn Audit.check_day(self, number: Int, day: Day) {
   booked = @books.get(number) else Day {}
   expect day.cost == booked.cost
 
+  heat = @heat[number]
+  expect (F64(day.delivered) - heat.delivered).abs() <= heat.rounding
+  expect (F64(day.lost) - heat.lost).abs() <= heat.rounding
+
   taken = @house.water.showers.filter(shower => falls_on(shower.days, number))
   too_cool = taken.count(shower => {
     start = number * 1440 + shower.at.minute
@@ -115,10 +207,16 @@ fn Audit.check_day(self, number: Int, day: Day) {
 // Runs an option, and returns its days once they agree with the books.
 fn audited(house: House, control: Control, recording: Recording) -> List<Day> {
   start = recording.dates[0].day_number() - 7
+
+  // The tank starts full of mains water, with each layer's heat rounded up to a joule.
+  joules_per_degree = 209 * house.heater.tank.litres
+  mains = in_month(house.water.mains_degrees, recording.date_for(start))
+  cold = (mains.units * joules_per_degree).ceil_div(10)
   var audit = Audit {
     house,
     control,
     now: start * 1440,
+    layers: [F64(cold) / F64(joules_per_degree); 20],
     last_cycle_day: start - house.heater.cycle.every_days,
   }
 
