@@ -2,14 +2,17 @@
 // reading, month, flow and prices by itself: a helper shared with the program could hide a slip.
 import time { Date }
 import ./control { Control }
-import ./heater { Burn }
+import ./cycle
+import ./heater { Burn, Design }
 import ./house { House }
 import ./jobs { HouseParts, Recording, RecordingParts }
-import ./readings { Reading }
-import ./schedule { Days, Hours }
+import ./readings { Reading, Watts }
+import ./samples { example_house }
+import ./schedule { ClockTime, Days, Hours }
 import ./showers { Count }
 import ./simulation { Day, Minute }
 import ./tank { Celsius, Tank }
+import ./totals { Totals }
 
 const weekday_names: [Str; 7] = [
   "monday", "tuesday", "wednesday", "thursday", "friday", "saturday", "sunday",
@@ -49,6 +52,7 @@ type Audit {
   layers: [F64; 20],  // The tank's temperatures as this minute begins.
   last_cycle_day: Int,
   hot_run: Int = 0,
+  hold_days: Set<Int> = Set(),
   cool: Set<Int> = Set(),
   books: Map<Int, Day> = Map(),
   heat: Map<Int, Heat> = Map(),
@@ -148,32 +152,63 @@ fn Audit.see_cycle(edit self, done: Burn?, tank: Tank) {
   rule = design.cycle
   lowest = design.bottom.height_mm * 20 / design.tank.height_mm
   is_hot = tank.layers[lowest] * 20 * 10 >= design.tank.litres * 4180 * rule.degrees.units
-  is_due = @now >= (@last_cycle_day + rule.every_days) * 1440 + rule.start.minute
-  if is_due and not is_hot {
+  if @is_cycle_due() and not is_hot {
     expect done is some(burn)
+      and burn.heating.reason == :cycle
       and burn.heating.element == :bottom
-      and burn.joules() == design.bottom.watts * 60
+      and burn.heating.watts * burn.seconds == design.bottom.watts * 60
   }
 
   @hot_run = if is_hot { @hot_run + 1 } else { 0 }
   if @hot_run > rule.hold_minutes {
     @last_cycle_day = @day()
+    @hold_days.add(@day())
     @hot_run = 0
   }
+}
+
+// Whether a hold ended in the `every_days` up to this day's end.
+fn Audit.has_recent_hold(self, day: Int) -> Bool {
+  @hold_days.any(held => 0 <= day - held < @house.heater.cycle.every_days)
+}
+
+fn Audit.is_cycle_due(self) -> Bool {
+  rule = @house.heater.cycle
+  @now >= (@last_cycle_day + rule.every_days) * 1440 + rule.start.minute
 }
 
 fn Audit.see_burn(edit self, burn: Burn, reading: Reading) {
   watts = burn.heating.watts
   net = reading.house - reading.solar
-  if burn.heating.reason is :diverter { expect watts <= -net }
+  is_bottom = burn.heating.element == :bottom
+  rating = if is_bottom {
+    @house.heater.bottom.watts
+  } else {
+    @house.heater.top?.watts else panic("no top element is fitted")
+  }
 
-  cost = match burn.heating.supply {
-    :house => @whole_bill(net + watts) - @whole_bill(net)
-    :controlled_load(price) => watts * price.units
+  spans = if is_bottom { @control.bottom_hours } else { @control.top_hours }
+  is_timed = spans.any(hours => is_within(hours, @now))
+  match burn.heating.reason {
+    :cycle => expect @is_cycle_due() and is_bottom and watts == rating
+    :timer => expect is_timed and watts == rating
+    :diverter => expect @control.diverts_solar and not is_timed and watts == min(-net, rating)
+  }
+
+  (bought, cost) = if is_bottom and is_timed and @control.controlled_load_cents is some(price) {
+    (Int(watts), watts * price.units)
+  } else {
+    (max(net + watts, 0) - max(net, 0), @whole_bill(net + watts) - @whole_bill(net))
   }
 
   edit today = @books.get_or_insert(@day(), Day {})
   today.cost += cost * burn.seconds
+  today.grid += bought * burn.seconds
+  today.solar += (watts - bought) * burn.seconds
+  if burn.heating.reason is :cycle {
+    today.grid_for_cycle += bought * burn.seconds
+    today.is_cycle_forced = true
+  }
 }
 
 // The whole house's bill for a second, in watts times a price's units.
@@ -190,6 +225,10 @@ fn Audit.whole_bill(self, net_watts: Int) -> Int {
 fn Audit.check_day(self, number: Int, day: Day) {
   booked = @books.get(number) else Day {}
   expect day.cost == booked.cost
+  expect day.solar == booked.solar and day.grid == booked.grid
+  expect day.grid_for_cycle == booked.grid_for_cycle
+  expect day.is_cycle_forced == booked.is_cycle_forced
+  expect day.is_cycle_overdue == not @has_recent_hold(number)
 
   heat = @heat[number]
   expect (F64(day.delivered) - heat.delivered).abs() <= heat.rounding
@@ -204,8 +243,17 @@ fn Audit.check_day(self, number: Int, day: Day) {
   expect day.showers == Count { comfortable: taken.size - too_cool, too_cool }
 }
 
-// Runs an option, and returns its days once they agree with the books.
-fn audited(house: House, control: Control, recording: Recording) -> List<Day> {
+fn Audit.check_totals(self, numbers: [Int], sums: Totals) {
+  booked = numbers.map(number => @books.get(number) else Day {})
+  expect sums.solar == booked.sum(day => day.solar) and sums.grid == booked.sum(day => day.grid)
+  expect sums.grid_for_cycle == booked.sum(day => day.grid_for_cycle)
+  expect sums.grid_days == booked.count(day => day.grid != 0)
+  expect sums.forced_days == booked.count(day => day.is_cycle_forced)
+  expect sums.overdue_days == numbers.count(number => not @has_recent_hold(number))
+}
+
+// Runs an option, and returns its totals once they and its days agree with the books.
+fn audited(house: House, control: Control, recording: Recording) -> Totals {
   start = recording.dates[0].day_number() - 7
 
   // The tank starts full of mains water, with each layer's heat rounded up to a joule.
@@ -226,11 +274,54 @@ fn audited(house: House, control: Control, recording: Recording) -> List<Day> {
 
   expect days.size == recording.dates.size and audit.day() == start + 7 + days.size + 1
   for index, date in recording.dates { audit.check_day(date.day_number(), days[index]) }
-  days
+  sums = totals.add_up(days)
+  audit.check_totals(recording.dates.map(date => Int(date.day_number())), sums)
+  sums
 }
 
 test "any house keeps the rules, and never boils" (parts: HouseParts, weather: RecordingParts) {
   set_time_limit(120s)
   house = parts.house()
   _ = audited(house, house.options[0], weather.recording())
+}
+
+// Generated houses lean to the ends of their ranges, so the rest are like a real job. Their days
+// are sunny, dull and dark in turn.
+fn recorded(first: Str, day_count: Int, interval: Int) -> Recording {
+  peaks: [Watts; 11] = [7000, 4500, 900, 0, 2000, 0, 1500, 600, 0, 1800, 3000]
+  sunshine = List.filled_by(day_count, index => peaks[index % peaks.size])
+  jobs.record(Date.read(first) else panic("that's a date"), interval, sunshine, 1200, seed: 1)
+}
+
+test "the example's options keep the rules over a new year and a leap day" {
+  set_time_limit(120s)
+  house = example_house()
+  recording = recorded("2027-12-20", 75, each(5, 30))
+  [off_peak, timer, diverter, boosted] =
+    house.options.map(control => audited(house, control, recording)) else panic("there are four")
+
+  // Each kind of heating and of shower has to occur, or agreeing about it would show nothing.
+  expect off_peak.solar == 0 and off_peak.grid_days == 75
+  expect timer.solar > 0 and timer.grid > 0
+  expect diverter.too_cool > 0 and diverter.comfortable > 0
+  expect 0 < diverter.grid_for_cycle == diverter.grid
+  expect 0 < boosted.grid_for_cycle < boosted.grid
+  expect 0 < boosted.forced_days < boosted.grid_days < 75
+}
+
+test "a controlled load buys all its power, even in hours of surplus" {
+  hours = Hours { start: 9 * 60, end: 15 * 60 }
+  control = Control { name: "Solar soak", bottom_hours: [hours], controlled_load_cents: 12 }
+  sums = audited(example_house(), control, recorded("2026-03-28", 7, 5))
+  expect sums.solar == 0 and sums.grid_days == 7
+}
+
+test "a cycle that starts late is overdue on just the days without a hold" {
+  set_time_limit(120s)
+  example = example_house()
+  start = ClockTime { minute: each(20 * 60 + 30, 23 * 60 + 59) }
+  rule = cycle.Rule { ..example.heater.cycle, every_days: each(1, 2, 7), start }
+  late = House { ..example, heater: Design { ..example.heater, cycle: rule } }
+  sums = audited(late, late.options[2], recorded("2026-06-20", 22, 30))
+  expect 0 < sums.overdue_days < 22
 }
