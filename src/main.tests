@@ -46,6 +46,21 @@ test "a cycle that can't finish gets a warning" with scenarios {
   })
 }
 
+test "one overdue day takes the place of a payback, for that option alone" with scenarios {
+  with_tool(() => {
+    write_file("late.json", house_json.replace(`"start": "12:00"`, `"start": "23:00"`))
+    write_file("power.csv", readings_csv(List.filled(8, 0)))
+    output = run_command("late.json power.csv").stdout
+    expect output.contains("with Diverter, the high-temperature cycle was overdue on 1 day.")
+    expect not output.contains("with Day timer")
+    for line in output.lines() {
+      expect line.ends_with("cycle overdue") == line.starts_with("Diverter")
+    }
+
+    expect output.count("cycle overdue") == 5
+  })
+}
+
 test "a bad input is refused with its file and the place" with scenarios {
   with_tool(() => {
     expect run_command("house.json x.csv") == refusal("x.csv: no such file or folder")

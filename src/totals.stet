@@ -24,6 +24,13 @@ pub data Totals {
 pub fn add_up(days: [Day]) -> Totals {
   claim result.comfortable == days.sum(day => day.showers.comfortable)
   claim result.too_cool == days.sum(day => day.showers.too_cool)
+  claim result.solar == days.sum(day => day.solar) and result.grid == days.sum(day => day.grid)
+  claim result.grid_for_cycle == days.sum(day => day.grid_for_cycle)
+  claim result.delivered == days.sum(day => day.delivered)
+  claim result.lost == days.sum(day => day.lost)
+  claim result.grid_days == days.count(day => day.grid > 0)
+  claim result.forced_days == days.count(day => day.is_cycle_forced)
+  claim result.overdue_days == days.count(day => day.is_cycle_overdue)
 
   // The cost is rounded once, to the nearest cent.
   claim 2 * (result.cents * tariff.cost_per_cent - days.sum(day => day.cost)).abs()
