@@ -91,5 +91,13 @@ pub fn Readings.recorded_day(self, day: Int) -> time.DayNumber {
 }
 
 pub fn Readings.at(self, day: Int, minute: MinuteOfDay) -> Reading {
+  // Each row holds from its own time until the next row's.
+  spec elapsed = (day - @first_day) * 1440 + minute
+  claim if @first_day <= day < @end_day() {
+    every index, row in @rows {
+      if 0 <= elapsed - index * @interval_minutes < @interval_minutes { result == row }
+    }
+  }
+
   @rows[((@recorded_day(day) - @first_day) * minutes_per_day + minute) / @interval_minutes]
 }

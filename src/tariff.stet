@@ -28,6 +28,11 @@ pub data Rates { buy: Price, sell: Price, export_limit: Watts? }
 
 // Where periods overlap, the last one that gives a price wins.
 pub fn Tariff.rates(self, day: Int, minute: MinuteOfDay) -> Rates {
+  spec live = @periods.filter(period => period.hours.includes(minute) and period.days.includes(day))
+  claim result.buy == (live.filter_map(period => period.import_cents).last() else @import_cents)
+  claim result.sell == (live.filter_map(period => period.feed_in_cents).last() else @feed_in_cents)
+  claim result.export_limit == @export_limit_watts
+
   var rates = Rates { buy: @import_cents, sell: @feed_in_cents, export_limit: @export_limit_watts }
   for period in @periods {
     if not (period.hours.includes(minute) and period.days.includes(day)) { continue }
