@@ -270,7 +270,7 @@ fn audited(house: House, control: Control, recording: Recording) -> Totals {
 
   days = simulation.run(house, control, readings.parse(recording.csv), (minute, heater) => {
     audit.see(recording, minute, heater.tank)
-  })
+  }).days
 
   expect days.size == recording.dates.size and audit.day() == start + 7 + days.size + 1
   for index, date in recording.dates { audit.check_day(date.day_number(), days[index]) }

@@ -127,6 +127,8 @@ pub fn Heater.run(edit self, control: Control, now: Int, reading: Reading) -> Bu
     old @progress.hot_minutes >= @design.cycle.hold_minutes and @progress.last_day * 1440 <= now
   }
 
+  claim @progress.follows(old @progress, @design.cycle, now, is_cycle_hot(@tank, @design))
+
   @read_thermostats()
   var done: Burn? = none
   if control.choose(schedule.minute_of(now), reading, @calls(now)) is some(heating) {
@@ -156,14 +158,14 @@ spec fn is_timed(control: Control, element: Position, now: Int) -> Bool {
 }
 
 // Whether the bottom element ran at its full power for all sixty seconds.
-spec fn is_full_burn(done: Burn?, design: Design) -> Bool {
+pub spec fn is_full_burn(done: Burn?, design: Design) -> Bool {
   done is some(burn)
     and burn.heating.element is :bottom
     and burn.heating.watts == design.bottom.watts
     and burn.seconds == 60
 }
 
-spec fn is_cycle_hot(water: Tank, design: Design) -> Bool {
+pub spec fn is_cycle_hot(water: Tank, design: Design) -> Bool {
   is_heated_to(water, design, design.cycle.degrees)
 }
 

@@ -33,7 +33,7 @@ fn load<T: Owned, E: Shown>(file: cli.File, parse: fn(Str) -> T fails E) -> T {
 fn compare(home: House, recorded: Readings, shows_months: Bool) -> Text {
   outcomes = home.options.map(control => Outcome {
     control,
-    days: simulation.run(home, control, recorded, (_, _) => {}),
+    days: simulation.run(home, control, recorded, (_, _) => {}).days,
   })
 
   sections: List<Text> = [

@@ -2,6 +2,7 @@
 import time
 import ./control { Control }
 import ./heater { Burn, Heater }
+import ./history { Entry }
 import ./house { House }
 import ./readings { Readings }
 import ./schedule { minutes_per_day }
@@ -28,19 +29,23 @@ pub data Day {
 // What happened in a minute, for a caller that wants to watch.
 pub data Minute { now: Int, millilitres: Int, is_warm: Bool, burn: Burn? }
 
-// Returns a Day for each day of the readings. `watch` sees the heater after each minute, including
-// the uncounted ones before and after those days.
-pub fn run(
-  house: House,
-  control: Control,
-  readings: Readings,
-  watch: fn(Minute, Heater),
-) -> List<Day> {
+// A Day for each day of the readings, and a log of every minute, including the uncounted ones
+// before and after those days.
+pub data Run { days: List<Day>, log: ProofOnly<List<Entry>> }
+
+// `watch` sees the heater after each minute of the log.
+pub fn run(house: House, control: Control, readings: Readings, watch: fn(Minute, Heater)) -> Run {
   // Every shower of every day is counted exactly once.
-  claim result.size == readings.day_count()
-  claim every index, day in result {
+  claim result.days.size == readings.day_count()
+  claim every index, day in result.days {
     day.showers.comfortable + day.showers.too_cool
       == house.water.showers.count(shower => shower.days.includes(readings.first_day + index))
+  }
+
+  // Every day has had a full hold within the last `every_days`, or else is reported as overdue.
+  claim result.log.size == (warm_up_days + result.days.size + 1) * 1440
+  claim every index, day in result.days {
+    history.keeps_cycle(result.log[..midnight(index + 1)], house.heater, day.is_cycle_overdue)
   }
 
   start = readings.first_day - warm_up_days
@@ -49,10 +54,20 @@ pub fn run(
     demand: Demand.new(house.water.showers + house.water.other_uses),
   }
 
-  for day in start..readings.first_day { _ = state.run_day(house, control, readings, day, watch) }
+  for day in start..readings.first_day {
+    invariant state.has_reached(house, start, day * 1440)
+
+    _ = state.run_day(house, control, readings, day, watch)
+  }
 
   var days = List<Day>()
   for index in 0..readings.day_count() {
+    invariant days.size == index
+    invariant state.has_reached(house, start, (readings.first_day + index) * 1440)
+    invariant every at, day in days {
+      history.keeps_cycle(state.log[..midnight(at + 1)], house.heater, day.is_cycle_overdue)
+    }
+
     days.push(state.run_day(house, control, readings, readings.first_day + index, watch))
   }
 
@@ -63,14 +78,29 @@ pub fn run(
       showers.count(house.water.showers, readings.first_day + index, state.cool_minutes)
   }
 
-  days
+  Run { days, log: state.log }
 }
+
+// Where the counted day with this index begins in the log.
+spec fn midnight(index: Int) -> Int { (warm_up_days + index) * 1440 }
 
 fn month_of(day: Int, readings: Readings) -> time.Month {
   time.Date.from_day_number(readings.recorded_day(day)).month
 }
 
-type State { heater: Heater, demand: Demand, cool_minutes: Set<Int> = Set() }
+type State {
+  heater: Heater,
+  demand: Demand,
+  cool_minutes: Set<Int> = Set(),
+  log: ProofOnly<List<Entry>> = proof_only([]),
+}
+
+// Whether this is the state of a run that began on the day `start`, just before the minute `now`.
+spec fn State.has_reached(self, house: House, start: Int, now: Int) -> Bool {
+  @heater.design == house.heater
+    and @log.size == now - start * 1440
+    and history.tracks(@heater.progress, @log, house.heater, start)
+}
 
 fn State.run_day(
   edit self,
@@ -80,6 +110,12 @@ fn State.run_day(
   day: Int,
   watch: fn(Minute, Heater),
 ) -> Day {
+  spec start = readings.first_day - warm_up_days
+  proved require @has_reached(house, start, day * 1440)
+  claim @has_reached(house, start, (day + 1) * 1440)
+  claim (old @log).is_prefix_of(@log)
+  claim history.keeps_cycle(@log, house.heater, result.is_cycle_overdue)
+
   // The power that's used is all delivered, lost or stored.
   claim result.solar + result.grid
     == result.delivered + result.lost + @heater.tank.layers.sum() - old @heater.tank.layers.sum()
@@ -89,6 +125,13 @@ fn State.run_day(
   air = house.water.air(month)
   var totals = Day {}
   for minute in 0..minutes_per_day {
+    invariant @has_reached(house, start, day * 1440 + minute)
+    invariant (old @log).is_prefix_of(@log)
+    invariant if day >= @heater.progress.last_day + house.heater.cycle.every_days {
+      history.is_forced(@log, house.heater, old @log.size + house.heater.cycle.start.minute)
+    }
+
+    spec before = @heater
     now = day * minutes_per_day + minute
     millilitres = @demand.at(now)
     delivery = @heater.draw(millilitres, mixer)
@@ -103,9 +146,14 @@ fn State.run_day(
       totals.add(done, tariff.charge(done.heating.watts, done.heating.supply, reading, rates))
     }
 
-    watch(Minute { now, millilitres, is_warm: delivery.is_warm, burn }, @heater)
+    happened = Minute { now, millilitres, is_warm: delivery.is_warm, burn }
+    spec entry = Entry { minute: happened, tank: @heater.tank }
+    proof history.tracks_next(before.progress, @heater.progress, @log, entry, house.heater, start)
+    @log = proof_only(@log + [entry])
+    watch(happened, @heater)
   }
 
+  proof history.tracks_at_midnight(@heater.progress, @log, house.heater, start, day)
   totals.is_cycle_overdue = @heater.progress.is_overdue(house.heater.cycle, day)
   totals
 }

@@ -8,7 +8,7 @@ import ./showers { Draw }
 const diverter = Control { name: "Diverter", diverts_solar: true }
 
 fn quietly(house: House, control: Control, readings: Readings) -> List<Day> {
-  run(house, control, readings, (_, _) => {})
+  run(house, control, readings, (_, _) => {}).days
 }
 
 test "on sunny days a diverter needs no grid, and costs only the feed-in" {

@@ -1,0 +1,66 @@
+part of history
+
+// Whether a heater's progress is true to a log that began at midnight on the day `start`.
+pub spec fn tracks(progress: Progress, log: [Entry], design: Design, start: Int) -> Bool {
+  opaque
+  rule = design.cycle
+  last_midnight = (progress.last_day - start) * 1440
+  hot_from = log.size - progress.hot_minutes
+  0 <= progress.hot_minutes <= min(rule.hold_minutes, log.size)
+    and (every at in hot_from..log.size { is_cycle_hot(log[at].tank, design) })
+    // The count began with the log, after a cool minute, or after the last hold.
+    and (hot_from == 0
+      or not is_cycle_hot(log[hot_from - 1].tank, design)
+      or hot_from <= last_midnight + 1440)
+    and last_midnight <= log.size
+    and (progress.last_day == start - rule.every_days or has_hold(log, design, last_midnight))
+    and not has_hold(log, design, last_midnight + 1440 + rule.hold_minutes)
+}
+
+pub proof fn tracks_next(
+  before: Progress,
+  after: Progress,
+  log: [Entry],
+  entry: Entry,
+  design: Design,
+  start: Int,
+) {
+  require tracks(before, log, design, start)
+  require after.follows(
+    before,
+    design.cycle,
+    start * 1440 + log.size,
+    is_cycle_hot(entry.tank, design),
+  )
+  claim tracks(after, log + [entry], design, start)
+  claim after.last_day >= before.last_day
+
+  unfold tracks(before, log, design, start)
+  unfold tracks(after, log + [entry], design, start)
+  prove every end in 0..log.size {
+    ends_hold(log + [entry], design, end) == ends_hold(log, design, end)
+  }
+
+  prove if is_cycle_hot(entry.tank, design) and before.hot_minutes == design.cycle.hold_minutes {
+    ends_hold(log + [entry], design, log.size)
+  }
+}
+
+pub proof fn tracks_at_midnight(
+  progress: Progress,
+  log: [Entry],
+  design: Design,
+  start: Int,
+  day: Int,
+) {
+  spec is_overdue = day >= progress.last_day + design.cycle.every_days
+
+  require tracks(progress, log, design, start), log.size == (day + 1 - start) * 1440, start <= day
+  require if is_overdue {
+    is_forced(log, design, log.size - 1440 + design.cycle.start.minute)
+  }
+
+  claim keeps_cycle(log, design, is_overdue)
+
+  unfold tracks(progress, log, design, start)
+}
