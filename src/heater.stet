@@ -5,7 +5,7 @@ import ./cycle
 import ./readings { Reading }
 import ./schedule
 import ./tank { Celsius, Delivery, Layer, Millimetres, Mixer, Shape, Tank }
-import ./tariff { watts_bought }
+import ./tariff { Rates, added_to_bill, watts_bought }
 
 pub type Setting = Celsius where 30 <= it <= 90
 pub type Deadband = Celsius where 0 <= it <= 20
@@ -59,6 +59,10 @@ pub spec fn Burn.joules_bought(self, reading: Reading) -> Int {
   watts_bought(@heating.watts, @heating.supply, reading) * @seconds
 }
 
+pub spec fn Burn.cost(self, reading: Reading, rates: Rates) -> Int {
+  added_to_bill(@heating.watts, @heating.supply, reading, rates) * @seconds
+}
+
 // Runs the element that the control chooses for this minute, if there is one.
 pub fn Heater.run(edit self, control: Control, now: Int, reading: Reading) -> Burn? {
   // Only one element runs, and the water gets just the power that's reported.
@@ -83,7 +87,8 @@ pub fn Heater.run(edit self, control: Control, now: Int, reading: Reading) -> Bu
 
   // Whatever reason is given, power is only bought for a cycle that's due or in an element's hours.
   claim if result is some(burn) and burn.joules_bought(reading) > 0 {
-    (old @progress).is_due(@design.cycle, now) or is_timed(control, burn.heating.element, now)
+    is_timed(control, burn.heating.element, now)
+      or burn.heating.reason is :cycle and (old @progress).is_due(@design.cycle, now)
   }
 
   // A controlled load feeds the bottom element in its hours, at its own price, and nothing else.

@@ -77,6 +77,6 @@ pub table Days | first: Int | last: Int {
 pub Days is Json
 
 pub fn Days.includes(self, day: Int) -> Bool {
-  weekday = (day + 3).floor_mod(7) + 1  // 1970 began on a Thursday.
+  weekday = (day.floor_mod(7) + 3) % 7 + 1  // 1970 began on a Thursday.
   @first <= weekday <= @last
 }

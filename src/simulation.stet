@@ -4,14 +4,14 @@ import ./control { Control }
 import ./heater { Burn, Heater }
 import ./history { Entry }
 import ./house { House }
-import ./readings { Readings }
+import ./readings { Reading, Readings }
 import ./schedule { minutes_per_day }
 import ./showers { Count, Demand }
 import ./tariff
 
 // Each option first runs for this long uncounted, on the last days of the readings. It then starts
 // with the tank that it would really have, and can't gain by using up a full one.
-const warm_up_days = 7
+pub const warm_up_days = 7
 
 // What happened in a day. Energy is in joules, and the cost is in the tariff's units.
 pub data Day {
@@ -48,6 +48,17 @@ pub fn run(house: House, control: Control, readings: Readings, watch: fn(Minute,
     history.keeps_cycle(result.log[..midnight(index + 1)], house.heater, day.is_cycle_overdue)
   }
 
+  // Each minute is run once, in order, on its own reading and prices, and counted in its own day.
+  claim history.is_log_of(result.log, house, readings)
+  claim every index, day in result.days {
+    history.adds_up(result.log[midnight(index)..midnight(index + 1)], day)
+  }
+
+  // An option with no hours buys nothing but what its forced cycles use.
+  claim if has_no_hours(control) {
+    every day in result.days { day.grid == day.grid_for_cycle }
+  }
+
   start = readings.first_day - warm_up_days
   var state = State {
     heater: Heater.new(house.heater, house.water.mixer(month_of(start, readings)).mains, start),
@@ -55,7 +66,7 @@ pub fn run(house: House, control: Control, readings: Readings, watch: fn(Minute,
   }
 
   for day in start..readings.first_day {
-    invariant state.has_reached(house, start, day * 1440)
+    invariant state.has_reached(house, readings, day * 1440)
 
     _ = state.run_day(house, control, readings, day, watch)
   }
@@ -63,9 +74,17 @@ pub fn run(house: House, control: Control, readings: Readings, watch: fn(Minute,
   var days = List<Day>()
   for index in 0..readings.day_count() {
     invariant days.size == index
-    invariant state.has_reached(house, start, (readings.first_day + index) * 1440)
+    invariant state.has_reached(house, readings, (readings.first_day + index) * 1440)
     invariant every at, day in days {
       history.keeps_cycle(state.log[..midnight(at + 1)], house.heater, day.is_cycle_overdue)
+    }
+
+    invariant every at, day in days {
+      history.adds_up(state.log[midnight(at)..midnight(at + 1)], day)
+    }
+
+    invariant if has_no_hours(control) {
+      every day in days { day.grid == day.grid_for_cycle }
     }
 
     days.push(state.run_day(house, control, readings, readings.first_day + index, watch))
@@ -84,6 +103,10 @@ pub fn run(house: House, control: Control, readings: Readings, watch: fn(Minute,
 // Where the counted day with this index begins in the log.
 spec fn midnight(index: Int) -> Int { (warm_up_days + index) * 1440 }
 
+spec fn has_no_hours(control: Control) -> Bool {
+  control.bottom_hours.is_empty() and control.top_hours.is_empty()
+}
+
 fn month_of(day: Int, readings: Readings) -> time.Month {
   time.Date.from_day_number(readings.recorded_day(day)).month
 }
@@ -95,10 +118,12 @@ type State {
   log: ProofOnly<List<Entry>> = proof_only([]),
 }
 
-// Whether this is the state of a run that began on the day `start`, just before the minute `now`.
-spec fn State.has_reached(self, house: House, start: Int, now: Int) -> Bool {
+// Whether this is the state of a run just before the minute `now`.
+spec fn State.has_reached(self, house: House, readings: Readings, now: Int) -> Bool {
+  start = readings.first_day - warm_up_days
   @heater.design == house.heater
     and @log.size == now - start * 1440
+    and history.is_log_of(@log, house, readings)
     and history.tracks(@heater.progress, @log, house.heater, start)
 }
 
@@ -111,10 +136,12 @@ fn State.run_day(
   watch: fn(Minute, Heater),
 ) -> Day {
   spec start = readings.first_day - warm_up_days
-  proved require @has_reached(house, start, day * 1440)
-  claim @has_reached(house, start, (day + 1) * 1440)
+  proved require @has_reached(house, readings, day * 1440)
+  claim @has_reached(house, readings, (day + 1) * 1440)
   claim (old @log).is_prefix_of(@log)
   claim history.keeps_cycle(@log, house.heater, result.is_cycle_overdue)
+  claim history.adds_up(@log[old @log.size..], result)
+  claim if has_no_hours(control) { result.grid == result.grid_for_cycle }
 
   // The power that's used is all delivered, lost or stored.
   claim result.solar + result.grid
@@ -125,13 +152,16 @@ fn State.run_day(
   air = house.water.air(month)
   var totals = Day {}
   for minute in 0..minutes_per_day {
-    invariant @has_reached(house, start, day * 1440 + minute)
+    invariant @has_reached(house, readings, day * 1440 + minute)
     invariant (old @log).is_prefix_of(@log)
+    invariant history.adds_up(@log[old @log.size..], totals)
+    invariant if has_no_hours(control) { totals.grid == totals.grid_for_cycle }
     invariant if day >= @heater.progress.last_day + house.heater.cycle.every_days {
       history.is_forced(@log, house.heater, old @log.size + house.heater.cycle.start.minute)
     }
 
     spec before = @heater
+    spec so_far = totals
     now = day * minutes_per_day + minute
     millilitres = @demand.at(now)
     delivery = @heater.draw(millilitres, mixer)
@@ -141,14 +171,17 @@ fn State.run_day(
 
     reading = readings.at(day, minute)
     burn = @heater.run(control, now, reading)
-    if burn is some(done) {
-      rates = house.tariff.rates(day, minute)
-      totals.add(done, tariff.charge(done.heating.watts, done.heating.supply, reading, rates))
-    }
+    if burn is some(done) { totals.add(done, reading, house.tariff.rates(day, minute)) }
 
     happened = Minute { now, millilitres, is_warm: delivery.is_warm, burn }
-    spec entry = Entry { minute: happened, tank: @heater.tank }
-    proof history.tracks_next(before.progress, @heater.progress, @log, entry, house.heater, start)
+    spec rates = house.tariff.rates(day, minute)
+    spec entry = Entry { minute: happened, reading, rates, tank: @heater.tank }
+    proof {
+      history.logs_next(@log, entry, house, readings)
+      history.tracks_next(before.progress, @heater.progress, @log, entry, house.heater, start)
+      history.adds_next(@log, old @log.size, entry, so_far, totals)
+    }
+
     @log = proof_only(@log + [entry])
     watch(happened, @heater)
   }
@@ -158,7 +191,15 @@ fn State.run_day(
   totals
 }
 
-fn Day.add(edit self, burn: Burn, charge: tariff.Charge) {
+fn Day.add(edit self, burn: Burn, reading: Reading, rates: tariff.Rates) {
+  spec bought = burn.joules_bought(reading)
+  claim @solar == old @solar + burn.joules() - bought and @grid == old @grid + bought
+  claim @cost == old @cost + burn.cost(reading, rates)
+  claim @grid_for_cycle
+    == old @grid_for_cycle + if burn.heating.reason is :cycle { bought } else { 0 }
+  claim @is_cycle_forced == (old @is_cycle_forced or burn.heating.reason is :cycle)
+
+  charge = tariff.charge(burn.heating.watts, burn.heating.supply, reading, rates)
   @solar += charge.solar * burn.seconds
   @grid += charge.grid * burn.seconds
   @cost += charge.cost * burn.seconds

@@ -63,6 +63,14 @@ spec fn bill(solar: Int, demand: Int, rates: Rates) -> Int {
   (demand - solar) * rates.sell.units
 }
 
+pub spec fn added_to_bill(watts: Int, supply: Supply, reading: Reading, rates: Rates) -> Int {
+  match supply {
+    :house =>
+      bill(reading.solar, reading.house + watts, rates) - bill(reading.solar, reading.house, rates)
+    :controlled_load(price) => watts * price.units
+  }
+}
+
 // The part of an element's power that comes from the grid.
 pub spec fn watts_bought(watts: Int, supply: Supply, reading: Reading) -> Int {
   match supply {
@@ -76,11 +84,7 @@ pub fn charge(watts: Watts, supply: Supply, reading: Reading, rates: Rates) -> C
   claim result.grid == watts_bought(watts, supply, reading)
   claim result.solar == 0 or reading.house + result.solar <= reading.solar
   claim if supply is :house and reading.house + watts <= reading.solar { result.grid == 0 }
-  claim result.cost == match supply {
-    :house =>
-      bill(reading.solar, reading.house + watts, rates) - bill(reading.solar, reading.house, rates)
-    :controlled_load(price) => watts * price.units
-  }
+  claim result.cost == added_to_bill(watts, supply, reading, rates)
 
   if supply is :controlled_load(price) {
     return Charge { solar: 0, grid: watts, cost: watts * price.units }

@@ -64,3 +64,29 @@ pub proof fn tracks_at_midnight(
 
   unfold tracks(progress, log, design, start)
 }
+
+pub proof fn adds_next(log: [Entry], from: Int, entry: Entry, before: Day, after: Day) {
+  require 0 <= from <= log.size, adds_up(log[from..], before)
+  require after.solar + after.grid == before.solar + before.grid + entry.joules_used()
+  require after.grid == before.grid + entry.joules_bought()
+  require after.grid_for_cycle
+    == before.grid_for_cycle + if entry.is_for_cycle() { entry.joules_bought() } else { 0 }
+  require after.cost == before.cost + entry.cost()
+  require after.is_cycle_forced == (before.is_cycle_forced or entry.is_for_cycle())
+  claim adds_up((log + [entry])[from..], after)
+
+  prove (log + [entry])[from..] == log[from..] + [entry]
+
+  unfold adds_up(log[from..], before)
+  unfold adds_up(log[from..] + [entry], after)
+}
+
+pub proof fn logs_next(log: [Entry], entry: Entry, house: House, readings: Readings) {
+  require is_log_of(log, house, readings), entry.diverts_only_surplus()
+  require entry.minute.now == (readings.first_day - warm_up_days) * 1440 + log.size
+  require entry.has_own_inputs(readings, house.tariff)
+  claim is_log_of(log + [entry], house, readings)
+
+  unfold is_log_of(log, house, readings)
+  unfold is_log_of(log + [entry], house, readings)
+}
