@@ -9,25 +9,72 @@ pub type Flow = Decimal(1) where 0.1 <= it <= 100
 pub data Draw { at: ClockTime, minutes: Minutes, litres_per_minute: Flow, days: Days = :every_day }
 pub Draw is Json
 
-// The millilitres that the household draws in each minute of the week.
-pub type Demand { millilitres: List<Int> } where millilitres.size == minutes_per_week
-
-pub fn Demand.new(draws: [Draw]) -> Demand {
-  var millilitres = List.filled(minutes_per_week, 0)
-  for draw in draws {
-    for day in 0..7 {
-      if not draw.days.includes(day) { continue }
-      start = draw.at.on(day)
-      for now in start..start + draw.minutes {
-        millilitres[now.floor_mod(minutes_per_week)] += draw.litres_per_minute.units * 100
-      }
-    }
-  }
-
-  Demand { millilitres }
+// A draw lasts a day at most, so only its latest start can still be running.
+pub spec fn Draw.is_running(self, now: Int) -> Bool {
+  since_first = now - @at.minute
+  @days.includes(since_first.floor_div(1440).floor_mod(7))
+    and since_first.floor_mod(1440) < @minutes
 }
 
-pub fn Demand.at(self, now: Int) -> Int { @millilitres[now.floor_mod(minutes_per_week)] }
+spec fn Draw.millilitres(self, now: Int) -> Int {
+  if @is_running(now) { @litres_per_minute.units * 100 } else { 0 }
+}
+
+// Draws that overlap add up.
+pub spec fn wanted(draws: [Draw], now: Int) -> Int { draws.sum(draw => draw.millilitres(now)) }
+
+// The millilitres that the household draws in each minute of the week.
+pub type Demand { millilitres: List<Int>, pub readonly draws: ProofOnly<List<Draw>> }
+  where millilitres.size == minutes_per_week
+  claim every slot in 0..minutes_per_week { @millilitres[slot] == wanted(@draws, slot) }
+
+pub fn Demand.new(draws: [Draw]) -> Demand {
+  claim result.draws == draws
+
+  var millilitres = List.filled(minutes_per_week, 0)
+  for at, draw in draws {
+    invariant every slot in 0..minutes_per_week { millilitres[slot] == wanted(draws[..at], slot) }
+
+    add_to_week(edit millilitres, draw)
+  }
+
+  Demand { millilitres, draws: proof_only(draws) }
+}
+
+fn add_to_week(edit week: [Int], draw: Draw) {
+  require week.size == minutes_per_week
+  claim every slot in 0..minutes_per_week { week[slot] == old week[slot] + draw.millilitres(slot) }
+
+  for day in 0..7 {
+    invariant is_added(week, old week, draw, day * 1440)
+
+    if not draw.days.includes(day) { continue }
+    start = draw.at.on(day)
+    for now in start..start + draw.minutes {
+      invariant is_added(week, old week, draw, now - draw.at.minute)
+
+      week[now.floor_mod(minutes_per_week)] += draw.litres_per_minute.units * 100
+    }
+  }
+}
+
+// Whether a draw has been added for this many minutes from its time on the week's first day.
+spec fn is_added(week: [Int], before: [Int], draw: Draw, minutes: Int) -> Bool {
+  week.size == before.size and every slot in 0..week.size {
+    is_done = (slot - draw.at.minute).floor_mod(minutes_per_week) < minutes
+    week[slot] == before[slot] + if is_done { draw.millilitres(slot) } else { 0 }
+  }
+}
+
+pub fn Demand.at(self, now: Int) -> Int {
+  claim result == wanted(@draws, now)
+
+  prove every draw: Draw {
+    draw.millilitres(now) == draw.millilitres(now.floor_mod(minutes_per_week))
+  }
+
+  @millilitres[now.floor_mod(minutes_per_week)]
+}
 
 pub data Count { comfortable: Int = 0, too_cool: Int = 0 }
 
