@@ -4,9 +4,10 @@ import ./cycle { Progress }
 import ./heater { Design, is_cycle_hot, is_full_burn }
 import ./house { House }
 import ./readings { Reading, Readings }
+import ./showers { Count, Draw }
 import ./simulation { Day, Minute, warm_up_days }
 import ./tank { Tank }
-import ./tariff { Rates, Tariff }
+import ./tariff { Rates }
 
 part proofs/history
 
@@ -14,25 +15,68 @@ part proofs/history
 pub data Entry { minute: Minute, reading: Reading, rates: Rates, tank: Tank }
 
 // Whether the log has each minute in turn from the start of the warm-up, with that minute's own
-// reading and prices, and a diverter never took more than that reading's surplus.
+// reading, prices and flow, and each kept the rules of diverting and of warmth.
 pub spec fn is_log_of(log: [Entry], house: House, readings: Readings) -> Bool {
   opaque
   every at, entry in log {
     entry.minute.now == (readings.first_day - warm_up_days) * 1440 + at
-      and entry.has_own_inputs(readings, house.tariff)
+      and entry.has_own_inputs(house, readings)
       and entry.diverts_only_surplus()
+      and (at == 0 or entry.is_judged_by(log[at - 1].tank, house))
   }
 }
 
-spec fn Entry.has_own_inputs(self, readings: Readings, prices: Tariff) -> Bool {
+spec fn Entry.has_own_inputs(self, house: House, readings: Readings) -> Bool {
   day = @minute.now.floor_div(1440)
   minute = @minute.now.floor_mod(1440)
-  @reading == readings.at(day, minute) and @rates == prices.rates(day, minute)
+  @reading == readings.at(day, minute)
+    and @rates == house.tariff.rates(day, minute)
+    and @minute.millilitres
+      == showers.wanted(house.water.showers + house.water.other_uses, @minute.now)
 }
 
 spec fn Entry.diverts_only_surplus(self) -> Bool {
   burn = @minute.burn else return true
   burn.heating.reason is not :diverter or burn.heating.watts <= @reading.solar - @reading.house
+}
+
+// Whether a minute is called warm or not in keeping with the tank that it began with. Only a draw
+// that's larger than a layer can start warm and then run cool.
+spec fn Entry.is_judged_by(self, before: Tank, house: House) -> Bool {
+  if @minute.millilitres <= 0 { return @minute.is_warm }
+  if not has_warm_water(before, house) { return not @minute.is_warm }
+  @minute.is_warm or @minute.millilitres * 20 > house.heater.tank.litres * 1000
+}
+
+spec fn has_warm_water(water: Tank, house: House) -> Bool {
+  water.layers[19] * 20 * 10 >= house.heater.tank.litres * 4180 * house.water.too_cool_below.units
+}
+
+// Whether a day's too cool showers are just those that ran cool in some minute, and these include
+// every one whose warm water ran out. The day begins at the entry `midnight`.
+pub spec fn is_counted(log: [Entry], midnight: Int, house: House, day: Int, count: Count) -> Bool {
+  opaque
+  all = house.water.showers
+  count.too_cool
+      == all.count(shower => shower.days.includes(day) and ran_cool(log, midnight, shower))
+    and every shower in all {
+      if shower.days.includes(day) and ran_out(log, midnight, shower, house) {
+        ran_cool(log, midnight, shower)
+      }
+    }
+}
+
+spec fn ran_cool(log: [Entry], midnight: Int, shower: Draw) -> Bool {
+  start = midnight + shower.at.minute
+  any at in start..start + shower.minutes { 0 <= at < log.size and not log[at].minute.is_warm }
+}
+
+// Whether any of a shower's minutes began with no warm water in the tank.
+spec fn ran_out(log: [Entry], midnight: Int, shower: Draw, house: House) -> Bool {
+  start = midnight + shower.at.minute
+  any at in start..start + shower.minutes {
+    0 < at < log.size and not has_warm_water(log[at - 1].tank, house)
+  }
 }
 
 spec fn Entry.joules_used(self) -> Int {

@@ -23,6 +23,15 @@ spec fn Draw.millilitres(self, now: Int) -> Int {
 // Draws that overlap add up.
 pub spec fn wanted(draws: [Draw], now: Int) -> Int { draws.sum(draw => draw.millilitres(now)) }
 
+// Water is drawn in every minute of a use, so no shower can pass as warm by never running.
+pub proof fn is_wanted(draws: [Draw], draw: Draw, day: Int, now: Int) {
+  require draws.has(draw), draw.days.includes(day)
+  require 0 <= now - day * 1440 - draw.at.minute < draw.minutes
+  claim wanted(draws, now) > 0
+
+  prove draw.millilitres(now) > 0
+}
+
 // The millilitres that the household draws in each minute of the week.
 pub type Demand { millilitres: List<Int>, pub readonly draws: ProofOnly<List<Draw>> }
   where millilitres.size == minutes_per_week
@@ -83,7 +92,7 @@ pub fn count(showers: [Draw], day: Int, cool_minutes: Set<Int>) -> Count {
   // Every shower is counted exactly once.
   claim result.comfortable + result.too_cool == showers.count(shower => shower.days.includes(day))
   claim result.too_cool
-    == showers.count(shower => shower.days.includes(day) and runs_cool(shower, day, cool_minutes))
+    == showers.count(shower => shower.days.includes(day) and shower.overlaps(day, cool_minutes))
 
   var counted = Count {}
   for shower in showers {
@@ -98,9 +107,13 @@ pub fn count(showers: [Draw], day: Int, cool_minutes: Set<Int>) -> Count {
   counted
 }
 
+pub spec fn Draw.overlaps(self, day: Int, minutes: Set<Int>) -> Bool {
+  start = day * 1440 + @at.minute
+  any now: Int { start <= now < start + @minutes and minutes.has(now) }
+}
+
 fn runs_cool(shower: Draw, day: Int, cool_minutes: Set<Int>) -> Bool {
-  claim result
-    == any now in shower.at.on(day)..shower.at.on(day) + shower.minutes { cool_minutes.has(now) }
+  claim result == shower.overlaps(day, cool_minutes)
 
   start = shower.at.on(day)
   for now in start..start + shower.minutes {

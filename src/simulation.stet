@@ -42,6 +42,11 @@ pub fn run(house: House, control: Control, readings: Readings, watch: fn(Minute,
       == house.water.showers.count(shower => shower.days.includes(readings.first_day + index))
   }
 
+  // And it's counted on the right side.
+  claim every index, day in result.days {
+    history.is_counted(result.log, midnight(index), house, readings.first_day + index, day.showers)
+  }
+
   // Every day has had a full hold within the last `every_days`, or else is reported as overdue.
   claim result.log.size == (warm_up_days + result.days.size + 1) * 1440
   claim every index, day in result.days {
@@ -93,8 +98,14 @@ pub fn run(house: House, control: Control, readings: Readings, watch: fn(Minute,
   // A shower may run past the last midnight, so it takes another day to judge them all.
   _ = state.run_day(house, control, readings, readings.end_day(), watch)
   for index in 0..days.size {
-    days[index].showers =
-      showers.count(house.water.showers, readings.first_day + index, state.cool_minutes)
+    invariant every at in 0..index {
+      history.is_counted(state.log, midnight(at), house, readings.first_day + at, days[at].showers)
+    }
+
+    day = readings.first_day + index
+    count = showers.count(house.water.showers, day, state.cool_minutes)
+    proof history.counts_showers(state.log, state.cool_minutes, house, readings, day, count)
+    days[index].showers = count
   }
 
   Run { days, log: state.log }
@@ -124,6 +135,9 @@ spec fn State.has_reached(self, house: House, readings: Readings, now: Int) -> B
   @heater.design == house.heater
     and @log.size == now - start * 1440
     and history.is_log_of(@log, house, readings)
+    and @demand.draws == house.water.showers + house.water.other_uses
+    and (@log.last() is not some(last) or last.tank == @heater.tank)
+    and history.lists_cool(@cool_minutes, @log, start)
     and history.tracks(@heater.progress, @log, house.heater, start)
 }
 

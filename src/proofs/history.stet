@@ -84,9 +84,77 @@ pub proof fn adds_next(log: [Entry], from: Int, entry: Entry, before: Day, after
 pub proof fn logs_next(log: [Entry], entry: Entry, house: House, readings: Readings) {
   require is_log_of(log, house, readings), entry.diverts_only_surplus()
   require entry.minute.now == (readings.first_day - warm_up_days) * 1440 + log.size
-  require entry.has_own_inputs(readings, house.tariff)
+  require entry.has_own_inputs(house, readings)
+  require if log.last() is some(last) { entry.is_judged_by(last.tank, house) }
   claim is_log_of(log + [entry], house, readings)
 
   unfold is_log_of(log, house, readings)
   unfold is_log_of(log + [entry], house, readings)
+}
+
+// Whether the set has just the minutes that ran cool, in a log that began on the day `start`.
+pub spec fn lists_cool(cool: Set<Int>, log: [Entry], start: Int) -> Bool {
+  every now: Int {
+    at = now - start * 1440
+    cool.has(now) == (0 <= at < log.size and not log[at].minute.is_warm)
+  }
+}
+
+proof fn judges_shower(
+  log: [Entry],
+  cool: Set<Int>,
+  house: House,
+  readings: Readings,
+  day: Int,
+  shower: Draw,
+) {
+  spec start = readings.first_day - warm_up_days
+  spec midnight = (day - start) * 1440
+  spec first = day * 1440 + shower.at.minute
+
+  require is_log_of(log, house, readings), lists_cool(cool, log, start)
+  require house.water.showers.has(shower)
+
+  claim ran_cool(log, midnight, shower) == shower.overlaps(day, cool)
+  claim if shower.days.includes(day) and ran_out(log, midnight, shower, house) {
+    ran_cool(log, midnight, shower)
+  }
+
+  unfold is_log_of(log, house, readings)
+  prove every entry in log { cool.has(entry.minute.now) == not entry.minute.is_warm }
+  prove every entry in log {
+    if shower.days.includes(day) and first <= entry.minute.now < first + shower.minutes {
+      entry.minute.millilitres > 0
+    }
+  } by {
+    showers.is_wanted(house.water.showers + house.water.other_uses, shower, day, entry.minute.now)
+  }
+}
+
+pub proof fn counts_showers(
+  log: [Entry],
+  cool: Set<Int>,
+  house: House,
+  readings: Readings,
+  day: Int,
+  count: Count,
+) {
+  spec start = readings.first_day - warm_up_days
+  spec midnight = (day - start) * 1440
+
+  require is_log_of(log, house, readings), lists_cool(cool, log, start)
+  require count.too_cool
+    == house.water.showers.count(shower => shower.days.includes(day) and shower.overlaps(day, cool))
+
+  claim is_counted(log, midnight, house, day, count)
+
+  prove every shower in house.water.showers {
+    is_cool = ran_cool(log, midnight, shower)
+    is_cool == shower.overlaps(day, cool)
+      and (is_cool or not shower.days.includes(day) or not ran_out(log, midnight, shower, house))
+  } by {
+    judges_shower(log, cool, house, readings, day, shower)
+  }
+
+  unfold is_counted(log, midnight, house, day, count)
 }
