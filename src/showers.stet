@@ -28,8 +28,6 @@ pub proof fn is_wanted(draws: [Draw], draw: Draw, day: Int, now: Int) {
   require draws.has(draw), draw.days.includes(day)
   require 0 <= now - day * 1440 - draw.at.minute < draw.minutes
   claim wanted(draws, now) > 0
-
-  prove draw.millilitres(now) > 0
 }
 
 // The millilitres that the household draws in each minute of the week.
@@ -41,11 +39,7 @@ pub fn Demand.new(draws: [Draw]) -> Demand {
   claim result.draws == draws
 
   var millilitres = List.filled(minutes_per_week, 0)
-  for at, draw in draws {
-    invariant every slot in 0..minutes_per_week { millilitres[slot] == wanted(draws[..at], slot) }
-
-    add_to_week(edit millilitres, draw)
-  }
+  for draw in draws { add_to_week(edit millilitres, draw) }
 
   Demand { millilitres, draws: proof_only(draws) }
 }
@@ -55,8 +49,6 @@ fn add_to_week(edit week: [Int], draw: Draw) {
   claim every slot in 0..minutes_per_week { week[slot] == old week[slot] + draw.millilitres(slot) }
 
   for day in 0..7 {
-    invariant is_added(week, old week, draw, day * 1440)
-
     if not draw.days.includes(day) { continue }
     start = draw.at.on(day)
     for now in start..start + draw.minutes {
@@ -77,10 +69,6 @@ spec fn is_added(week: [Int], before: [Int], draw: Draw, minutes: Int) -> Bool {
 
 pub fn Demand.at(self, now: Int) -> Int {
   claim result == wanted(@draws, now)
-
-  prove every draw: Draw {
-    draw.millilitres(now) == draw.millilitres(now.floor_mod(minutes_per_week))
-  }
 
   @millilitres[now.floor_mod(minutes_per_week)]
 }

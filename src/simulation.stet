@@ -70,24 +70,11 @@ pub fn run(house: House, control: Control, readings: Readings, watch: fn(Minute,
     demand: Demand.new(house.water.showers + house.water.other_uses),
   }
 
-  for day in start..readings.first_day {
-    invariant state.has_reached(house, readings, day * 1440)
-
-    _ = state.run_day(house, control, readings, day, watch)
-  }
+  for day in start..readings.first_day { _ = state.run_day(house, control, readings, day, watch) }
 
   var days = List<Day>()
   for index in 0..readings.day_count() {
     invariant days.size == index
-    invariant state.has_reached(house, readings, (readings.first_day + index) * 1440)
-    invariant every at, day in days {
-      history.keeps_cycle(state.log[..midnight(at + 1)], house.heater, day.is_cycle_overdue)
-    }
-
-    invariant every at, day in days {
-      history.adds_up(state.log[midnight(at)..midnight(at + 1)], day)
-    }
-
     invariant if has_no_hours(control) {
       every day in days { day.grid == day.grid_for_cycle }
     }

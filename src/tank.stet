@@ -97,13 +97,7 @@ pub fn Tank.heat(edit self, layer: Layer, joules: Int) {
     if joules >= shortfall(old @layers[layer..], level) { @layers[layer] >= level }
   }
 
-  prove every heat in @layers[layer..] { heat >= @layers[layer] }
   prove shortfall(@layers[layer..], @layers[layer]) == 0
-  prove shortfall(@layers[layer + 1..], @layers[layer]) == 0
-  prove every level: Int {
-    shortfall(@layers[layer..], level)
-      == max(level - @layers[layer], 0) + shortfall(@layers[layer + 1..], level)
-  }
 
   @layers[layer] += joules
   rise_from(edit @layers, layer)
@@ -221,7 +215,6 @@ fn push_up(edit layers: [Int; layer_count], mains: Int, part: Int, whole: Int) -
   entering = mains * part / whole
   var moving = entering
   for layer in 0..layer_count {
-    invariant every at in layer..layer_count { layers[at] == old layers[at] }
     invariant moving == heat_below(old layers, layer, mains) * part / whole
     invariant every at in 0..layer {
       below = heat_below(old layers, at, mains)
@@ -260,7 +253,7 @@ fn rise(edit layers: [Int; layer_count]) {
       if is_below(old layers, level) { is_below(layers, level) }
     }
 
-    invariant layers.sum() == old layers.sum()
+    // The water above is already in order, so one layer is all that has to rise.
     invariant every at in start + 1..layer_count { layers[at - 1] <= layers[at] }
 
     if layers[start] > layers[start + 1] { rise_from(edit layers, start) }

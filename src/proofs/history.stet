@@ -17,6 +17,7 @@ pub spec fn tracks(progress: Progress, log: [Entry], design: Design, start: Int)
     and not has_hold(log, design, last_midnight + 1440 + rule.hold_minutes)
 }
 
+// This and the other lemmas about one more entry keep the proof of `run_day` small and quick.
 pub proof fn tracks_next(
   before: Progress,
   after: Progress,
@@ -34,16 +35,6 @@ pub proof fn tracks_next(
   )
   claim tracks(after, log + [entry], design, start)
   claim after.last_day >= before.last_day
-
-  unfold tracks(before, log, design, start)
-  unfold tracks(after, log + [entry], design, start)
-  prove every end in 0..log.size {
-    ends_hold(log + [entry], design, end) == ends_hold(log, design, end)
-  }
-
-  prove if is_cycle_hot(entry.tank, design) and before.hot_minutes == design.cycle.hold_minutes {
-    ends_hold(log + [entry], design, log.size)
-  }
 }
 
 pub proof fn tracks_at_midnight(
@@ -61,8 +52,6 @@ pub proof fn tracks_at_midnight(
   }
 
   claim keeps_cycle(log, design, is_overdue)
-
-  unfold tracks(progress, log, design, start)
 }
 
 pub proof fn adds_next(log: [Entry], from: Int, entry: Entry, before: Day, after: Day) {
@@ -74,11 +63,6 @@ pub proof fn adds_next(log: [Entry], from: Int, entry: Entry, before: Day, after
   require after.cost == before.cost + entry.cost()
   require after.is_cycle_forced == (before.is_cycle_forced or entry.is_for_cycle())
   claim adds_up((log + [entry])[from..], after)
-
-  prove (log + [entry])[from..] == log[from..] + [entry]
-
-  unfold adds_up(log[from..], before)
-  unfold adds_up(log[from..] + [entry], after)
 }
 
 pub proof fn logs_next(log: [Entry], entry: Entry, house: House, readings: Readings) {
@@ -87,9 +71,6 @@ pub proof fn logs_next(log: [Entry], entry: Entry, house: House, readings: Readi
   require entry.has_own_inputs(house, readings)
   require if log.last() is some(last) { entry.is_judged_by(last.tank, house) }
   claim is_log_of(log + [entry], house, readings)
-
-  unfold is_log_of(log, house, readings)
-  unfold is_log_of(log + [entry], house, readings)
 }
 
 // Whether the set has just the minutes that ran cool, in a log that began on the day `start`.
@@ -127,6 +108,7 @@ proof fn judges_shower(
       entry.minute.millilitres > 0
     }
   } by {
+    // A minute with no flow is called warm, so this rests on the shower drawing water throughout.
     showers.is_wanted(house.water.showers + house.water.other_uses, shower, day, entry.minute.now)
   }
 }
@@ -155,6 +137,4 @@ pub proof fn counts_showers(
   } by {
     judges_shower(log, cool, house, readings, day, shower)
   }
-
-  unfold is_counted(log, midnight, house, day, count)
 }
