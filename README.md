@@ -15,7 +15,7 @@ This prints:
     Hot water from 2026-01-01 to 2026-12-31 (365 days)
 
                           Off-peak  Day timer  Diverter  Diverter+boost
-    Cost                   $701.36    $529.18   $140.82         $227.76
+    Cost                   $701.36    $529.18   $140.81         $227.76
     Comfortable showers      1,356      1,356     1,238           1,356
     Too cool showers             0          0       118               0
     Solar used (kWh)           0.0    1,774.1   3,031.7         2,925.0
@@ -24,15 +24,15 @@ This prints:
     Days using the grid        365        354         9             161
     Days forcing a cycle         0          0         9               4
     Heat to taps (kWh)     2,795.4    2,795.4   2,675.5         2,795.4
-    Heat lost (kWh)          544.4      456.8     416.7           450.7
+    Heat lost (kWh)          544.4      456.8     416.6           450.7
 
     Upgrade         Instead of  Extra price  Saves a year  Cool showers a year  Pays back in
     Day timer       Off-peak        $250.00       $172.18                 same     1 yr 6 mo
-    Diverter        Off-peak      $1,200.00       $560.54             118 more     2 yr 2 mo
-    Diverter        Day timer       $950.00       $388.36             118 more     2 yr 6 mo
+    Diverter        Off-peak      $1,200.00       $560.55             118 more     2 yr 2 mo
+    Diverter        Day timer       $950.00       $388.37             118 more     2 yr 6 mo
     Diverter+boost  Off-peak      $1,300.00       $473.60                 same     2 yr 9 mo
     Diverter+boost  Day timer     $1,050.00       $301.42                 same     3 yr 6 mo
-    Diverter+boost  Diverter        $100.00       -$86.94            118 fewer         never
+    Diverter+boost  Diverter        $100.00       -$86.95            118 fewer         never
 
 To see each month's cost and cool showers, or every layer's temperature through one day:
 

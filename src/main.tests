@@ -86,8 +86,8 @@ test "--months splits the days at the end of a month" with scenarios {
     write_file("power.csv", readings_csv([4500, 900, 900]))
     expect run_command("house.json power.csv --months").stdout.contains("""
       Month    Off-peak  Day timer        Diverter  Diverter+boost
-      2026-06     $5.00      $3.59  (3 cool) $0.78           $3.45
-      2026-07     $2.41      $3.17  (4 cool) $0.10           $3.03
+      2026-06     $4.99      $3.59  (3 cool) $0.78           $3.45
+      2026-07     $2.42      $3.17  (4 cool) $0.10           $3.03
 
       A payback
       """)

@@ -1,7 +1,7 @@
 import ./cycle
 import ./heater { Design }
 import ./house { Water }
-import ./samples { days_of, example_house }
+import ./samples { days_of, example_house, house_json }
 import ./schedule { ClockTime }
 import ./showers { Draw }
 
@@ -12,10 +12,19 @@ fn quietly(house: House, control: Control, readings: Readings) -> List<Day> {
 }
 
 test "on sunny days a diverter needs no grid, and costs only the feed-in" {
-  for day in quietly(example_house(), diverter, days_of([4500, 4500])) {
+  for index, day in quietly(example_house(), diverter, days_of([4500, 4500])) {
     expect day.grid == 0 and day.showers == Count { comfortable: 4 }
     expect day.cost == day.solar * 4 * 10_000
-    expect not day.is_cycle_forced and not day.is_cycle_overdue
+
+    // From 62 degrees, the element's layer cools just before a hold is up, so a due day tops it up.
+    expect day.is_cycle_forced == (index == 0) and not day.is_cycle_overdue
+  }
+}
+
+test "no cycle is forced while the sun holds the water hot by itself" {
+  hotter = house.parse(house_json.replace(`"degrees": 62`, `"degrees": 65`))
+  for day in quietly(hotter, diverter, days_of(List.filled(8, 4500))) {
+    expect day.grid == 0 and not day.is_cycle_forced and not day.is_cycle_overdue
   }
 }
 

@@ -113,8 +113,10 @@ pub fn Tank.stand(edit self, air: Celsius) -> Int {
   claim @layers.is_sorted()
 
   conduction_rate = @shape.conduction_rate()
+  var lower_heat = @layers[0]  // As the minute began, so that the loop's direction has no say.
   for upper in 1..layer_count {
-    conducted = (@layers[upper] - @layers[upper - 1]) * conduction_rate / billion
+    conducted = (@layers[upper] - lower_heat) * conduction_rate / billion
+    lower_heat = @layers[upper]
     @layers[upper] -= conducted
     @layers[upper - 1] += conducted
   }

@@ -152,7 +152,7 @@ type DrawnLitres = Int where 1 <= it <= 15
 type Kilojoules = Int where 1 <= it <= 300
 type Step = heat(Layer, Kilojoules) | draw(DrawnLitres) | stand
 
-test "a tank agrees with a plain model" (steps: List<Step>) {
+fn compare_with_model(steps: [Step]) {
   var tank = Tank.new(shape, 45), model = Model { shape, degrees: List.filled(20, 45.0) }
   for step in steps {
     match step {
@@ -174,6 +174,62 @@ test "a tank agrees with a plain model" (steps: List<Step>) {
     for layer in 0..layer_count {
       expect is_near(tank.degrees(layer), model.degrees[layer], 0.02)
     }
+  }
+}
+
+test "a tank agrees with a plain model" (steps: List<Step>) { compare_with_model(steps) }
+
+// A long search found this input, when conduction used layers that it had already changed.
+test "a very hot top that stands for hours agrees with the plain model" {
+  layers_kilojoules_and_minutes: List<(Layer, Kilojoules, Int)> = [
+    (18, 87, 0),
+    (18, 74, 0),
+    (18, 249, 0),
+    (18, 249, 0),
+    (18, 249, 0),
+    (19, 286, 1),
+    (19, 299, 0),
+    (19, 299, 5),
+    (18, 244, 1),
+    (19, 91, 1),
+    (19, 221, 2),
+    (19, 298, 0),
+    (19, 91, 0),
+    (19, 91, 2),
+    (18, 249, 2),
+    (19, 91, 3),
+    (18, 249, 2),
+    (19, 270, 3),
+    (19, 86, 1),
+    (19, 281, 1),
+    (18, 249, 0),
+    (19, 59, 8),
+    (19, 86, 1),
+    (18, 300, 3),
+    (18, 248, 1),
+    (18, 285, 0),
+    (18, 249, 9),
+    (19, 90, 0),
+    (18, 249, 3),
+    (18, 249, 1),
+    (19, 299, 6),
+    (18, 249, 75),
+  ]
+  var steps = List<Step>()
+  for (layer, kilojoules, minutes) in layers_kilojoules_and_minutes {
+    steps.push(:heat(layer, kilojoules))
+    steps.grow_by(minutes, :stand)
+  }
+
+  compare_with_model(steps)
+}
+
+test "heat spreads alike on both sides of a boundary" {
+  var tank = Tank.new(Shape { ..shape, height_mm: each(300, 1500), loss_kwh_per_day: 0 }, 20)
+  tank.heat(10, tank.room(10, 60))
+  for _ in 0..60 { _ = tank.stand(20) }
+  for layer in 0..10 {
+    expect tank.layers[layer] + tank.layers[19 - layer] == 15 * 4180 * 80
   }
 }
 
