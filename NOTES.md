@@ -9,7 +9,7 @@
 ## Rules that must always hold
 1. The diverter never sends the tank more power than the solar surplus.
 2. Only one element runs at a time.
-3. A high-temperature cycle that's due is never skipped or put off, whatever power costs.
+3. A high-temperature cycle that's due is never skipped or put off, whatever power costs. Each day has had a full hold within the last `every_days`, or is reported overdue.
 4. Every shower is counted exactly once, as comfortable or as too cool.
 5. No heat comes from nowhere: the electricity used equals the heat delivered, lost and stored.
 6. An option's cost is exactly what it adds to the power bill, including the feed-in credit that it gives up.
@@ -20,10 +20,13 @@
 - A controlled load feeds only the bottom element, only in `bottom_hours`, and can't use solar power. Outside those hours, a cycle or a diverter runs on the house's supply.
 - A forced cycle bypasses the thermostat, and aims a degree above the cycle's temperature. A hold that's broken starts again.
 - Cycles are spaced in calendar days, from the day on which the last hold ended.
+- A hold is judged by the water at the end of each minute, and the next one is counted from the minute after it ends. So a 24-hour hold that's required daily is overdue once in 1,441 days, even if the water never cools.
+- A day counts as forcing a cycle even if solar power covered all of it.
 - Each option first runs uncounted for 7 days, on the last days of the readings, from a cold tank with a cycle due on the first of them.
 - A shower belongs to the day on which it starts. Uses that overlap share the water, and `other_uses` are blended to the shower's temperature but aren't counted as showers.
 - Where tariff periods overlap, the last one that gives a price wins. Solar power above the export limit is free.
 - Costs leave out fixed daily charges. A payback ignores interest and changes in prices.
 - Each option's payback is set against every option that's cheaper to install. In a tie, the later in the file is the upgrade.
+- An upgrade with an overdue day gets no payback. One that's set against an overdue option still does.
 - A payback needs readings that cover at least a week and at least one cycle's `every_days`. Savings are scaled to 365 days, with a note if the seasons aren't covered evenly or the readings are more than 5 minutes apart.
 - The house file is refused if it has an unknown field, a thermostat below its element, `top_hours` with no top element, or a controlled load with no `bottom_hours`.

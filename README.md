@@ -73,24 +73,41 @@ is an option with hours, a diverter has `diverts_solar`, and a diverter with gri
 
 ## What's proved, and what's only tested
 
-- **The diverter never sends more than the solar surplus,** and power is only bought in an element's
-  hours or for a cycle that's due. That's proved of each minute. Finding the minute's reading, and
-  whether it falls in a span of hours, is only tested.
-- **At most one element heats in each minute's step.** That's proved.
-- **While a cycle is due, the water is hot enough or the bottom element runs at full power,** whatever
-  the prices, and only a full, unbroken hold puts the next one back. That's proved of each minute.
-  The first cycle's day, the run of minutes from day to day and the overdue warning are only tested.
-- **Every shower is counted exactly once,** as comfortable or too cool. That's proved of each day and
-  of the totals. Finding the minutes in which the water ran cool is only tested.
-- **No heat comes from nowhere.** It's proved that each day's electricity equals the heat delivered,
-  lost and stored, to the joule, and that no layer is left warmer than the one above it.
-- **An element's cost is what it adds to the bill,** including the feed-in credit that it gives up.
-  That's proved of each second at given prices. Choosing the prices and adding up a day are only
-  tested.
-- **A payback is the first month in which the savings cover the extra price,** and an option with an
-  overdue cycle gets none. That's proved of a given saving and count of overdue days. Working those
-  out is only tested.
+These are proved for any house, option and readings, of every run that finishes.
+[src/history.stet](src/history.stet) says exactly what the rules mean for a whole run.
 
-How the layers' temperatures change is only tested, against a plain model and sums done by hand, and
-hasn't been compared with a real tank. Reading the files and printing the report are only tested too.
-Every number's range is checked as it's read.
+- **The diverter never sends more than the solar surplus** in that minute's reading.
+- **Power is only bought in an element's hours or for a cycle that's due,** whether it comes through
+  the house's meter or a controlled load. A controlled load only feeds the bottom element in its hours.
+- **At most one element heats in each minute.** The heat goes in at the height of the element that's
+  reported, within its rating, and none of it goes in lower.
+- **The cycle is never skipped.** By each day's end, a full, unbroken hold has ended within the last
+  `every_days`, or the day is reported overdue. A day is only overdue if no hold lay wholly within
+  those days, and if every minute from `start` to midnight left the water hot enough or ran the bottom
+  element at full power for all 60 seconds. The water is judged at the end of each minute.
+- **Every shower is counted exactly once,** and is too cool just when one of its minutes ran cool. A
+  minute runs cool just when some water leaves the tank below `too_cool_below`. A shower draws water in
+  all of its minutes, so one that finds no warm water in any of them is never called comfortable.
+- **Backup heating and cost add up.** Each day's solar and grid power, the part bought for forced
+  cycles and the cost are the sums of its own minutes, at each minute's reading and prices. The cost is
+  what the element adds to the bill, including the feed-in credit that it gives up. The totals, and
+  the counts of days using the grid, forcing a cycle and overdue, are those of the days.
+- **No heat comes from nowhere.** Each day's electricity equals the heat delivered, lost and stored, to
+  the joule, and no layer is left warmer than the one above it.
+- **An upgrade with even one overdue day is shown no payback.** Otherwise a payback is the first month
+  in which a given yearly saving covers the extra price. Working out that saving is only tested.
+
+These are only tested:
+
+- How much heat a draw takes, how heat spreads and leaks, and when a thermostat switches. They're
+  tested against a plain model and sums done by hand, and haven't been compared with a real tank.
+- Whether a timer or the diverter goes first, and on which element.
+- The calendar: a date's weekday, its month's mains and air, the number of days in the readings, and
+  which of them stand in for the warm-up.
+- Reading the files and printing the report.
+- That a run finishes. Every number's range is checked as it's read, and sums are checked for overflow
+  as the program runs.
+
+[src/audit.tests](src/audit.tests) also keeps its own books of every minute of a run, with its own
+readings, calendar, prices and taps, and checks each day against them. It runs generated houses for
+up to ten days across the end of a month or a year, at every interval, and the example for 75 days.

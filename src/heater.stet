@@ -132,6 +132,7 @@ pub fn Heater.run(edit self, control: Control, now: Int, reading: Reading) -> Bu
     old @progress.hot_minutes >= @design.cycle.hold_minutes and @progress.last_day * 1440 <= now
   }
 
+  // And every hot minute does count.
   claim @progress.follows(old @progress, @design.cycle, now, is_cycle_hot(@tank, @design))
 
   @read_thermostats()
