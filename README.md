@@ -87,7 +87,7 @@ These are proved for any house, option and readings, of every run that finishes.
   element at full power for all 60 seconds. The water is judged at the end of each minute.
 - **Every shower is counted exactly once,** and is too cool just when one of its minutes ran cool. A
   minute runs cool just when some water leaves the tank below `too_cool_below`. A shower draws water in
-  all of its minutes, so one that finds no warm water in any of them is never called comfortable.
+  all of its minutes, so one whose warm water runs out is never called comfortable.
 - **Backup heating and cost add up.** Each day's solar and grid power, the part bought for forced
   cycles and the cost are the sums of its own minutes, at each minute's reading and prices. The cost is
   what the element adds to the bill, including the feed-in credit that it gives up. The totals, and
