@@ -27,6 +27,12 @@ test "a saving that comes with overdue cycles gets no payback" {
   expect row(diverter, week("Timer", 250, 150))[5] == "cycle overdue"
 }
 
+test "an upgrade isn't judged against an option whose cost comes with overdue cycles" {
+  // Missed cycles make that option look cheap, and one that never finishes makes it look dear.
+  timer = week("Timer", 250, each(10, 900), Day { is_cycle_overdue: true })
+  expect row(week("Diverter", 1200, 50), timer)[5] == "cycle overdue"
+}
+
 test "options are paired by price, whatever their order in the file" {
   outcomes = [week("C", 100, 10), week("A", 0, 100), week("B", 0, 50)]
   expect section(outcomes, days_of(List.filled(7, 0)), example_house().heater.cycle) == """
