@@ -57,9 +57,10 @@ pub fn section(outcomes: [Outcome], readings: Readings, rule: cycle.Rule) -> Tex
 }
 
 fn row(upgrade: Outcome, plain: Outcome) -> List<Text> {
-  // Even one overdue day keeps a payback from being shown, whatever the upgrade saves.
-  claim result.size == 6 and result[0] == upgrade.control.name
+  // Even one overdue day on either side keeps a payback from being shown, whatever is saved.
+  claim result.size == 6 and result[0] == upgrade.control.name and result[1] == plain.control.name
   claim if upgrade.days.any(day => day.is_cycle_overdue) { result[5] == "cycle overdue" }
+  claim if plain.days.any(day => day.is_cycle_overdue) { result[5] == "cycle overdue" }
 
   with_upgrade = totals.add_up(upgrade.days)
   without = totals.add_up(plain.days)
