@@ -27,6 +27,5 @@
 - Where tariff periods overlap, the last one that gives a price wins. Solar power above the export limit is free.
 - Costs leave out fixed daily charges. A payback ignores interest and changes in prices.
 - Each option's payback is set against every option that's cheaper to install. In a tie, the later in the file is the upgrade.
-- An upgrade with an overdue day gets no payback. One that's set against an overdue option still does.
 - A payback needs readings that cover at least a week and at least one cycle's `every_days`. Savings are scaled to 365 days, with a note if the seasons aren't covered evenly or the readings are more than 5 minutes apart.
 - The house file is refused if it has an unknown field, a thermostat below its element, `top_hours` with no top element, or a controlled load with no `bottom_hours`.

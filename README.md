@@ -94,8 +94,9 @@ These are proved for any house, option and readings, of every run that finishes.
   the counts of days using the grid, forcing a cycle and overdue, are those of the days.
 - **No heat comes from nowhere.** Each day's electricity equals the heat delivered, lost and stored, to
   the joule, and no layer is left warmer than the one above it.
-- **An upgrade with even one overdue day is shown no payback.** Otherwise a payback is the first month
-  in which a given yearly saving covers the extra price. Working out that saving is only tested.
+- **No payback is shown if either option of a pair has even one overdue day.** Otherwise a payback is
+  the first month in which a given yearly saving covers a given extra price. Working out those two, and
+  putting the months into words, are only tested.
 
 These are only tested:
 

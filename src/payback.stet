@@ -3,19 +3,19 @@ import unicode
 import ./cycle
 import ./readings { Readings }
 import ./report { dollars }
-import ./totals { Outcome, Totals }
+import ./totals { Outcome }
 
 type Verdict = months(Int) | does_not_pay | cycle_overdue
 
 // Says how long the upgrade's savings take to cover its extra price, in whole months.
-fn verdict(extra_cents: Size, yearly_saving_cents: Int, upgrade: Totals) -> Verdict {
+fn verdict(extra_cents: Size, yearly_saving_cents: Int, is_overdue: Bool) -> Verdict {
   // Nobody is sold a saving that comes from missed cycles, or told of a payback that's too soon.
-  claim (result is :months(_)) == (upgrade.overdue_days == 0 and yearly_saving_cents > 0)
+  claim (result is :months(_)) == (not is_overdue and yearly_saving_cents > 0)
   claim if result is :months(months) {
     (months - 1) * yearly_saving_cents < 12 * extra_cents <= months * yearly_saving_cents
   }
 
-  if upgrade.overdue_days != 0 { return :cycle_overdue }
+  if is_overdue { return :cycle_overdue }
   if yearly_saving_cents <= 0 { return :does_not_pay }
   :months((12 * extra_cents).ceil_div(yearly_saving_cents))
 }
@@ -67,13 +67,14 @@ fn row(upgrade: Outcome, plain: Outcome) -> List<Text> {
   extra_cents = upgrade.control.install_dollars.units - plain.control.install_dollars.units
   saving = per_year(without.cents - with_upgrade.cents, upgrade.days.size)
   more_cool = per_year(with_upgrade.too_cool - without.too_cool, upgrade.days.size)
+  is_overdue = with_upgrade.overdue_days > 0 or without.overdue_days > 0
   [
     upgrade.control.name,
     plain.control.name,
     dollars(extra_cents),
     dollars(saving),
     change_in_words(more_cool),
-    verdict(extra_cents, saving, with_upgrade).words(),
+    verdict(extra_cents, saving, is_overdue).words(),
   ]
 }
 
