@@ -29,3 +29,12 @@ test "a hold that's broken starts again" {
   progress.stay_hot(start + 65, 1)
   expect not progress.is_due(rule, start + 66)
 }
+
+test "water that never cools is never overdue, even for a 24-hour hold that's required daily" {
+  daily = Rule { ..rule, hold_minutes: 1440, every_days: 1 }
+  var progress = Progress.new(daily, 0)
+  for now in 1439..5 * 1440 {
+    progress.record(daily, now, true)
+    if now > 1440 and now % 1440 == 1439 { expect not progress.is_overdue(daily, now / 1440) }
+  }
+}
