@@ -116,7 +116,8 @@ pub spec fn keeps_cycle(log: [Entry], design: Design, is_overdue: Bool) -> Bool 
   if not is_overdue { return has_hold(log, design, since) }
 
   // No hold lay within those days, though the element did all that it could from the start time.
-  not has_hold(log, design, since + rule.hold_minutes)
+  // A hold that begins at their first midnight begins with the entry before them.
+  not has_hold(log, design, since - 1 + rule.hold_minutes)
     and is_forced(log, design, log.size - 1440 + rule.start.minute)
 }
 
