@@ -20,7 +20,7 @@
 - A controlled load feeds only the bottom element, only in `bottom_hours`, and can't use solar power. Outside those hours, a cycle or a diverter runs on the house's supply.
 - A forced cycle bypasses the thermostat, and aims a degree above the cycle's temperature. A hold that's broken starts again.
 - Cycles are spaced in calendar days, from the day on which the last hold ended.
-- A hold is judged by the water at the end of each minute, and the next one is counted from the minute after it ends. So a 24-hour hold that's required daily is overdue once in 1,441 days, even if the water never cools.
+- A hold is judged by the water at the end of each minute, and the next one starts as it ends.
 - A day counts as forcing a cycle even if solar power covered all of it.
 - Each option first runs uncounted for 7 days, on the last days of the readings, from a cold tank with a cycle due on the first of them.
 - A shower belongs to the day on which it starts. Uses that overlap share the water, and `other_uses` are blended to the shower's temperature but aren't counted as showers.

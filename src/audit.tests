@@ -163,7 +163,7 @@ fn Audit.see_cycle(edit self, done: Burn?, tank: Tank) {
   if @hot_run > rule.hold_minutes {
     @last_cycle_day = @day()
     @hold_days.add(@day())
-    @hot_run = 0
+    @hot_run = 1
   }
 }
 

@@ -37,7 +37,7 @@ pub fn Progress.is_overdue(self, rule: Rule, day: Int) -> Bool {
 pub spec fn Progress.follows(self, before: Progress, rule: Rule, now: Int, is_hot: Bool) -> Bool {
   hot_minutes = if is_hot { before.hot_minutes + 1 } else { 0 }
   if hot_minutes > rule.hold_minutes {
-    @hot_minutes == 0 and 0 <= now - @last_day * 1440 < 1440
+    @hot_minutes == 1 and 0 <= now - @last_day * 1440 < 1440
   } else {
     @hot_minutes == hot_minutes and @last_day == before.last_day
   }
@@ -48,7 +48,7 @@ pub fn Progress.record(edit self, rule: Rule, now: Int, is_hot: Bool) {
   // Only an unbroken hold counts as a cycle. The first hot minute only starts the hold.
   claim if @last_day != old @last_day { is_hot and old @hot_minutes >= rule.hold_minutes }
   claim @last_day == old @last_day or @last_day * 1440 <= now
-  claim @hot_minutes == 0 or is_hot and @hot_minutes == old @hot_minutes + 1
+  claim @hot_minutes == 0 or is_hot and (@hot_minutes == 1 or @hot_minutes == old @hot_minutes + 1)
   claim @follows(old self, rule, now, is_hot)
 
   if not is_hot {
@@ -57,6 +57,6 @@ pub fn Progress.record(edit self, rule: Rule, now: Int, is_hot: Bool) {
     @hot_minutes += 1
   } else {
     @last_day = schedule.day_of(now)
-    @hot_minutes = 0
+    @hot_minutes = 1  // The next hold starts as this one ends.
   }
 }

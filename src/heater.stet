@@ -127,7 +127,7 @@ pub fn Heater.run(edit self, control: Control, now: Int, reading: Reading) -> Bu
   }
 
   // The next cycle is only put back by a full hold, which is counted a minute at a time.
-  claim @progress.hot_minutes == 0 or @progress.hot_minutes == old @progress.hot_minutes + 1
+  claim @progress.hot_minutes is 0 | 1 or @progress.hot_minutes == old @progress.hot_minutes + 1
   claim if @progress.last_day != old @progress.last_day {
     old @progress.hot_minutes >= @design.cycle.hold_minutes and @progress.last_day * 1440 <= now
   }
