@@ -28,6 +28,13 @@ test "no cycle is forced while the sun holds the water hot by itself" {
   }
 }
 
+test "a top element that tops up in every minute doesn't keep the bottom one off" {
+  tight = house.parse(house_json.replace(`"degrees": 55`, `"degrees": 55, "deadband": 0`))
+  for day in quietly(tight, tight.options[each(2, 3)], days_of(List.filled(7, 2500))) {
+    expect day.showers.too_cool == 0 and day.grid < day.solar / 4
+  }
+}
+
 test "a controlled load uses no solar power, and pays its own price" {
   house = example_house()
   [day] = quietly(house, house.options[0], days_of([4500])) else panic("there's one day")
