@@ -3,7 +3,7 @@
 import time { Date }
 import ./control { Control }
 import ./cycle
-import ./heater { Burn, Design }
+import ./heater { Burn, Design, Element }
 import ./house { House }
 import ./jobs { HouseParts, Recording, RecordingParts }
 import ./readings { Reading, Watts }
@@ -71,6 +71,7 @@ fn Audit.see(edit self, recording: Recording, minute: Minute, tank: Tank) {
   elapsed = (@now - recording.dates[0].day_number() * 1440).floor_mod(recording.minutes.size)
   @see_water(minute, tank, recording.date_for(@day()))
   if minute.burn is some(burn) { @see_burn(burn, recording.minutes[elapsed]) }
+  if (minute.burn?.seconds else 0) < 60 { @see_rest(recording.minutes[elapsed]) }
   @see_cycle(minute.burn, tank)
   @now += 1
 }
@@ -145,6 +146,24 @@ fn Audit.see_water(edit self, minute: Minute, tank: Tank, date: Date) {
   }
 
   expect @layers[19] < 100.0
+}
+
+// The elements only rest if neither has both power to use and cold water at its thermostat.
+fn Audit.see_rest(self, reading: Reading) {
+  design = @house.heater
+  has_sun = @control.diverts_solar and reading.solar > reading.house
+  wired: List<(Element?, List<Hours>)> = [
+    (design.bottom, @control.bottom_hours),
+    (design.top, @control.top_hours),
+  ]
+
+  for (fitted, spans) in wired {
+    element = fitted else continue
+    if not (has_sun or spans.any(hours => is_within(hours, @now))) { continue }
+    thermostat = element.thermostat
+    expect @layers[thermostat.height_mm * 20 / design.tank.height_mm]
+      >= degrees(thermostat.degrees - thermostat.deadband)
+  }
 }
 
 fn Audit.see_cycle(edit self, done: Burn?, tank: Tank) {

@@ -100,6 +100,13 @@ pub fn Heater.run(edit self, control: Control, now: Int, reading: Reading) -> Bu
     }
   }
 
+  // The elements only rest if neither has both power to use and cold water at its thermostat.
+  claim if result is not some(burn) or burn.seconds < 60 {
+    every element: Position {
+      not (has_power(control, element, now, reading) and is_cold(@tank, @design, element))
+    }
+  }
+
   // While a cycle is due, the water is hot enough or the bottom element runs at full power.
   claim if (old @progress).is_due(@design.cycle, now) and not is_cycle_hot(old @tank, @design) {
     result is some(burn)
@@ -161,6 +168,18 @@ spec fn is_timed(control: Control, element: Position, now: Int) -> Bool {
     :bottom => control.bottom_hours.any(hours => hours.includes(minute))
     :top => control.top_hours.any(hours => hours.includes(minute))
   }
+}
+
+spec fn has_power(control: Control, element: Position, now: Int, reading: Reading) -> Bool {
+  is_timed(control, element, now) or control.diverts_solar and reading.solar > reading.house
+}
+
+// Whether an element's thermostat has cooled past its deadband.
+spec fn is_cold(water: Tank, design: Design, element: Position) -> Bool {
+  installed = fitted(design, element) else return false
+  thermostat = installed.thermostat
+  water.layers[thermostat.height_mm * 20 / design.tank.height_mm]
+    < water.shape.heat_at(thermostat.degrees - thermostat.deadband)
 }
 
 // Whether the bottom element ran at its full power for all sixty seconds.
