@@ -15,7 +15,7 @@
 6. An option's cost is exactly what it adds to the power bill, including the feed-in credit that it gives up.
 
 ## Other rules
-- If several things call for heat, a forced cycle goes first, then the top element in its hours, the bottom element in its hours, the diverter on the top element, and last the diverter on the bottom one.
+- If several things call for heat, a forced cycle goes first, then the top element in its hours, the bottom element in its hours, the diverter on the top element, and last the diverter on the bottom one. One that stops partway through a minute leaves the rest of it to the next.
 - An element in its hours runs at full power, and uses any solar surplus before the grid.
 - A controlled load feeds only the bottom element, only in `bottom_hours`, and can't use solar power. Outside those hours, a cycle or a diverter runs on the house's supply.
 - A forced cycle bypasses the thermostat, and aims a degree above the cycle's temperature. A hold that's broken starts again.

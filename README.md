@@ -15,24 +15,24 @@ This prints:
     Hot water from 2026-01-01 to 2026-12-31 (365 days)
 
                           Off-peak  Day timer  Diverter  Diverter+boost
-    Cost                   $701.36    $529.18   $140.81         $227.76
-    Comfortable showers      1,356      1,356     1,238           1,356
-    Too cool showers             0          0       118               0
-    Solar used (kWh)           0.0    1,774.1   3,031.7         2,925.0
-    Grid used (kWh)        3,339.8    1,478.1      60.5           321.0
-      by forced cycles         0.0        0.0      60.5            14.3
+    Cost                   $701.36    $529.18   $140.80         $227.68
+    Comfortable showers      1,356      1,356     1,237           1,356
+    Too cool showers             0          0       119               0
+    Solar used (kWh)           0.0    1,774.1   3,032.5         2,925.4
+    Grid used (kWh)        3,339.8    1,478.1      60.4           320.7
+      by forced cycles         0.0        0.0      60.4            14.3
     Days using the grid        365        354         9             161
     Days forcing a cycle         0          0         9               4
-    Heat to taps (kWh)     2,795.4    2,795.4   2,675.5         2,795.4
-    Heat lost (kWh)          544.4      456.8     416.6           450.7
+    Heat to taps (kWh)     2,795.4    2,795.4   2,676.1         2,795.4
+    Heat lost (kWh)          544.4      456.8     416.9           450.7
 
     Upgrade         Instead of  Extra price  Saves a year  Cool showers a year  Pays back in
     Day timer       Off-peak        $250.00       $172.18                 same     1 yr 6 mo
-    Diverter        Off-peak      $1,200.00       $560.55             118 more     2 yr 2 mo
-    Diverter        Day timer       $950.00       $388.37             118 more     2 yr 6 mo
-    Diverter+boost  Off-peak      $1,300.00       $473.60                 same     2 yr 9 mo
-    Diverter+boost  Day timer     $1,050.00       $301.42                 same     3 yr 6 mo
-    Diverter+boost  Diverter        $100.00       -$86.95            118 fewer         never
+    Diverter        Off-peak      $1,200.00       $560.56             119 more     2 yr 2 mo
+    Diverter        Day timer       $950.00       $388.38             119 more     2 yr 6 mo
+    Diverter+boost  Off-peak      $1,300.00       $473.68                 same     2 yr 9 mo
+    Diverter+boost  Day timer     $1,050.00       $301.50                 same     3 yr 6 mo
+    Diverter+boost  Diverter        $100.00       -$86.88            119 fewer         never
 
 To see each month's cost and cool showers, or every layer's temperature through one day:
 
@@ -79,8 +79,11 @@ These are proved for any house, option and readings, of every run that finishes.
 - **The diverter never sends more than the solar surplus** in that minute's reading.
 - **Power is only bought in an element's hours or for a cycle that's due,** whether it comes through
   the house's meter or a controlled load. A controlled load only feeds the bottom element in its hours.
-- **At most one element heats in each minute.** The heat goes in at the height of the element that's
-  reported, within its rating, and none of it goes in lower.
+- **Only one element heats at a time.** They take turns, which add up to at most 60 seconds in each
+  minute. The heat goes in at the height of the element that's reported, within its rating, and none of
+  it goes in lower.
+- **No element is left idle while it's needed.** The elements only rest for part of a minute if neither
+  has both power, from its hours or a diverter's surplus, and a thermostat that's below its deadband.
 - **The cycle is never skipped.** By each day's end, a full, unbroken hold has ended within the last
   `every_days`, or the day is reported overdue. A day is only overdue if no hold lay wholly within
   those days, and if every minute from `start` to midnight left the water hot enough or ran the bottom

@@ -70,9 +70,11 @@ fn Audit.see(edit self, recording: Recording, minute: Minute, tank: Tank) {
 
   elapsed = (@now - recording.dates[0].day_number() * 1440).floor_mod(recording.minutes.size)
   @see_water(minute, tank, recording.date_for(@day()))
-  if minute.burn is some(burn) { @see_burn(burn, recording.minutes[elapsed]) }
-  if (minute.burn?.seconds else 0) < 60 { @see_rest(recording.minutes[elapsed]) }
-  @see_cycle(minute.burn, tank)
+  for burn in minute.burns { @see_burn(burn, recording.minutes[elapsed]) }
+  seconds = minute.burns.sum(burn => burn.seconds)
+  expect seconds <= 60
+  if seconds < 60 { @see_rest(recording.minutes[elapsed]) }
+  @see_cycle(minute.burns, tank)
   @now += 1
 }
 
@@ -130,7 +132,7 @@ fn Audit.see_water(edit self, minute: Minute, tank: Tank, date: Date) {
   // The data sheet's loss is for water that's 55 degrees above the air.
   above_air = @layers.sum() / 20.0 - degrees(in_month(@house.water.air_degrees, date))
   lost = F64(@house.heater.tank.loss_kwh_per_day.units) * 3600.0 / 1440.0 * above_air / 55.0
-  heated = if minute.burn is some(burn) { burn.heating.watts * burn.seconds } else { 0 }
+  heated = minute.burns.sum(burn => burn.heating.watts * burn.seconds)
   stored = @layers.sum() * joules_per_degree - lost + F64(heated)
 
   // Standing and each step of a draw round every layer by a joule or a little more.
@@ -166,13 +168,13 @@ fn Audit.see_rest(self, reading: Reading) {
   }
 }
 
-fn Audit.see_cycle(edit self, done: Burn?, tank: Tank) {
+fn Audit.see_cycle(edit self, burns: [Burn], tank: Tank) {
   design = @house.heater
   rule = design.cycle
   lowest = design.bottom.height_mm * 20 / design.tank.height_mm
   is_hot = tank.layers[lowest] * 20 * 10 >= design.tank.litres * 4180 * rule.degrees.units
   if @is_cycle_due() and not is_hot {
-    expect done is some(burn)
+    expect burns is [burn]
       and burn.heating.reason == :cycle
       and burn.heating.element == :bottom
       and burn.heating.watts * burn.seconds == design.bottom.watts * 60

@@ -37,7 +37,7 @@ type Events { millilitres: Int = 0, ran_cool: Bool = false, joules: Map<Text, In
 fn Events.add(edit self, minute: Minute) {
   @millilitres += minute.millilitres
   if not minute.is_warm { @ran_cool = true }
-  if minute.burn is some(burn) {
+  for burn in minute.burns {
     @joules.get_or_insert(source(burn.heating), 0) += burn.joules()
   }
 }

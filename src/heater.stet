@@ -59,74 +59,39 @@ pub spec fn Burn.joules_bought(self, reading: Reading) -> Int {
   watts_bought(@heating.watts, @heating.supply, reading) * @seconds
 }
 
+pub spec fn Burn.bought_for_cycle(self, reading: Reading) -> Int {
+  if @heating.reason is :cycle { @joules_bought(reading) } else { 0 }
+}
+
 pub spec fn Burn.cost(self, reading: Reading, rates: Rates) -> Int {
   added_to_bill(@heating.watts, @heating.supply, reading, rates) * @seconds
 }
 
-// Runs the element that the control chooses for this minute, if there is one.
-pub fn Heater.run(edit self, control: Control, now: Int, reading: Reading) -> Burn? {
-  // Only one element runs, and the water gets just the power that's reported.
-  claim Tank.heat.calls.size <= 1
-  claim @tank.layers.sum()
-    == old @tank.layers.sum() + if result is some(burn) { burn.joules() } else { 0 }
+// Runs the elements for a minute. They take turns, so one that stops early leaves the rest of the
+// minute to the next that calls for heat.
+pub fn Heater.run(edit self, control: Control, now: Int, reading: Reading) -> List<Burn> {
+  spec is_due = (old @progress).is_due((old @design).cycle, now)
+  spec needs_cycle = is_due and not is_cycle_hot(old @tank, old @design)
 
-  // The reported element is fitted and within its rating, and the heat goes in at its height.
-  claim (result is not none) == Tank.heat called
-  claim every Tank.heat(_, layer, joules) returned _ {
-    result is some(burn)
-      and fitted(@design, burn.heating.element) is some(element)
-      and layer == element.height_mm * 20 / @design.tank.height_mm
-      and burn.heating.watts <= element.watts
-      and 0 < joules <= element.watts * 60
+  // The turns fit into the minute one after another, and the water gets just what's reported.
+  claim result.sum(burn => burn.seconds) <= 60
+  claim @tank.layers.sum() == old @tank.layers.sum() + result.sum(burn => burn.joules())
+  claim every Heater.take_turn(_, _, _, _, _) returned turn {
+    turn is not some(burn) or result.has(burn)
   }
 
-  // A diverter never makes the house import.
-  claim if result is some(burn) and burn.heating.reason is :diverter {
-    reading.house + burn.heating.watts <= reading.solar and burn.joules_bought(reading) == 0
-  }
-
-  // Whatever reason is given, power is only bought for a cycle that's due or in an element's hours.
-  claim if result is some(burn) and burn.joules_bought(reading) > 0 {
-    is_timed(control, burn.heating.element, now)
-      or burn.heating.reason is :cycle and (old @progress).is_due(@design.cycle, now)
-  }
-
-  // A controlled load feeds the bottom element in its hours, at its own price, and nothing else.
-  claim if result is some(burn) {
-    is_live = burn.heating.element is :bottom and is_timed(control, :bottom, now)
-    match burn.heating.supply {
-      :controlled_load(price) => is_live and control.controlled_load_cents == price
-      :house => not is_live or control.controlled_load_cents is none
-    }
-  }
+  claim every burn in result { burn.is_allowed(control, now, reading, is_due) }
 
   // The elements only rest if neither has both power to use and cold water at its thermostat.
-  claim if result is not some(burn) or burn.seconds < 60 {
-    every element: Position {
-      not (has_power(control, element, now, reading) and is_cold(@tank, @design, element))
-    }
-  }
+  claim if result.sum(burn => burn.seconds) < 60 { may_rest(@tank, @design, control, now, reading) }
 
-  // While a cycle is due, the water is hot enough or the bottom element runs at full power.
-  claim if (old @progress).is_due(@design.cycle, now) and not is_cycle_hot(old @tank, @design) {
-    result is some(burn)
-      and burn.heating.element is :bottom
-      and burn.heating.watts == @design.bottom.watts
-  }
-
-  // It only stops short of the whole minute once all that water is above the cycle's temperature.
-  claim if result is some(burn) and burn.heating.reason is :cycle and burn.seconds < 60 {
-    is_heated_to(@tank, @design, @design.cycle.degrees + 1)
-  }
-
-  // So a due cycle never leaves the water too cool while the element could have done more.
-  claim if (old @progress).is_due(@design.cycle, now) {
+  // A due cycle never leaves the water too cool while the element could have done more.
+  claim if is_due {
     is_cycle_hot(@tank, @design) or is_full_burn(result, @design)
   }
 
   // Heating is put down to a forced cycle just when there's one to force.
-  claim (result is some(burn) and burn.heating.reason is :cycle)
-    == ((old @progress).is_due(@design.cycle, now) and not is_cycle_hot(old @tank, @design))
+  claim result.any(burn => burn.heating.reason is :cycle) == needs_cycle
 
   // A minute only counts toward a cycle if the water really is hot enough.
   claim if @progress.hot_minutes > 0 or @progress.last_day != old @progress.last_day {
@@ -142,17 +107,101 @@ pub fn Heater.run(edit self, control: Control, now: Int, reading: Reading) -> Bu
   // And every hot minute does count.
   claim @progress.follows(old @progress, @design.cycle, now, is_cycle_hot(@tank, @design))
 
-  @read_thermostats()
-  var done: Burn? = none
-  if control.choose(schedule.minute_of(now), reading, @calls(now)) is some(heating) {
-    done = @apply(heating)
+  var burns = List<Burn>(), seconds_left = 60
+  while seconds_left > 0 {
+    invariant burns.sum(burn => burn.seconds) + seconds_left == 60
+    invariant burns.any(burn => burn.heating.reason is :cycle)
+      == (needs_cycle and not burns.is_empty())
+    invariant if burns.is_empty() { seconds_left == 60 and @tank == old @tank }
+    invariant if is_due and not burns.is_empty() {
+      is_cycle_hot(@tank, @design) or seconds_left == 0 and is_full_burn(burns, @design)
+    }
 
-    // A thermostat has to see the peak, or the next minute's cooling would keep it closed.
-    @read_thermostats()
+    burn = @take_turn(control, now, reading, seconds_left) else break
+    seconds_left -= burn.seconds
+    burns.push(burn)
   }
 
   @progress.record(@design.cycle, now, @is_hot_enough_for_cycle())
-  done
+  burns
+}
+
+// Runs the element that the control chooses, if there is one.
+fn Heater.take_turn(
+  edit self,
+  control: Control,
+  now: Int,
+  reading: Reading,
+  seconds_left: Seconds,
+) -> Burn? {
+  spec is_due = (old @progress).is_due((old @design).cycle, now)
+  spec needs_cycle = is_due and not is_cycle_hot(old @tank, old @design)
+
+  // Only one element runs, and the water gets just the power that's reported.
+  claim Tank.heat.calls.size <= 1
+  claim @tank.layers.sum()
+    == old @tank.layers.sum() + if result is some(burn) { burn.joules() } else { 0 }
+
+  // The reported element is fitted and within its rating, and the heat goes in at its height.
+  claim (result is not none) == Tank.heat called
+  claim every Tank.heat(_, layer, joules) returned _ {
+    result is some(burn)
+      and fitted(@design, burn.heating.element) is some(element)
+      and layer == element.height_mm * 20 / @design.tank.height_mm
+      and burn.heating.watts <= element.watts
+      and 0 < joules <= element.watts * seconds_left
+  }
+
+  claim match result {
+    some(burn) => burn.seconds <= seconds_left and burn.is_allowed(control, now, reading, is_due)
+    none => may_rest(@tank, @design, control, now, reading)
+  }
+
+  // While a cycle is due, the water is hot enough or the bottom element runs at full power.
+  claim (result is some(burn) and burn.heating.reason is :cycle) == needs_cycle
+  claim if needs_cycle {
+    result is some(burn)
+      and burn.heating.element is :bottom
+      and burn.heating.watts == @design.bottom.watts
+  }
+
+  // It only stops early once all that water is above the cycle's temperature.
+  claim if result is some(burn) and needs_cycle and burn.seconds < seconds_left {
+    is_heated_to(@tank, @design, @design.cycle.degrees + 1)
+  }
+
+  claim if is_cycle_hot(old @tank, @design) { is_cycle_hot(@tank, @design) }
+
+  @read_thermostats()
+  heating = try control.choose(schedule.minute_of(now), reading, @calls(now))
+  burn = @apply(heating, seconds_left)
+
+  // A thermostat has to see the peak, or the next minute's cooling would keep it closed.
+  @read_thermostats()
+  burn
+}
+
+pub spec fn Burn.is_allowed(
+  self,
+  control: Control,
+  now: Int,
+  reading: Reading,
+  is_cycle_due: Bool,
+) -> Bool {
+  is_in_hours = is_timed(control, @heating.element, now)
+  is_live = @heating.element is :bottom and is_in_hours
+  bought = @joules_bought(reading)
+
+  // A diverter never makes the house import.
+  (@heating.reason is not :diverter
+      or reading.house + @heating.watts <= reading.solar and bought == 0)
+    // Whatever reason is given, power is only bought in an element's hours or for a due cycle.
+    and (bought <= 0 or is_in_hours or @heating.reason is :cycle and is_cycle_due)
+    // A controlled load feeds the bottom element in its hours, at its own price, and nothing else.
+    and match @heating.supply {
+      :controlled_load(price) => is_live and control.controlled_load_cents == price
+      :house => not is_live or control.controlled_load_cents is none
+    }
 }
 
 spec fn fitted(design: Design, element: Position) -> Element? {
@@ -170,8 +219,11 @@ spec fn is_timed(control: Control, element: Position, now: Int) -> Bool {
   }
 }
 
-spec fn has_power(control: Control, element: Position, now: Int, reading: Reading) -> Bool {
-  is_timed(control, element, now) or control.diverts_solar and reading.solar > reading.house
+spec fn may_rest(water: Tank, design: Design, control: Control, now: Int, sun: Reading) -> Bool {
+  can_divert = control.diverts_solar and sun.solar > sun.house
+  every element: Position {
+    not ((can_divert or is_timed(control, element, now)) and is_cold(water, design, element))
+  }
 }
 
 // Whether an element's thermostat has cooled past its deadband.
@@ -183,8 +235,8 @@ spec fn is_cold(water: Tank, design: Design, element: Position) -> Bool {
 }
 
 // Whether the bottom element ran at its full power for all sixty seconds.
-pub spec fn is_full_burn(done: Burn?, design: Design) -> Bool {
-  done is some(burn)
+pub spec fn is_full_burn(burns: [Burn], design: Design) -> Bool {
+  burns.first() is some(burn)
     and burn.heating.element is :bottom
     and burn.heating.watts == design.bottom.watts
     and burn.seconds == 60
@@ -239,13 +291,14 @@ fn Heater.element(self, position: Position) -> Element {
   }
 }
 
-fn Heater.apply(edit self, heating: Heating) -> Burn {
+fn Heater.apply(edit self, heating: Heating, seconds_left: Seconds) -> Burn {
   element = @element(heating.element)
   layer = @layer_at(element.height_mm)
 
   // A forced cycle bypasses the thermostat, which may be set lower than the cycle needs.
   limit = if heating.reason is :cycle { @design.cycle.target() } else { element.thermostat.degrees }
-  burn = Burn { heating, seconds: min(@tank.room(layer, limit).ceil_div(heating.watts), 60) }
+  seconds_needed = @tank.room(layer, limit).ceil_div(heating.watts)
+  burn = Burn { heating, seconds: min(seconds_needed, seconds_left) }
   @tank.heat(layer, burn.joules())
   burn
 }

@@ -29,7 +29,7 @@ fn Heater.run_for(edit self, minutes: Int, control: Control, reading: Reading) -
   var burns = List<Burn>()
   for now in 0..minutes {
     _ = @stand(20)
-    if @run(control, now, reading) is some(burn) { burns.push(burn) }
+    burns.append(@run(control, now, reading))
   }
 
   burns
@@ -48,8 +48,8 @@ test "an element heats the water above it to its setting, and stops" {
 test "a thermostat stays open until the water has cooled by its deadband" {
   var inside = Heater.new(design, 50.1, first_day: 5)
   var below = Heater.new(design, 49.9, first_day: 5)
-  expect inside.run(always_on, 0, dark) is none
-  expect below.run(always_on, 0, dark) is not none
+  expect inside.run(always_on, 0, dark).is_empty()
+  expect below.run(always_on, 0, dark).size == 1
 }
 
 test "a higher thermostat lets more cold water in before it closes" {
@@ -58,7 +58,7 @@ test "a higher thermostat lets more cold water in before it closes" {
   moved = Design { ..design, bottom: Element { ..design.bottom, thermostat } }
   var heater = Heater.new(moved, 55, first_day: 5)
   _ = heater.draw(120_000, Mixer { mains: 15, target: 40, too_cool_below: 38 })
-  expect (heater.run(always_on, 0, dark) is not none) == closes
+  expect heater.run(always_on, 0, dark).is_empty() == not closes
 }
 
 test "a diverter fills the top of the tank, and then the rest" {
@@ -68,6 +68,16 @@ test "a diverter fills the top of the tank, and then the rest" {
   elements.dedup()
   expect elements == [:top, :bottom]
   expect heater.tank.has_reached(10, 53)
+}
+
+test "an element that stops early leaves the rest of the minute to the other" {
+  var heater = Heater.new(design, 15, first_day: 5)
+
+  // The top's 75 litres need 35 degrees, which take 76 minutes and 12 seconds.
+  sunny = Reading { solar: 9000, house: 0 }
+  for now in 0..76 { _ = heater.run(diverter, now, sunny) }
+  expect heater.run(diverter, 76, sunny).map(burn => (burn.heating.element, Int(burn.seconds)))
+    == [(:top, 12), (:bottom, 48)]
 }
 
 test "a cycle runs in the dark, past a thermostat that's set lower, and then stops" {
@@ -97,7 +107,7 @@ test "a forced cycle runs for the whole minute, unless that would pass its targe
   (degrees, seconds): (Celsius, Int) = each((15, 60), (59, 60), (59.5, 48), (59.9, 35))
   small = Design { ..design, tank: Shape { ..design.tank, litres: 30 } }
   var heater = Heater.new(small, degrees, first_day: 0)
-  expect heater.run(diverter, 0, dark)?.seconds == seconds
+  expect heater.run(diverter, 0, dark).map(burn => Int(burn.seconds)) == [seconds]
   expect heater.tank.has_reached(2, 61) == (seconds < 60)
 }
 
@@ -106,6 +116,6 @@ test "in full sun, a controlled load is used in its hours and never outside them
   hours = Hours { start: 600, end: 660 }
   control = Control { ..diverter, bottom_hours: [hours], controlled_load_cents: 20 }
   var heater = Heater.new(Design { ..design, top: none }, 15, first_day: each(0, 5))
-  burn = heater.run(control, now, Reading { solar: 9000, house: 0 })
-  expect burn?.heating.supply == if is_live { :controlled_load(20) } else { :house }
+  [burn] = heater.run(control, now, Reading { solar: 9000, house: 0 }) else panic("one runs")
+  expect burn.heating.supply == if is_live { :controlled_load(20) } else { :house }
 }

@@ -36,8 +36,9 @@ spec fn Entry.has_own_inputs(self, house: House, readings: Readings) -> Bool {
 }
 
 spec fn Entry.diverts_only_surplus(self) -> Bool {
-  burn = @minute.burn else return true
-  burn.heating.reason is not :diverter or burn.heating.watts <= @reading.solar - @reading.house
+  every burn in @minute.burns {
+    burn.heating.reason is not :diverter or burn.heating.watts <= @reading.solar - @reading.house
+  }
 }
 
 // Whether a minute is called warm or not in keeping with the tank that it began with. Only a draw
@@ -80,22 +81,19 @@ spec fn ran_out(log: [Entry], midnight: Int, shower: Draw, house: House) -> Bool
 }
 
 spec fn Entry.joules_used(self) -> Int {
-  burn = @minute.burn else return 0
-  burn.heating.watts * burn.seconds
+  @minute.burns.sum(burn => burn.heating.watts * burn.seconds)
 }
 
-spec fn Entry.joules_bought(self) -> Int {
-  burn = @minute.burn else return 0
-  burn.joules_bought(@reading)
+spec fn Entry.joules_bought(self) -> Int { @minute.burns.sum(burn => burn.joules_bought(@reading)) }
+
+spec fn Entry.bought_for_cycle(self) -> Int {
+  @minute.burns.sum(burn => burn.bought_for_cycle(@reading))
 }
 
-spec fn Entry.cost(self) -> Int {
-  burn = @minute.burn else return 0
-  burn.cost(@reading, @rates)
-}
+spec fn Entry.cost(self) -> Int { @minute.burns.sum(burn => burn.cost(@reading, @rates)) }
 
 spec fn Entry.is_for_cycle(self) -> Bool {
-  @minute.burn is some(burn) and burn.heating.reason is :cycle
+  @minute.burns.any(burn => burn.heating.reason is :cycle)
 }
 
 // Whether a day's power and cost are those of these minutes.
@@ -103,8 +101,7 @@ pub spec fn adds_up(entries: [Entry], day: Day) -> Bool {
   opaque
   day.solar + day.grid == entries.sum(entry => entry.joules_used())
     and day.grid == entries.sum(entry => entry.joules_bought())
-    and day.grid_for_cycle
-      == entries.sum(entry => if entry.is_for_cycle() { entry.joules_bought() } else { 0 })
+    and day.grid_for_cycle == entries.sum(entry => entry.bought_for_cycle())
     and day.cost == entries.sum(entry => entry.cost())
     and day.is_cycle_forced == entries.any(entry => entry.is_for_cycle())
 }
@@ -136,6 +133,6 @@ spec fn ends_hold(log: [Entry], design: Design, end: Int) -> Bool {
 // Whether each minute from this entry on left the water hot, or ran the bottom element throughout.
 pub spec fn is_forced(log: [Entry], design: Design, from: Int) -> Bool {
   every at, entry in log {
-    at < from or is_cycle_hot(entry.tank, design) or is_full_burn(entry.minute.burn, design)
+    at < from or is_cycle_hot(entry.tank, design) or is_full_burn(entry.minute.burns, design)
   }
 }

@@ -27,7 +27,7 @@ pub data Day {
 }
 
 // What happened in a minute, for a caller that wants to watch.
-pub data Minute { now: Int, millilitres: Int, is_warm: Bool, burn: Burn? }
+pub data Minute { now: Int, millilitres: Int, is_warm: Bool, burns: List<Burn> }
 
 // A Day for each day of the readings, and a log of every minute, including the uncounted ones
 // before and after those days.
@@ -171,11 +171,11 @@ fn State.run_day(
     totals.lost += @heater.stand(air)
 
     reading = readings.at(day, minute)
-    burn = @heater.run(control, now, reading)
-    if burn is some(done) { totals.add(done, reading, house.tariff.rates(day, minute)) }
+    rates = house.tariff.rates(day, minute)
+    burns = @heater.run(control, now, reading)
+    totals.add(burns, reading, rates)
 
-    happened = Minute { now, millilitres, is_warm: delivery.is_warm, burn }
-    spec rates = house.tariff.rates(day, minute)
+    happened = Minute { now, millilitres, is_warm: delivery.is_warm, burns }
     spec entry = Entry { minute: happened, reading, rates, tank: @heater.tank }
     proof {
       history.logs_next(@log, entry, house, readings)
@@ -192,20 +192,22 @@ fn State.run_day(
   totals
 }
 
-fn Day.add(edit self, burn: Burn, reading: Reading, rates: tariff.Rates) {
-  spec bought = burn.joules_bought(reading)
-  claim @solar == old @solar + burn.joules() - bought and @grid == old @grid + bought
-  claim @cost == old @cost + burn.cost(reading, rates)
-  claim @grid_for_cycle
-    == old @grid_for_cycle + if burn.heating.reason is :cycle { bought } else { 0 }
-  claim @is_cycle_forced == (old @is_cycle_forced or burn.heating.reason is :cycle)
+fn Day.add(edit self, burns: [Burn], reading: Reading, rates: tariff.Rates) {
+  claim @solar + @grid == old @solar + old @grid + burns.sum(burn => burn.joules())
+  claim @grid == old @grid + burns.sum(burn => burn.joules_bought(reading))
+  claim @cost == old @cost + burns.sum(burn => burn.cost(reading, rates))
+  claim @grid_for_cycle == old @grid_for_cycle + burns.sum(burn => burn.bought_for_cycle(reading))
+  claim @is_cycle_forced
+    == (old @is_cycle_forced or burns.any(burn => burn.heating.reason is :cycle))
 
-  charge = tariff.charge(burn.heating.watts, burn.heating.supply, reading, rates)
-  @solar += charge.solar * burn.seconds
-  @grid += charge.grid * burn.seconds
-  @cost += charge.cost * burn.seconds
-  if burn.heating.reason is :cycle {
-    @grid_for_cycle += charge.grid * burn.seconds
-    @is_cycle_forced = true
+  for burn in burns {
+    charge = tariff.charge(burn.heating.watts, burn.heating.supply, reading, rates)
+    @solar += charge.solar * burn.seconds
+    @grid += charge.grid * burn.seconds
+    @cost += charge.cost * burn.seconds
+    if burn.heating.reason is :cycle {
+      @grid_for_cycle += charge.grid * burn.seconds
+      @is_cycle_forced = true
+    }
   }
 }

@@ -12,12 +12,15 @@ fn quietly(house: House, control: Control, readings: Readings) -> List<Day> {
 }
 
 test "on sunny days a diverter needs no grid, and costs only the feed-in" {
-  for index, day in quietly(example_house(), diverter, days_of([4500, 4500])) {
+  (setting, is_topped_up) = each((62, false), (61, true))
+  home = house.parse(house_json.replace(`"degrees": 62`, `"degrees": ` + "{setting}"))
+  for index, day in quietly(home, diverter, days_of([4500, 4500])) {
     expect day.grid == 0 and day.showers == Count { comfortable: 4 }
     expect day.cost == day.solar * 4 * 10_000
 
-    // From 62 degrees, the element's layer cools just before a hold is up, so a due day tops it up.
-    expect day.is_cycle_forced == (index == 0) and not day.is_cycle_overdue
+    // From 62 degrees, the element's layer stays hot for just a hold on some days. From 61 it never
+    // does, so a due day tops it up.
+    expect day.is_cycle_forced == (is_topped_up and index == 0) and not day.is_cycle_overdue
   }
 }
 

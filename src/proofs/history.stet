@@ -58,8 +58,7 @@ pub proof fn adds_next(log: [Entry], from: Int, entry: Entry, before: Day, after
   require 0 <= from <= log.size, adds_up(log[from..], before)
   require after.solar + after.grid == before.solar + before.grid + entry.joules_used()
   require after.grid == before.grid + entry.joules_bought()
-  require after.grid_for_cycle
-    == before.grid_for_cycle + if entry.is_for_cycle() { entry.joules_bought() } else { 0 }
+  require after.grid_for_cycle == before.grid_for_cycle + entry.bought_for_cycle()
   require after.cost == before.cost + entry.cost()
   require after.is_cycle_forced == (before.is_cycle_forced or entry.is_for_cycle())
   claim adds_up((log + [entry])[from..], after)
