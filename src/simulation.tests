@@ -60,10 +60,21 @@ test "with no sun the showers run cool, and the cycle still runs each week at an
   expect days[4].showers == Count { too_cool: 4 }
 }
 
-test "a cycle that starts too late to finish is overdue, and carries on" {
+fn with_cycle(rule: cycle.Rule) -> House {
   example = example_house()
-  rule = cycle.Rule { ..example.heater.cycle, every_days: 3, start: ClockTime { minute: 1380 } }
-  late = House { ..example, heater: Design { ..example.heater, cycle: rule } }
+  House { ..example, heater: Design { ..example.heater, cycle: rule } }
+}
+
+test "a daily cycle that starts at 22:00 runs every night" {
+  start = ClockTime { minute: 22 * 60 }
+  nightly = with_cycle(cycle.Rule { ..example_house().heater.cycle, every_days: 1, start })
+  days = quietly(nightly, diverter, days_of(List.filled(8, 0)))
+  expect days.count(day => day.is_cycle_overdue) == 0
+}
+
+test "a cycle that starts too late to finish is overdue, and carries on" {
+  start = ClockTime { minute: 1380 }
+  late = with_cycle(cycle.Rule { ..example_house().heater.cycle, every_days: 3, start })
   days = quietly(late, diverter, days_of([0, 0, 0, 0]))
   expect days.map(day => day.is_cycle_overdue) == [false, true, false, false]
   expect days.map(day => day.is_cycle_forced) == [false, true, true, false]
