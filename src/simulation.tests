@@ -72,6 +72,39 @@ test "a daily cycle that starts at 22:00 runs every night" {
   expect days.count(day => day.is_cycle_overdue) == 0
 }
 
+type FewDays = Int where 1 <= it <= 7
+type ShortHold = Int where 1 <= it <= 240
+
+// With no sun and no hours, only a forced cycle runs the element.
+fn expect_cycles_in_step(every_days: FewDays, hold_minutes: ShortHold, start: ClockTime) {
+  home = with_cycle(cycle.Rule { degrees: 60, hold_minutes, every_days, start })
+  dark = days_of(List.filled(3 * every_days, 0))
+  var started = List<Int>()
+  _ = run(home, diverter, dark, (minute, _) => {
+    day = minute.now / 1440
+    is_start = dark.first_day <= day < dark.end_day() and minute.now % 1440 == start.minute
+    if is_start and not minute.burns.is_empty() { started.push(day) }
+  })
+
+  expect started.size == 3
+  expect started[1] - started[0] == every_days and started[2] - started[1] == every_days
+}
+
+test "cycles come as often as they're required, whenever they start and finish" (
+  every_days: FewDays,
+  hold_minutes: ShortHold,
+  start: ClockTime,
+) {
+  set_time_limit(120s)
+  expect_cycles_in_step(every_days, hold_minutes, start)
+}
+
+// Some of these end just before midnight, and leave the water hot for another hold after it.
+test "a short daily hold isn't skipped for the last one's leftover heat" {
+  set_time_limit(120s)
+  expect_cycles_in_step(1, 1, ClockTime { minute: each(20 * 60..22 * 60) })
+}
+
 test "a cycle that starts too late to finish is overdue, and carries on" {
   start = ClockTime { minute: 1380 }
   late = with_cycle(cycle.Rule { ..example_house().heater.cycle, every_days: 3, start })
