@@ -19,7 +19,7 @@
 - An element in its hours runs at full power, and uses any solar surplus before the grid.
 - A controlled load feeds only the bottom element, only in `bottom_hours`, and can't use solar power. Outside those hours, a cycle or a diverter runs on the house's supply.
 - A forced cycle bypasses the thermostat, and aims a degree above the cycle's temperature. A hold that's broken starts again.
-- Cycles are spaced in calendar days, from the day on which the last hold ended.
+- Cycles are spaced in calendar days, from the day on which the last hold ended. But a due cycle that runs past midnight, or whose heat lasts past it, counts from the latest `start` time, so it doesn't put the next one back. The warm-up's first cycle is left out of that.
 - A hold is judged by the water at the end of each minute, and the next one starts as it ends.
 - A day counts as forcing a cycle even if solar power covered all of it.
 - Each option first runs uncounted for 7 days, on the last days of the readings, from a cold tank with a cycle due on the first of them.

@@ -50,7 +50,8 @@ type Audit {
   control: Control,
   now: Int,
   layers: [F64; 20],  // The tank's temperatures as this minute begins.
-  last_cycle_day: Int,
+  due_at: Int,
+  is_after_due_cycle: Bool = false,  // Whether one has ended, and the water hasn't cooled since.
   hot_run: Int = 0,
   hold_days: Set<Int> = Set(),
   cool: Set<Int> = Set(),
@@ -181,8 +182,11 @@ fn Audit.see_cycle(edit self, burns: [Burn], tank: Tank) {
   }
 
   @hot_run = if is_hot { @hot_run + 1 } else { 0 }
+  if not is_hot { @is_after_due_cycle = false }
   if @hot_run > rule.hold_minutes {
-    @last_cycle_day = @day()
+    if @is_cycle_due() and not @hold_days.is_empty() { @is_after_due_cycle = true }
+    @due_at = (@day() + rule.every_days) * 1440 + rule.start.minute
+    if @is_after_due_cycle and @due_at - @now > rule.every_days * 1440 { @due_at -= 1440 }
     @hold_days.add(@day())
     @hot_run = 1
   }
@@ -193,10 +197,7 @@ fn Audit.has_recent_hold(self, day: Int) -> Bool {
   @hold_days.any(held => 0 <= day - held < @house.heater.cycle.every_days)
 }
 
-fn Audit.is_cycle_due(self) -> Bool {
-  rule = @house.heater.cycle
-  @now >= (@last_cycle_day + rule.every_days) * 1440 + rule.start.minute
-}
+fn Audit.is_cycle_due(self) -> Bool { @now >= @due_at }
 
 fn Audit.see_burn(edit self, burn: Burn, reading: Reading) {
   watts = burn.heating.watts
@@ -286,7 +287,7 @@ fn audited(house: House, control: Control, recording: Recording) -> Totals {
     control,
     now: start * 1440,
     layers: [F64(cold) / F64(joules_per_degree); 20],
-    last_cycle_day: start - house.heater.cycle.every_days,
+    due_at: start * 1440 + house.heater.cycle.start.minute,
   }
 
   days = simulation.run(house, control, readings.parse(recording.csv), (minute, heater) => {

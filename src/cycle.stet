@@ -8,24 +8,36 @@ type Minutes = Int where 1 <= it <= minutes_per_day
 type Days = Int where 1 <= it <= 365
 
 // What the user requires. If the water hasn't been this hot for this long by `start`, on the day
-// that's `every_days` after it last was, the cycle is forced.
+// that's `every_days` after it last was, the cycle is forced. One that runs past midnight doesn't
+// put the next one back.
 pub data Rule { degrees: Temperature, hold_minutes: Minutes, every_days: Days, start: ClockTime }
 pub Rule is Json
 
 // A forced cycle aims a degree high, so that the element needn't run in every minute of the hold.
 pub fn Rule.target(self) -> Celsius { @degrees + 1 }
 
-pub type Progress { pub readonly last_day: Int, pub readonly hot_minutes: Int }
+pub type Progress {
+  pub readonly last_day: Int,  // When the last hold ended.
+  pub readonly hot_minutes: Int,
+  has_held: Bool = false,
+  is_hot_since_due: Bool = false,  // Whether the water has stayed hot since a due cycle ended.
+  is_late: Bool = false,           // Whether the last hold belongs to the day before's cycle.
+}
 
 // Nothing is known of the time before, so the first cycle is due on the first day.
 pub fn Progress.new(rule: Rule, first_day: Int) -> Progress {
   Progress { last_day: first_day - rule.every_days, hot_minutes: 0 }
 }
 
-pub fn Progress.is_due(self, rule: Rule, now: Int) -> Bool {
-  claim result == (now >= (@last_day + rule.every_days) * 1440 + rule.start.minute)
+spec fn Progress.due_at(self, rule: Rule) -> Int {
+  (@last_day + rule.every_days) * 1440 + rule.start.minute - if @is_late { 1440 } else { 0 }
+}
 
-  now >= rule.start.on(@last_day + rule.every_days)
+pub fn Progress.is_due(self, rule: Rule, now: Int) -> Bool {
+  claim result == (now >= @due_at(rule))
+
+  cycle_day = if @is_late { @last_day - 1 } else { @last_day }
+  now >= rule.start.on(cycle_day + rule.every_days)
 }
 
 // Whether a day that has just ended should have had a cycle, and didn't.
@@ -51,11 +63,27 @@ pub fn Progress.record(edit self, rule: Rule, now: Int, is_hot: Bool) {
   claim @hot_minutes == 0 or is_hot and (@hot_minutes == 1 or @hot_minutes == old @hot_minutes + 1)
   claim @follows(old self, rule, now, is_hot)
 
+  // However late a due cycle ends, the next is due within `every_days` of that. None is due a
+  // whole day too soon, and only a hold moves the time.
+  spec ends_hold = is_hot and old @hot_minutes >= rule.hold_minutes
+  claim if ends_hold and old @has_held and (old self).due_at(rule) <= now {
+    @due_at(rule) <= now + rule.every_days * 1440
+  }
+
+  claim if ends_hold { @due_at(rule) > now + (rule.every_days - 1) * 1440 }
+  claim ends_hold or @due_at(rule) == (old self).due_at(rule)
+
   if not is_hot {
     @hot_minutes = 0
+    @is_hot_since_due = false
   } else if @hot_minutes < rule.hold_minutes {
     @hot_minutes += 1
   } else {
+    // The first cycle is only late because the tank starts cold. Making up for that could keep a
+    // daily cycle ahead of a night timer for good, though the timer needs none.
+    if @has_held and @is_due(rule, now) { @is_hot_since_due = true }
+    @has_held = true
+    @is_late = @is_hot_since_due and schedule.minute_of(now) < rule.start.minute
     @last_day = schedule.day_of(now)
     @hot_minutes = 1  // The next hold starts as this one ends.
   }

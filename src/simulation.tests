@@ -72,6 +72,14 @@ test "a daily cycle that starts at 22:00 runs every night" {
   expect days.count(day => day.is_cycle_overdue) == 0
 }
 
+test "the warm-up's cold start doesn't make a night timer force its daily cycle" {
+  start = ClockTime { minute: each(20, 22) * 60 }
+  nightly = with_cycle(cycle.Rule { ..example_house().heater.cycle, every_days: 1, start })
+  for day in quietly(nightly, nightly.options[0], days_of(List.filled(8, 0))) {
+    expect not day.is_cycle_forced and not day.is_cycle_overdue
+  }
+}
+
 type FewDays = Int where 1 <= it <= 7
 type ShortHold = Int where 1 <= it <= 240
 
@@ -107,10 +115,17 @@ test "a short daily hold isn't skipped for the last one's leftover heat" {
 
 test "a cycle that starts too late to finish is overdue, and carries on" {
   start = ClockTime { minute: 1380 }
-  late = with_cycle(cycle.Rule { ..example_house().heater.cycle, every_days: 3, start })
+
+  // Only the first cycle after the warm-up's own is overdue, since the rest keep in step with it.
+  (every_days, overdue, forced) = each(
+    (7, [false, true, false, false], [false, true, true, false]),
+    (3, [false, false, false, false], [true, true, false, true]),
+  )
+
+  late = with_cycle(cycle.Rule { ..example_house().heater.cycle, every_days, start })
   days = quietly(late, diverter, days_of([0, 0, 0, 0]))
-  expect days.map(day => day.is_cycle_overdue) == [false, true, false, false]
-  expect days.map(day => day.is_cycle_forced) == [false, true, true, false]
+  expect days.map(day => day.is_cycle_overdue) == overdue
+  expect days.map(day => day.is_cycle_forced) == forced
 }
 
 test "a shower that runs cool after the last midnight is counted as too cool" {
