@@ -213,13 +213,17 @@ spec fn fitted(design: Design, element: Position) -> Element? {
 
 spec fn is_timed(control: Control, element: Position, now: Int) -> Bool {
   minute = now.floor_mod(1440)
-  match element {
-    :bottom => control.bottom_hours.any(hours => hours.includes(minute))
-    :top => control.top_hours.any(hours => hours.includes(minute))
-  }
+  spans = if element is :bottom { control.bottom_hours } else { control.top_hours }
+  spans.any(hours => 0 <= minute < 1440 and hours.includes(minute))
 }
 
-spec fn may_rest(water: Tank, design: Design, control: Control, now: Int, sun: Reading) -> Bool {
+pub spec fn may_rest(
+  water: Tank,
+  design: Design,
+  control: Control,
+  now: Int,
+  sun: Reading,
+) -> Bool {
   can_divert = control.diverts_solar and sun.solar > sun.house
   every element: Position {
     not ((can_divert or is_timed(control, element, now)) and is_cold(water, design, element))

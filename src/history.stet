@@ -1,7 +1,8 @@
 // What the rules mean for a whole run. A run's log has an entry for each minute, and is only kept
 // for claims to read, so none of this is built.
+import ./control { Control }
 import ./cycle { Progress }
-import ./heater { Design, is_cycle_hot, is_full_burn }
+import ./heater { Design, is_cycle_hot, is_full_burn, may_rest }
 import ./house { House }
 import ./readings { Reading, Readings }
 import ./showers { Count, Draw }
@@ -39,6 +40,21 @@ spec fn Entry.diverts_only_surplus(self) -> Bool {
   every burn in @minute.burns {
     burn.heating.reason is not :diverter or burn.heating.watts <= @reading.solar - @reading.house
   }
+}
+
+// Whether the elements took turns in each minute, as this control allows and requires. That a
+// forced cycle was really due is only claimed of `Heater.run`.
+pub spec fn obeys(log: [Entry], design: Design, control: Control) -> Bool {
+  opaque
+  every entry in log { entry.obeys(design, control) }
+}
+
+pub spec fn Entry.obeys(self, design: Design, control: Control) -> Bool {
+  seconds = @minute.burns.sum(burn => burn.seconds)
+  (seconds == 60 or seconds < 60 and may_rest(@tank, design, control, @minute.now, @reading))
+    and every burn in @minute.burns {
+      burn.is_allowed(control, @minute.now, @reading, is_cycle_due: true)
+    }
 }
 
 // Whether a minute is called warm or not in keeping with the tank that it began with. Only a draw

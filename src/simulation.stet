@@ -59,6 +59,9 @@ pub fn run(house: House, control: Control, readings: Readings, watch: fn(Minute,
     history.adds_up(result.log[midnight(index)..midnight(index + 1)], day)
   }
 
+  // Each minute is run by this option's own hours, prices and diverter.
+  claim history.obeys(result.log, house.heater, control)
+
   // An option with no hours buys nothing but what its forced cycles use.
   claim if has_no_hours(control) {
     every day in result.days { day.grid == day.grid_for_cycle }
@@ -117,11 +120,18 @@ type State {
 }
 
 // Whether this is the state of a run just before the minute `now`.
-spec fn State.has_reached(self, house: House, readings: Readings, now: Int) -> Bool {
+spec fn State.has_reached(
+  self,
+  house: House,
+  control: Control,
+  readings: Readings,
+  now: Int,
+) -> Bool {
   start = readings.first_day - warm_up_days
   @heater.design == house.heater
     and @log.size == now - start * 1440
     and history.is_log_of(@log, house, readings)
+    and history.obeys(@log, house.heater, control)
     and @demand.draws == house.water.showers + house.water.other_uses
     and (@log.last() is not some(last) or last.tank == @heater.tank)
     and history.lists_cool(@cool_minutes, @log, start)
@@ -137,8 +147,8 @@ fn State.run_day(
   watch: fn(Minute, Heater),
 ) -> Day {
   spec start = readings.first_day - warm_up_days
-  proved require @has_reached(house, readings, day * 1440)
-  claim @has_reached(house, readings, (day + 1) * 1440)
+  proved require @has_reached(house, control, readings, day * 1440)
+  claim @has_reached(house, control, readings, (day + 1) * 1440)
   claim (old @log).is_prefix_of(@log)
   claim history.keeps_cycle(@log, house.heater, result.is_cycle_overdue)
   claim history.adds_up(@log[old @log.size..], result)
@@ -153,7 +163,7 @@ fn State.run_day(
   air = house.water.air(month)
   var totals = Day {}
   for minute in 0..minutes_per_day {
-    invariant @has_reached(house, readings, day * 1440 + minute)
+    invariant @has_reached(house, control, readings, day * 1440 + minute)
     invariant (old @log).is_prefix_of(@log)
     invariant history.adds_up(@log[old @log.size..], totals)
     invariant if has_no_hours(control) { totals.grid == totals.grid_for_cycle }
@@ -179,6 +189,7 @@ fn State.run_day(
     spec entry = Entry { minute: happened, reading, rates, tank: @heater.tank }
     proof {
       history.logs_next(@log, entry, house, readings)
+      history.obeys_next(@log, entry, house.heater, control)
       history.tracks_next(before.progress, @heater.progress, @log, entry, house.heater, start)
       history.adds_next(@log, old @log.size, entry, so_far, totals)
     }

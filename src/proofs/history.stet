@@ -72,6 +72,11 @@ pub proof fn logs_next(log: [Entry], entry: Entry, house: House, readings: Readi
   claim is_log_of(log + [entry], house, readings)
 }
 
+pub proof fn obeys_next(log: [Entry], entry: Entry, design: Design, control: Control) {
+  require obeys(log, design, control), entry.obeys(design, control)
+  claim obeys(log + [entry], design, control)
+}
+
 // Whether the set has just the minutes that ran cool, in a log that began on the day `start`.
 pub spec fn lists_cool(cool: Set<Int>, log: [Entry], start: Int) -> Bool {
   every now: Int {
