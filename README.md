@@ -88,6 +88,7 @@ These are proved for any house, option and readings, of every run that finishes.
   `every_days`, or the day is reported overdue. A day is only overdue if no hold lay wholly within
   those days, and if every minute from `start` to midnight left the water hot enough or ran the bottom
   element at full power for all 60 seconds. The water is judged at the end of each minute.
+  When a due cycle ends, the next is due within `every_days`, except after the warm-up's first.
 - **Every shower is counted exactly once,** and is too cool just when one of its minutes ran cool. A
   minute runs cool just when some water leaves the tank below `too_cool_below`. A shower draws water in
   all of its minutes, so one whose warm water runs out is never called comfortable.
@@ -105,10 +106,11 @@ These are only tested:
 
 - How much heat a draw takes, how heat spreads and leaks, and when a thermostat switches. They're
   tested against a plain model and sums done by hand, and haven't been compared with a real tank.
-- Whether a timer or the diverter goes first, and on which element.
+- Whether a timer or the diverter goes first, on which element, and that it uses all the power it may.
+- That cycles which run past midnight keep in step over a whole run.
 - The calendar: a date's weekday, its month's mains and air, the number of days in the readings, and
   which of them stand in for the warm-up.
-- Reading the files and printing the report.
+- Reading the files, and printing the report with each option's own run in its column.
 - That a run finishes. Every number's range is checked as it's read, and sums are checked for overflow
   as the program runs.
 
