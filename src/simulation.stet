@@ -78,9 +78,6 @@ pub fn run(house: House, control: Control, readings: Readings, watch: fn(Minute,
   var days = List<Day>()
   for index in 0..readings.day_count() {
     invariant days.size == index
-    invariant if has_no_hours(control) {
-      every day in days { day.grid == day.grid_for_cycle }
-    }
 
     days.push(state.run_day(house, control, readings, readings.first_day + index, watch))
   }

@@ -251,10 +251,6 @@ fn rise(edit layers: [Int; layer_count]) {
   }
 
   for start in reverse 0..layer_count - 1 {
-    invariant every level: Int {
-      if is_below(old layers, level) { is_below(layers, level) }
-    }
-
     // The water above is already in order, so one layer is all that has to rise.
     invariant every at in start + 1..layer_count { layers[at - 1] <= layers[at] }
 

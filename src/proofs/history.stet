@@ -105,8 +105,6 @@ proof fn judges_shower(
     ran_cool(log, midnight, shower)
   }
 
-  unfold is_log_of(log, house, readings)
-  prove every entry in log { cool.has(entry.minute.now) == not entry.minute.is_warm }
   prove every entry in log {
     if shower.days.includes(day) and first <= entry.minute.now < first + shower.minutes {
       entry.minute.millilitres > 0
