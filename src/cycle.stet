@@ -72,6 +72,7 @@ pub fn Progress.record(edit self, rule: Rule, now: Int, is_hot: Bool) {
 
   claim if ends_hold { @due_at(rule) > now + (rule.every_days - 1) * 1440 }
   claim ends_hold or @due_at(rule) == (old self).due_at(rule)
+  claim @has_held == (old @has_held or ends_hold)
 
   if not is_hot {
     @hot_minutes = 0

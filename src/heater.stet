@@ -214,6 +214,8 @@ spec fn fitted(design: Design, element: Position) -> Element? {
 spec fn is_timed(control: Control, element: Position, now: Int) -> Bool {
   minute = now.floor_mod(1440)
   spans = if element is :bottom { control.bottom_hours } else { control.top_hours }
+
+  // The range always holds, but the prover needs it beside the call.
   spans.any(hours => 0 <= minute < 1440 and hours.includes(minute))
 }
 
