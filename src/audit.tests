@@ -54,6 +54,7 @@ type Audit {
   is_after_due_cycle: Bool = false,  // Whether one has ended, and the water hasn't cooled since.
   hot_run: Int = 0,
   hold_days: Set<Int> = Set(),
+  on_time_days: Set<Int> = Set(),  // When the cycles that took at most 12 hours fell due.
   cool: Set<Int> = Set(),
   books: Map<Int, Day> = Map(),
   heat: Map<Int, Heat> = Map(),
@@ -184,6 +185,8 @@ fn Audit.see_cycle(edit self, burns: [Burn], tank: Tank) {
   @hot_run = if is_hot { @hot_run + 1 } else { 0 }
   if not is_hot { @is_after_due_cycle = false }
   if @hot_run > rule.hold_minutes {
+    minutes_taken = @now + 1 - @due_at
+    if 0 < minutes_taken <= 720 { @on_time_days.add(@due_at.floor_div(1440)) }
     if @is_cycle_due() and not @hold_days.is_empty() { @is_after_due_cycle = true }
     @due_at = (@day() + rule.every_days) * 1440 + rule.start.minute
     if @is_after_due_cycle and @due_at - @now > rule.every_days * 1440 { @due_at -= 1440 }
@@ -195,6 +198,10 @@ fn Audit.see_cycle(edit self, burns: [Burn], tank: Tank) {
 // Whether a hold ended in the `every_days` up to this day's end.
 fn Audit.has_recent_hold(self, day: Int) -> Bool {
   @hold_days.any(held => 0 <= day - held < @house.heater.cycle.every_days)
+}
+
+fn Audit.is_overdue(self, day: Int) -> Bool {
+  not @has_recent_hold(day) and not @on_time_days.has(day)
 }
 
 fn Audit.is_cycle_due(self) -> Bool { @now >= @due_at }
@@ -250,7 +257,7 @@ fn Audit.check_day(self, number: Int, day: Day) {
   expect day.solar == booked.solar and day.grid == booked.grid
   expect day.grid_for_cycle == booked.grid_for_cycle
   expect day.is_cycle_forced == booked.is_cycle_forced
-  expect day.is_cycle_overdue == not @has_recent_hold(number)
+  expect day.is_cycle_overdue == @is_overdue(number)
 
   heat = @heat[number]
   expect (F64(day.delivered) - heat.delivered).abs() <= heat.rounding
@@ -271,7 +278,7 @@ fn Audit.check_totals(self, numbers: [Int], sums: Totals) {
   expect sums.grid_for_cycle == booked.sum(day => day.grid_for_cycle)
   expect sums.grid_days == booked.count(day => day.grid != 0)
   expect sums.forced_days == booked.count(day => day.is_cycle_forced)
-  expect sums.overdue_days == numbers.count(number => not @has_recent_hold(number))
+  expect sums.overdue_days == numbers.count(number => @is_overdue(number))
 }
 
 // Runs an option, and returns its totals once they and its days agree with the books.
@@ -338,12 +345,16 @@ test "a controlled load buys all its power, even in hours of surplus" {
   expect sums.solar == 0 and sums.grid_days == 7
 }
 
-test "a cycle that starts late is overdue on just the days without a hold" {
+test "a cycle that starts late is overdue on just the days without a hold or 12 hours' grace" {
   set_time_limit(120s)
   example = example_house()
   start = ClockTime { minute: each(20 * 60 + 30, 23 * 60 + 59) }
   rule = cycle.Rule { ..example.heater.cycle, every_days: each(1, 2, 7), start }
-  late = House { ..example, heater: Design { ..example.heater, cycle: rule } }
+
+  // The example's own element always finishes by morning, and one that takes about a day doesn't.
+  (watts, is_always_in_time) = each((3600, true), (700, false))
+  bottom = Element { ..example.heater.bottom, watts }
+  late = House { ..example, heater: Design { ..example.heater, bottom, cycle: rule } }
   sums = audited(late, late.options[2], recorded("2026-06-20", 22, 30))
-  expect 0 < sums.overdue_days < 22
+  expect (sums.overdue_days == 0) == is_always_in_time and sums.overdue_days < 22
 }

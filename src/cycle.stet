@@ -7,6 +7,9 @@ pub type Temperature = Celsius where 45 <= it <= 90
 type Minutes = Int where 1 <= it <= minutes_per_day
 type Days = Int where 1 <= it <= 365
 
+// A cycle that ends within this long of falling due makes no day overdue.
+const grace_minutes = 12 * 60
+
 // What the user requires. If the water hasn't been this hot for this long by `start`, on the day
 // that's `every_days` after it last was, the cycle is forced. One that runs past midnight doesn't
 // put the next one back.
@@ -36,13 +39,25 @@ spec fn Progress.due_at(self, rule: Rule) -> Int {
 pub fn Progress.is_due(self, rule: Rule, now: Int) -> Bool {
   claim result == (now >= @due_at(rule))
 
+  now >= rule.start.on(@due_day(rule))
+}
+
+// The day on which the next cycle falls due.
+pub fn Progress.due_day(self, rule: Rule) -> Int {
   cycle_day = if @is_late { @last_day - 1 } else { @last_day }
-  now >= rule.start.on(cycle_day + rule.every_days)
+  cycle_day + rule.every_days
 }
 
 // Whether a day that has just ended should have had a cycle, and didn't.
 pub fn Progress.is_overdue(self, rule: Rule, day: Int) -> Bool {
   day >= @last_day + rule.every_days
+}
+
+// Whether the minute `now`, which began with `before`, ended a due cycle within its grace. A hold
+// ends with its last minute, so one that ends at 10:00 does so in the minute 09:59.
+pub fn Progress.has_ended_in_time(self, before: Progress, rule: Rule, now: Int) -> Bool {
+  has_ended = before.is_due(rule, now) and not @is_due(rule, now)
+  has_ended and now < rule.start.on(before.due_day(rule)) + grace_minutes
 }
 
 // Whether this is the progress a minute after `before`.

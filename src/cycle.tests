@@ -38,3 +38,18 @@ test "water that never cools is never overdue, even for a 24-hour hold that's re
     if now > 1440 and now % 1440 == 1439 { expect not progress.is_overdue(daily, now / 1440) }
   }
 }
+
+test "a cycle that falls due at 22:00 is in time if its hold ends by 10:00" {
+  evening = Rule { ..rule, start: ClockTime { minute: 22 * 60 } }
+  (ends_at, is_in_time) = each((23 * 60, true), (34 * 60, true), (34 * 60 + 1, false))
+
+  // The water stays hot for several more holds, none of which is the cycle that was due.
+  var progress = Progress.new(evening, 0), in_time = List<Int>()
+  for now in ends_at - 33..ends_at + 100 {
+    before = progress
+    progress.record(evening, now, true)
+    if progress.has_ended_in_time(before, evening, now) { in_time.push(now + 1) }
+  }
+
+  expect in_time == if is_in_time { [ends_at] } else { [] }
+}

@@ -48,7 +48,9 @@ test "a cycle that can't finish gets a warning" with scenarios {
 
 test "one overdue day takes the place of a payback, for that option alone" with scenarios {
   with_tool(() => {
-    write_file("late.json", house_json.replace(`"start": "12:00"`, `"start": "23:00"`))
+    // In the dark, a diverter's cycle starts from a cold tank, and this one takes over 12 hours.
+    large = house_json.replace(`"litres": 315`, `"litres": 1200`)
+    write_file("late.json", large.replace(`"start": "12:00"`, `"start": "23:00"`))
     write_file("power.csv", readings_csv(List.filled(8, 0)))
     output = run_command("late.json power.csv").stdout
     expect output.contains("with Diverter, the high-temperature cycle was overdue on 1 day.")

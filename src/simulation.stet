@@ -82,7 +82,7 @@ pub fn run(house: House, control: Control, readings: Readings, watch: fn(Minute,
     days.push(state.run_day(house, control, readings, readings.first_day + index, watch))
   }
 
-  // A shower may run past the last midnight, so it takes another day to judge them all.
+  // A shower or a cycle may run past the last midnight, so it takes another day to judge them all.
   _ = state.run_day(house, control, readings, readings.end_day(), watch)
   for index in 0..days.size {
     invariant every at in 0..index {
@@ -93,6 +93,7 @@ pub fn run(house: House, control: Control, readings: Readings, watch: fn(Minute,
     count = showers.count(house.water.showers, day, state.cool_minutes)
     proof history.counts_showers(state.log, state.cool_minutes, house, readings, day, count)
     days[index].showers = count
+    days[index].is_cycle_overdue = state.overdue_days.has(day)
   }
 
   Run { days, log: state.log }
@@ -113,6 +114,7 @@ type State {
   heater: Heater,
   demand: Demand,
   cool_minutes: Set<Int> = Set(),
+  overdue_days: Set<Int> = Set(),  // The latest may yet be forgiven.
   log: ProofOnly<List<Entry>> = proof_only([]),
 }
 
@@ -155,6 +157,7 @@ fn State.run_day(
   claim result.solar + result.grid
     == result.delivered + result.lost + @heater.tank.layers.sum() - old @heater.tank.layers.sum()
 
+  rule = house.heater.cycle
   month = month_of(day, readings)
   mixer = house.water.mixer(month)
   air = house.water.air(month)
@@ -168,7 +171,7 @@ fn State.run_day(
       history.is_forced(@log, house.heater, old @log.size + house.heater.cycle.start.minute)
     }
 
-    spec before = @heater
+    before = @heater.progress
     spec so_far = totals
     now = day * minutes_per_day + minute
     millilitres = @demand.at(now)
@@ -181,13 +184,16 @@ fn State.run_day(
     rates = house.tariff.rates(day, minute)
     burns = @heater.run(control, now, reading)
     totals.add(burns, reading, rates)
+    if @heater.progress.has_ended_in_time(before, rule, now) {
+      _ = @overdue_days.swap_remove(before.due_day(rule))
+    }
 
     happened = Minute { now, millilitres, is_warm: delivery.is_warm, burns }
     spec entry = Entry { minute: happened, reading, rates, tank: @heater.tank }
     proof {
       history.logs_next(@log, entry, house, readings)
       history.obeys_next(@log, entry, house.heater, control)
-      history.tracks_next(before.progress, @heater.progress, @log, entry, house.heater, start)
+      history.tracks_next(before, @heater.progress, @log, entry, house.heater, start)
       history.adds_next(@log, old @log.size, entry, so_far, totals)
     }
 
@@ -196,7 +202,7 @@ fn State.run_day(
   }
 
   proof history.tracks_at_midnight(@heater.progress, @log, house.heater, start, day)
-  totals.is_cycle_overdue = @heater.progress.is_overdue(house.heater.cycle, day)
+  if @heater.progress.is_overdue(rule, day) { @overdue_days.add(day) }
   totals
 }
 

@@ -113,16 +113,19 @@ test "a short daily hold isn't skipped for the last one's leftover heat" {
   expect_cycles_in_step(1, 1, ClockTime { minute: each(20 * 60..22 * 60) })
 }
 
-test "a cycle that starts too late to finish is overdue, and carries on" {
+test "a cycle that can't finish on its day carries on, and is overdue if it takes over 12 hours" {
   start = ClockTime { minute: 1380 }
 
-  // Only the first cycle after the warm-up's own is overdue, since the rest keep in step with it.
-  (every_days, overdue, forced) = each(
-    (7, [false, true, false, false], [false, true, true, false]),
-    (3, [false, false, false, false], [true, true, false, true]),
+  // Only the first cycle after the warm-up's own can be overdue, since the rest keep in step with
+  // it. The larger tank takes 14 hours to heat.
+  (litres, every_days, overdue, forced) = each(
+    (315, 7, [false, false, false, false], [false, true, true, false]),
+    (315, 3, [false, false, false, false], [true, true, false, true]),
+    (1000, 7, [false, true, false, false], [false, true, true, false]),
   )
 
-  late = with_cycle(cycle.Rule { ..example_house().heater.cycle, every_days, start })
+  var late = with_cycle(cycle.Rule { ..example_house().heater.cycle, every_days, start })
+  late.heater.tank.litres = litres
   days = quietly(late, diverter, days_of([0, 0, 0, 0]))
   expect days.map(day => day.is_cycle_overdue) == overdue
   expect days.map(day => day.is_cycle_forced) == forced
