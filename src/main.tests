@@ -119,3 +119,176 @@ test "--day needs a day of the readings, and doesn't go with --months" with scen
     expect run_command("house.json power.csv --day 2026-06-29 --months").exit_code == 2
   })
 }
+
+// What the command prints for a house, with hourly readings from Monday 1 June 2026.
+fn june_output(house_text: Str, solar_watts: [Int], options: Str = "") -> Text {
+  readings_text = readings_csv(solar_watts, first: "2026-06-01", house_kw: 0.3)
+  var output = ""
+  with_tool(() => {
+    write_file("house.json", house_text)
+    write_file("power.csv", readings_text)
+    ran = run_command("house.json power.csv {options}")
+    expect ran.exit_code == 0 and ran.stderr == ""
+    output = ran.stdout
+  })
+
+  output
+}
+
+test "cycles that start at 22:00 and end by morning leave the payback" with scenarios {
+  evening = house_json
+    .replace(`"degrees": 62`, `"degrees": 57`)
+    .replace(`"start": "12:00"`, `"start": "22:00"`)
+    .lines()
+    .filter(line => not line.contains(`"Day timer"`) and not line.contains(`"Diverter"`))
+    .join("\n")
+
+  expect june_output(evening, List.filled(14, 2000)) == """
+    Hot water from 2026-06-01 to 2026-06-14 (14 days)
+
+                          Off-peak  Diverter+boost
+    Cost                    $32.22          $14.04
+    Comfortable showers         52              52
+    Too cool showers             0               0
+    Solar used (kWh)           0.0           121.1
+    Grid used (kWh)          153.4            29.7
+      by forced cycles        20.6            15.1
+    Days using the grid         14              14
+    Days forcing a cycle         4               4
+    Heat to taps (kWh)       133.2           133.2
+    Heat lost (kWh)           20.2            17.6
+
+    Upgrade         Instead of  Extra price  Saves a year  Cool showers a year  Pays back in
+    Diverter+boost  Off-peak      $1,300.00       $473.98                 same     2 yr 9 mo
+    Note: a year is scaled from 14 days, which don't cover the seasons evenly.
+    Note: 60-minute readings hide passing clouds and appliances, which flatters a daytime timer.
+
+    """
+}
+
+// A tank that loses no heat, and is emptied each noon. A cycle takes 39 minutes to heat it.
+fn small_house(hold_minutes: Int) -> Text {
+  template = `
+    {
+      "heater": {
+        "tank": {"litres": 50, "height_mm": 1000, "loss_kwh_per_day": 0},
+        "bottom": {"watts": 3600, "height_mm": 0, "thermostat": {"height_mm": 0, "degrees": 50}},
+        "cycle": {"degrees": 60, "hold_minutes": HOLD, "every_days": 7, "start": "22:00"}
+      },
+      "water": {
+        "showers": [],
+        "other_uses": [{"at": "12:00", "minutes": 30, "litres_per_minute": 10}],
+        "mains_degrees": [20],
+        "air_degrees": [20]
+      },
+      "tariff": {"import_cents": 30, "feed_in_cents": 5},
+      "options": [{"name": "Cycle only"}]
+    }
+    `
+
+  template.replace("HOLD", "{hold_minutes}")
+}
+
+// The cycle falls due on the second day, so it ends after the readings do.
+test "a cycle that falls due at 22:00 is on time at 10:00, and isn't at 10:01" with scenarios {
+  on_time = """
+    Hot water from 2026-06-01 to 2026-06-02 (2 days)
+
+                          Cycle only
+    Cost                       $0.70
+    Comfortable showers            0
+    Too cool showers               0
+    Solar used (kWh)             0.0
+    Grid used (kWh)              2.3
+      by forced cycles           2.3
+    Days using the grid            1
+    Days forcing a cycle           1
+    Heat to taps (kWh)           0.0
+    Heat lost (kWh)              0.0
+
+    """
+
+  expect june_output(small_house(681), [0, 0]) == on_time
+  expect june_output(small_house(682), [0, 0]) == on_time + """
+
+    Warning: with Cycle only, the high-temperature cycle was overdue on 1 day.
+      Start it earlier, or fit a stronger element.
+
+    """
+}
+
+test "an overdue day withholds a payback, though the other option is forgiven" with scenarios {
+  pair = small_house(700).replace(
+    `{"name": "Cycle only"}`,
+    `{"name": "Timer", "bottom_hours": ["13:00-14:00"]},`
+      + `{"name": "Cycle only", "install_dollars": 100}`,
+  )
+
+  expect june_output(pair, List.filled(7, 0)) == """
+    Hot water from 2026-06-01 to 2026-06-07 (7 days)
+
+                          Timer  Cycle only
+    Cost                  $3.84       $0.70
+    Comfortable showers       0           0
+    Too cool showers          0           0
+    Solar used (kWh)        0.0         0.0
+    Grid used (kWh)        12.8         2.3
+      by forced cycles      0.6         2.3
+    Days using the grid       7           1
+    Days forcing a cycle      1           1
+    Heat to taps (kWh)     12.8         2.3
+    Heat lost (kWh)         0.0         0.0
+
+    Upgrade     Instead of  Extra price  Saves a year  Cool showers a year   Pays back in
+    Cycle only  Timer           $100.00       $163.73                 same  cycle overdue
+    Note: a year is scaled from 7 days, which don't cover the seasons evenly.
+    Note: 60-minute readings hide passing clouds and appliances, which flatters a daytime timer.
+
+    Warning: with Cycle only, the high-temperature cycle was overdue on 1 day.
+      Start it earlier, or fit a stronger element.
+
+    """
+}
+
+test "a cycle that takes over 12 hours isn't overdue if it ends on its own day" with scenarios {
+  morning = small_house(1000).replace("22:00", "06:00").replace("12:00", "04:00")
+  expect june_output(morning, List.filled(7, 0)) == """
+    Hot water from 2026-06-01 to 2026-06-07 (7 days)
+
+                          Cycle only
+    Cost                       $0.70
+    Comfortable showers            0
+    Too cool showers               0
+    Solar used (kWh)             0.0
+    Grid used (kWh)              2.3
+      by forced cycles           2.3
+    Days using the grid            1
+    Days forcing a cycle           1
+    Heat to taps (kWh)           2.3
+    Heat lost (kWh)              0.0
+
+    """
+}
+
+test "a cycle that takes over 12 hours is forgiven none of its overdue days" with scenarios {
+  weak = small_house(600).replace("3600", "100").replace(`"at"`, `"days": "friday", "at"`)
+  expect june_output(weak, List.filled(7, 0)) == """
+    Hot water from 2026-06-01 to 2026-06-07 (7 days)
+
+                          Cycle only
+    Cost                       $0.70
+    Comfortable showers            0
+    Too cool showers               0
+    Solar used (kWh)             0.0
+    Grid used (kWh)              2.3
+      by forced cycles           2.3
+    Days using the grid            2
+    Days forcing a cycle           2
+    Heat to taps (kWh)           0.0
+    Heat lost (kWh)              0.0
+
+    Warning: with Cycle only, the high-temperature cycle was overdue on 2 days.
+      Start it earlier, or fit a stronger element.
+
+    """
+}

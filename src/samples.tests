@@ -9,16 +9,16 @@ pub fn example_house() -> House {
   house.parse(house_json) catch _ { panic("the example is valid") }
 }
 
-// Hourly readings from Monday 29 June 2026. The house always uses 500 W, and from 09:00 to 15:00 on
-// each day the roof makes that day's watts.
-pub fn readings_csv(solar_watts: [Int]) -> Text {
-  monday = time.Date.read("2026-06-29") else panic("that's a date")
+// Hourly readings, by default from Monday 29 June 2026. The house's demand is steady, and from
+// 09:00 to 15:00 on each day the roof makes that day's watts.
+pub fn readings_csv(solar_watts: [Int], first: Str = "2026-06-29", house_kw: F64 = 0.5) -> Text {
+  first_date = time.Date.read(first) else panic("that's a date")
   var text = "time,solar_kw,house_kw\n"
   for index, watts in solar_watts {
-    date = monday.plus_days(index) else panic("that's a date")
+    date = first_date.plus_days(index) else panic("that's a date")
     for hour in 0..24 {
       solar = if 9 <= hour < 15 { F64(watts) / 1000.0 } else { 0.0 }
-      text.add("{date} {hour.zero_pad(2)}:00,{solar},0.5\n")
+      text.add("{date} {hour.zero_pad(2)}:00,{solar},{house_kw}\n")
     }
   }
 
