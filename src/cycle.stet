@@ -32,7 +32,7 @@ pub fn Progress.new(rule: Rule, first_day: Int) -> Progress {
   Progress { last_day: first_day - rule.every_days, hot_minutes: 0 }
 }
 
-spec fn Progress.due_at(self, rule: Rule) -> Int {
+pub spec fn Progress.due_at(self, rule: Rule) -> Int {
   (@last_day + rule.every_days) * 1440 + rule.start.minute - if @is_late { 1440 } else { 0 }
 }
 
@@ -44,6 +44,8 @@ pub fn Progress.is_due(self, rule: Rule, now: Int) -> Bool {
 
 // The day on which the next cycle falls due.
 pub fn Progress.due_day(self, rule: Rule) -> Int {
+  claim result * 1440 + rule.start.minute == @due_at(rule)
+
   cycle_day = if @is_late { @last_day - 1 } else { @last_day }
   cycle_day + rule.every_days
 }
@@ -56,6 +58,9 @@ pub fn Progress.is_overdue(self, rule: Rule, day: Int) -> Bool {
 // Whether the minute `now`, which began with `before`, ended a due cycle within its grace. A hold
 // ends with its last minute, so one that ends at 10:00 does so in the minute 09:59.
 pub fn Progress.has_ended_in_time(self, before: Progress, rule: Rule, now: Int) -> Bool {
+  spec due_at = before.due_at(rule)
+  claim result == (due_at <= now < @due_at(rule) and now + 1 - due_at <= 720)
+
   has_ended = before.is_due(rule, now) and not @is_due(rule, now)
   has_ended and now < rule.start.on(before.due_day(rule)) + grace_minutes
 }
@@ -64,9 +69,11 @@ pub fn Progress.has_ended_in_time(self, before: Progress, rule: Rule, now: Int) 
 pub spec fn Progress.follows(self, before: Progress, rule: Rule, now: Int, is_hot: Bool) -> Bool {
   hot_minutes = if is_hot { before.hot_minutes + 1 } else { 0 }
   if hot_minutes > rule.hold_minutes {
-    @hot_minutes == 1 and 0 <= now - @last_day * 1440 < 1440
+    @hot_minutes == 1 and 0 <= now - @last_day * 1440 < 1440 and now < @due_at(rule)
   } else {
-    @hot_minutes == hot_minutes and @last_day == before.last_day
+    @hot_minutes == hot_minutes
+      and @last_day == before.last_day
+      and @due_at(rule) == before.due_at(rule)
   }
 }
 

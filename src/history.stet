@@ -12,8 +12,8 @@ import ./tariff { Rates }
 
 part proofs/history
 
-// A minute, its reading and prices, and the tank as it left it.
-pub data Entry { minute: Minute, reading: Reading, rates: Rates, tank: Tank }
+// A minute, its reading and prices, and the tank and the cycle's progress as it left them.
+pub data Entry { minute: Minute, reading: Reading, rates: Rates, tank: Tank, progress: Progress }
 
 // Whether the log has each minute in turn from the start of the warm-up, with that minute's own
 // reading, prices and flow, and each kept the rules of diverting and of warmth.
@@ -122,8 +122,36 @@ pub spec fn adds_up(entries: [Entry], day: Day) -> Bool {
     and day.is_cycle_forced == entries.any(entry => entry.is_for_cycle())
 }
 
-// Whether a day is rightly called overdue or not, given the log up to its midnight.
-pub spec fn keeps_cycle(log: [Entry], design: Design, is_overdue: Bool) -> Bool {
+// Whether a day is rightly called overdue or not. It ends just before the entry `midnight`.
+pub spec fn judges_cycle(log: [Entry], midnight: Int, design: Design, is_overdue: Bool) -> Bool {
+  opaque
+  if not (0 < midnight <= log.size) { return false }
+  is_waiting = log[midnight - 1].is_waiting(design)
+
+  // The grace can't hide two days in a row, since the day before had a hold within `every_days`.
+  // Only the warm-up's first day has no day before it.
+  since = midnight - (design.cycle.every_days + 1) * 1440
+  if is_waiting and midnight > 1440 and not has_hold(log[..midnight], design, since) {
+    return false
+  }
+
+  if is_waiting and has_hold_in_grace(log, midnight, design) { return not is_overdue }
+  keeps_cycle(log[..midnight], design, is_overdue)
+}
+
+// Whether a day's last minute left a cycle unfinished that had fallen due on that same day.
+spec fn Entry.is_waiting(self, design: Design) -> Bool {
+  @progress.due_at(design.cycle) == @minute.now - 1439 + design.cycle.start.minute
+}
+
+// Whether a full hold ends after this midnight, and within 12 hours of the last `start` before it.
+spec fn has_hold_in_grace(log: [Entry], midnight: Int, design: Design) -> Bool {
+  due = midnight - 1440 + design.cycle.start.minute
+  any end in midnight..due + 720 { ends_hold(log, design, end) }
+}
+
+// Whether a day is rightly called overdue or not, given only the log up to its midnight.
+spec fn keeps_cycle(log: [Entry], design: Design, is_overdue: Bool) -> Bool {
   rule = design.cycle
   since = log.size - rule.every_days * 1440
   if not is_overdue { return has_hold(log, design, since) }

@@ -47,10 +47,11 @@ pub fn run(house: House, control: Control, readings: Readings, watch: fn(Minute,
     history.is_counted(result.log, midnight(index), house, readings.first_day + index, day.showers)
   }
 
-  // Every day has had a full hold within the last `every_days`, or else is reported as overdue.
+  // Every day has had a full hold within the last `every_days`, or its cycle ended within 12 hours
+  // of falling due, or else it's reported as overdue.
   claim result.log.size == (warm_up_days + result.days.size + 1) * 1440
   claim every index, day in result.days {
-    history.keeps_cycle(result.log[..midnight(index + 1)], house.heater, day.is_cycle_overdue)
+    history.judges_cycle(result.log, midnight(index + 1), house.heater, day.is_cycle_overdue)
   }
 
   // Each minute is run once, in order, on its own reading and prices, and counted in its own day.
@@ -89,10 +90,17 @@ pub fn run(house: House, control: Control, readings: Readings, watch: fn(Minute,
       history.is_counted(state.log, midnight(at), house, readings.first_day + at, days[at].showers)
     }
 
+    invariant every at in 0..index {
+      history.judges_cycle(state.log, midnight(at + 1), house.heater, days[at].is_cycle_overdue)
+    }
+
     day = readings.first_day + index
     count = showers.count(house.water.showers, day, state.cool_minutes)
     proof history.counts_showers(state.log, state.cool_minutes, house, readings, day, count)
     days[index].showers = count
+
+    spec end = readings.end_day() + 1
+    proof history.judges_day(state.overdue_days, state.log, house.heater, start, end, day)
     days[index].is_cycle_overdue = state.overdue_days.has(day)
   }
 
@@ -133,8 +141,15 @@ spec fn State.has_reached(
     and history.obeys(@log, house.heater, control)
     and @demand.draws == house.water.showers + house.water.other_uses
     and (@log.last() is not some(last) or last.tank == @heater.tank)
+    and (@log.last() is not some(latest) or latest.progress == @heater.progress)
     and history.lists_cool(@cool_minutes, @log, start)
     and history.tracks(@heater.progress, @log, house.heater, start)
+}
+
+// Whether the days before `today` are rightly called overdue or not, so far.
+spec fn State.has_judged(self, house: House, start: Int, today: Int) -> Bool {
+  history.lists_overdue(@overdue_days, @log, house.heater, start, today)
+    and history.awaits_cycle(@heater.progress, @overdue_days, @log, house.heater, start, today)
 }
 
 fn State.run_day(
@@ -147,9 +162,10 @@ fn State.run_day(
 ) -> Day {
   spec start = readings.first_day - warm_up_days
   proved require @has_reached(house, control, readings, day * 1440)
+  proved require @has_judged(house, start, day)
   claim @has_reached(house, control, readings, (day + 1) * 1440)
   claim (old @log).is_prefix_of(@log)
-  claim history.keeps_cycle(@log, house.heater, result.is_cycle_overdue)
+  claim @has_judged(house, start, day + 1)
   claim history.adds_up(@log[old @log.size..], result)
   claim if has_no_hours(control) { result.grid == result.grid_for_cycle }
 
@@ -164,6 +180,7 @@ fn State.run_day(
   var totals = Day {}
   for minute in 0..minutes_per_day {
     invariant @has_reached(house, control, readings, day * 1440 + minute)
+    invariant @has_judged(house, start, day)
     invariant (old @log).is_prefix_of(@log)
     invariant history.adds_up(@log[old @log.size..], totals)
     invariant if has_no_hours(control) { totals.grid == totals.grid_for_cycle }
@@ -173,6 +190,7 @@ fn State.run_day(
 
     before = @heater.progress
     spec so_far = totals
+    spec overdue = @overdue_days
     now = day * minutes_per_day + minute
     millilitres = @demand.at(now)
     delivery = @heater.draw(millilitres, mixer)
@@ -189,11 +207,19 @@ fn State.run_day(
     }
 
     happened = Minute { now, millilitres, is_warm: delivery.is_warm, burns }
-    spec entry = Entry { minute: happened, reading, rates, tank: @heater.tank }
+    spec entry = Entry {
+      minute: happened,
+      reading,
+      rates,
+      tank: @heater.tank,
+      progress: @heater.progress,
+    }
+
     proof {
       history.logs_next(@log, entry, house, readings)
       history.obeys_next(@log, entry, house.heater, control)
       history.tracks_next(before, @heater.progress, @log, entry, house.heater, start)
+      history.forgives_next(before, overdue, @overdue_days, @log, entry, house.heater, start, day)
       history.adds_next(@log, old @log.size, entry, so_far, totals)
     }
 
@@ -201,8 +227,11 @@ fn State.run_day(
     watch(happened, @heater)
   }
 
-  proof history.tracks_at_midnight(@heater.progress, @log, house.heater, start, day)
+  spec earlier = @overdue_days
   if @heater.progress.is_overdue(rule, day) { @overdue_days.add(day) }
+  proof history.judges_at_midnight(
+    @heater.progress, earlier, @overdue_days, @log, house.heater, start, day,
+  )
   totals
 }
 

@@ -37,7 +37,7 @@ pub proof fn tracks_next(
   claim after.last_day >= before.last_day
 }
 
-pub proof fn tracks_at_midnight(
+proof fn tracks_at_midnight(
   progress: Progress,
   log: [Entry],
   design: Design,
@@ -52,6 +52,148 @@ pub proof fn tracks_at_midnight(
   }
 
   claim keeps_cycle(log, design, is_overdue)
+}
+
+// Whether the set has just the days before `today` that are overdue, as far as this log can tell.
+pub spec fn lists_overdue(
+  overdue: Set<Int>,
+  log: [Entry],
+  design: Design,
+  start: Int,
+  today: Int,
+) -> Bool {
+  opaque
+  (every day in overdue { day < today }) and every day in start..today {
+    judges_cycle(log, (day + 1 - start) * 1440, design, overdue.has(day))
+  }
+}
+
+// How the progress now bears on yesterday, which is the only day that can still be forgiven.
+pub spec fn awaits_cycle(
+  progress: Progress,
+  overdue: Set<Int>,
+  log: [Entry],
+  design: Design,
+  start: Int,
+  today: Int,
+) -> Bool {
+  opaque
+  rule = design.cycle
+  midnight = (today - start) * 1440
+  if midnight <= 0 { return true }
+  if midnight > log.size { return false }
+  is_waiting = log[midnight - 1].is_waiting(design)
+  is_still_due = progress.due_at(rule) == (today - 1) * 1440 + rule.start.minute
+  is_in_grace = log.size < midnight - 720 + rule.start.minute
+  (is_waiting or not is_still_due)
+    and if overdue.has(today - 1) and is_waiting and is_in_grace {
+      is_still_due and today - 1 >= progress.last_day + rule.every_days
+    } else {
+      true
+    }
+}
+
+proof fn keeps_verdict(
+  log: [Entry],
+  entry: Entry,
+  midnight: Int,
+  design: Design,
+  is_overdue: Bool,
+) {
+  spec is_in_grace = log.size < midnight - 720 + design.cycle.start.minute
+  spec is_forgiven = 0 < midnight <= log.size
+    and log[midnight - 1].is_waiting(design)
+    and is_in_grace
+    and ends_hold(log + [entry], design, log.size)
+
+  require judges_cycle(log, midnight, design, is_overdue)
+
+  claim judges_cycle(log + [entry], midnight, design, is_overdue and not is_forgiven)
+
+  prove (log + [entry])[..midnight] == log[..midnight]
+  prove every end in 0..log.size {
+    ends_hold(log + [entry], design, end) == ends_hold(log, design, end)
+  }
+}
+
+pub proof fn forgives_next(
+  before: Progress,
+  was_overdue: Set<Int>,
+  overdue: Set<Int>,
+  log: [Entry],
+  entry: Entry,
+  design: Design,
+  start: Int,
+  today: Int,
+) {
+  spec rule = design.cycle
+  spec now = start * 1440 + log.size
+  spec due_at = before.due_at(rule)
+  spec is_in_time = due_at <= now < entry.progress.due_at(rule) and now < due_at + 720
+
+  require start <= today, 0 <= now - today * 1440 < 1440
+  require tracks(before, log, design, start)
+  require entry.progress.follows(before, rule, now, is_cycle_hot(entry.tank, design))
+  require lists_overdue(was_overdue, log, design, start, today)
+  require awaits_cycle(before, was_overdue, log, design, start, today)
+  require every day: Int {
+    overdue.has(day)
+      == (was_overdue.has(day) and not (is_in_time and due_at == day * 1440 + rule.start.minute))
+  }
+
+  claim lists_overdue(overdue, log + [entry], design, start, today)
+  claim awaits_cycle(entry.progress, overdue, log + [entry], design, start, today)
+
+  tracks_next(before, entry.progress, log, entry, design, start)
+  prove every day in start..today {
+    judges_cycle(log + [entry], (day + 1 - start) * 1440, design, overdue.has(day))
+  } by {
+    keeps_verdict(log, entry, (day + 1 - start) * 1440, design, was_overdue.has(day))
+  }
+}
+
+pub proof fn judges_at_midnight(
+  progress: Progress,
+  was_overdue: Set<Int>,
+  overdue: Set<Int>,
+  log: [Entry],
+  design: Design,
+  start: Int,
+  today: Int,
+) {
+  spec is_overdue = today >= progress.last_day + design.cycle.every_days
+
+  require tracks(progress, log, design, start), start <= today
+  require log.size == (today + 1 - start) * 1440
+  require log[log.size - 1].progress == progress
+  require log[log.size - 1].minute.now == today * 1440 + 1439
+  require if is_overdue {
+    is_forced(log, design, log.size - 1440 + design.cycle.start.minute)
+  }
+
+  require lists_overdue(was_overdue, log, design, start, today)
+  require every day: Int {
+    overdue.has(day) == (was_overdue.has(day) or day == today and is_overdue)
+  }
+
+  claim lists_overdue(overdue, log, design, start, today + 1)
+  claim awaits_cycle(progress, overdue, log, design, start, today + 1)
+
+  tracks_at_midnight(progress, log, design, start, today)
+  prove log[..log.size] == log
+  prove judges_cycle(log, log.size, design, is_overdue)
+}
+
+pub proof fn judges_day(
+  overdue: Set<Int>,
+  log: [Entry],
+  design: Design,
+  start: Int,
+  today: Int,
+  day: Int,
+) {
+  require lists_overdue(overdue, log, design, start, today), start <= day < today
+  claim judges_cycle(log, (day + 1 - start) * 1440, design, overdue.has(day))
 }
 
 pub proof fn adds_next(log: [Entry], from: Int, entry: Entry, before: Day, after: Day) {
