@@ -172,6 +172,19 @@ fn Heater.take_turn(
 
   claim if is_cycle_hot(old @tank, @design) { is_cycle_hot(@tank, @design) }
 
+  // A thermostat opens in the very turn that brings the water to its setting.
+  claim every element: Position {
+    not (is_at_setting(@tank, @design, element) and @is_calling(element))
+  }
+
+  // It then stays open until the water has cooled by its deadband, and only a cycle bypasses it.
+  claim every element: Position {
+    if not (old self).is_calling(element) and not is_cold(old @tank, @design, element) {
+      (not @is_calling(element) or is_cold(@tank, @design, element))
+        and not (result is some(burn) and burn.heating.element == element and not needs_cycle)
+    }
+  }
+
   @read_thermostats()
   heating = try control.choose(schedule.minute_of(now), reading, @calls(now))
   burn = @apply(heating, seconds_left)
@@ -238,6 +251,18 @@ spec fn is_cold(water: Tank, design: Design, element: Position) -> Bool {
   thermostat = installed.thermostat
   water.layers[thermostat.height_mm * 20 / design.tank.height_mm]
     < water.shape.heat_at(thermostat.degrees - thermostat.deadband)
+}
+
+// Whether the water at an element's thermostat has reached its setting.
+spec fn is_at_setting(water: Tank, design: Design, element: Position) -> Bool {
+  installed = fitted(design, element) else return false
+  thermostat = installed.thermostat
+  water.layers[thermostat.height_mm * 20 / design.tank.height_mm]
+    >= water.shape.heat_at(thermostat.degrees)
+}
+
+spec fn Heater.is_calling(self, element: Position) -> Bool {
+  if element is :bottom { @is_bottom_closed } else { @is_top_closed }
 }
 
 // Whether the bottom element ran at its full power for all sixty seconds.

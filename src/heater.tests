@@ -52,6 +52,24 @@ test "a thermostat stays open until the water has cooled by its deadband" {
   expect below.run(always_on, 0, dark).size == 1
 }
 
+test "a thermostat opens even if the water reaches its setting in a minute's last second" {
+  all_day = [Hours { start: 0, end: 1440 }]
+  (control, minutes) = each((always_on, 180), (Control { name: "Top", top_hours: all_day }, 35))
+
+  // This warms the bottom's 270 litres by 40 degrees, or the top's 75 by 35, in whole minutes.
+  var exact = design
+  exact.bottom.watts = 4180
+  exact.top = design.top.map(top => Element { ..top, watts: 5225 })
+  var heater = Heater.new(exact, 15, first_day: 5)
+  for now in 0..minutes {
+    expect heater.run(control, now, dark).sum(burn => burn.seconds) == 60
+  }
+
+  // The next minute's loss takes the water just below the setting.
+  _ = heater.stand(20)
+  expect heater.run(control, minutes, dark).is_empty()
+}
+
 test "a higher thermostat lets more cold water in before it closes" {
   (height_mm, closes) = each((300, true), (900, false))
   thermostat = Thermostat { height_mm, degrees: 55 }
