@@ -35,6 +35,12 @@ fn temperatures(water: Tank) -> Text {
 type Events { millilitres: Int = 0, ran_cool: Bool = false, joules: Map<Text, Int> = Map() }
 
 fn Events.add(edit self, minute: Minute) {
+  // Every burn of the minute is counted once, under its own source.
+  claim every name: Text {
+    added = minute.burns.sum(burn => if source(burn.heating) == name { burn.joules() } else { 0 })
+    (@joules.get(name) else 0) == ((old @joules).get(name) else 0) + added
+  }
+
   @millilitres += minute.millilitres
   if not minute.is_warm { @ran_cool = true }
   for burn in minute.burns {

@@ -334,3 +334,83 @@ test "a small shower doesn't reheat water that has just reached its setting" wit
 
     """
 }
+
+// From 09:45, the top element tops up at the start of each minute, and the bottom one has the rest.
+test "--day shows both elements when they share a minute" with scenarios {
+  two_elements = `
+    {
+      "heater": {
+        "tank": {"litres": 300, "height_mm": 1000, "loss_kwh_per_day": 0},
+        "bottom": {"watts": 3600, "height_mm": 0, "thermostat": {"height_mm": 0, "degrees": 60}},
+        "top": {
+          "watts": 3600,
+          "height_mm": 500,
+          "thermostat": {"height_mm": 500, "degrees": 55, "deadband": 0}
+        },
+        "cycle": {"degrees": 45, "hold_minutes": 10, "every_days": 7, "start": "12:00"}
+      },
+      "water": {
+        "showers": [],
+        "other_uses": [{"at": "06:00", "minutes": 60, "litres_per_minute": 30}],
+        "mains_degrees": [20],
+        "air_degrees": [20]
+      },
+      "tariff": {"import_cents": 30, "feed_in_cents": 5},
+      "options": [{"name": "Both", "bottom_hours": ["08:00-15:00"], "top_hours": ["08:00-15:00"]}]
+    }
+    `
+
+  expect june_output(two_elements, [0], "--day 2026-06-01") == """
+    Both on 2026-06-01: each layer's °C at the end of the half hour
+    From   bottom                                                  top
+    00:00  60 60 60 60 60 60 60 60 60 60 60 60 60 60 60 60 60 60 60 60
+    00:30  60 60 60 60 60 60 60 60 60 60 60 60 60 60 60 60 60 60 60 60
+    01:00  60 60 60 60 60 60 60 60 60 60 60 60 60 60 60 60 60 60 60 60
+    01:30  60 60 60 60 60 60 60 60 60 60 60 60 60 60 60 60 60 60 60 60
+    02:00  60 60 60 60 60 60 60 60 60 60 60 60 60 60 60 60 60 60 60 60
+    02:30  60 60 60 60 60 60 60 60 60 60 60 60 60 60 60 60 60 60 60 60
+    03:00  60 60 60 60 60 60 60 60 60 60 60 60 60 60 60 60 60 60 60 60
+    03:30  60 60 60 60 60 60 60 60 60 60 60 60 60 60 60 60 60 60 60 60
+    04:00  60 60 60 60 60 60 60 60 60 60 60 60 60 60 60 60 60 60 60 60
+    04:30  60 60 60 60 60 60 60 60 60 60 60 60 60 60 60 60 60 60 60 60
+    05:00  60 60 60 60 60 60 60 60 60 60 60 60 60 60 60 60 60 60 60 60
+    05:30  60 60 60 60 60 60 60 60 60 60 60 60 60 60 60 60 60 60 60 60
+    06:00  20 20 20 20 20 20 20 20 20 20 20 20 20 20 20 20 20 20 20 20  900 L TOO COOL
+    06:30  20 20 20 20 20 20 20 20 20 20 20 20 20 20 20 20 20 20 20 20  900 L TOO COOL
+    07:00  20 20 20 20 20 20 20 20 20 20 20 20 20 20 20 20 20 20 20 20
+    07:30  20 20 20 20 20 20 20 20 20 20 20 20 20 20 20 20 20 20 20 20
+    08:00  20 20 20 20 20 20 20 20 20 21 30 30 30 30 30 30 30 30 30 30  top timer 1.80 kWh
+    08:30  20 20 20 20 20 20 20 20 20 23 40 40 40 40 40 40 40 40 40 40  top timer 1.80 kWh
+    09:00  20 20 20 20 20 20 20 20 21 26 50 50 50 50 50 50 50 50 50 50  top timer 1.80 kWh
+    09:30  26 26 26 26 26 26 26 26 26 29 55 55 55 55 55 55 55 55 55 55  top timer 0.90 kWh, bottom timer 0.90 kWh
+    10:00  37 37 37 37 37 37 37 37 37 37 55 55 55 55 55 55 55 55 55 55  top timer 0.07 kWh, bottom timer 1.73 kWh
+    10:30  47 47 47 47 47 47 47 47 47 47 55 55 55 55 55 55 55 55 55 55  top timer 0.04 kWh, bottom timer 1.76 kWh
+    11:00  56 56 56 56 56 56 56 56 56 56 56 56 56 56 56 56 56 56 56 56  top timer 0.01 kWh, bottom timer 1.79 kWh
+    11:30  60 60 60 60 60 60 60 60 60 60 60 60 60 60 60 60 60 60 60 60  bottom timer 1.33 kWh
+    12:00  60 60 60 60 60 60 60 60 60 60 60 60 60 60 60 60 60 60 60 60
+    12:30  60 60 60 60 60 60 60 60 60 60 60 60 60 60 60 60 60 60 60 60
+    13:00  60 60 60 60 60 60 60 60 60 60 60 60 60 60 60 60 60 60 60 60
+    13:30  60 60 60 60 60 60 60 60 60 60 60 60 60 60 60 60 60 60 60 60
+    14:00  60 60 60 60 60 60 60 60 60 60 60 60 60 60 60 60 60 60 60 60
+    14:30  60 60 60 60 60 60 60 60 60 60 60 60 60 60 60 60 60 60 60 60
+    15:00  60 60 60 60 60 60 60 60 60 60 60 60 60 60 60 60 60 60 60 60
+    15:30  60 60 60 60 60 60 60 60 60 60 60 60 60 60 60 60 60 60 60 60
+    16:00  60 60 60 60 60 60 60 60 60 60 60 60 60 60 60 60 60 60 60 60
+    16:30  60 60 60 60 60 60 60 60 60 60 60 60 60 60 60 60 60 60 60 60
+    17:00  60 60 60 60 60 60 60 60 60 60 60 60 60 60 60 60 60 60 60 60
+    17:30  60 60 60 60 60 60 60 60 60 60 60 60 60 60 60 60 60 60 60 60
+    18:00  60 60 60 60 60 60 60 60 60 60 60 60 60 60 60 60 60 60 60 60
+    18:30  60 60 60 60 60 60 60 60 60 60 60 60 60 60 60 60 60 60 60 60
+    19:00  60 60 60 60 60 60 60 60 60 60 60 60 60 60 60 60 60 60 60 60
+    19:30  60 60 60 60 60 60 60 60 60 60 60 60 60 60 60 60 60 60 60 60
+    20:00  60 60 60 60 60 60 60 60 60 60 60 60 60 60 60 60 60 60 60 60
+    20:30  60 60 60 60 60 60 60 60 60 60 60 60 60 60 60 60 60 60 60 60
+    21:00  60 60 60 60 60 60 60 60 60 60 60 60 60 60 60 60 60 60 60 60
+    21:30  60 60 60 60 60 60 60 60 60 60 60 60 60 60 60 60 60 60 60 60
+    22:00  60 60 60 60 60 60 60 60 60 60 60 60 60 60 60 60 60 60 60 60
+    22:30  60 60 60 60 60 60 60 60 60 60 60 60 60 60 60 60 60 60 60 60
+    23:00  60 60 60 60 60 60 60 60 60 60 60 60 60 60 60 60 60 60 60 60
+    23:30  60 60 60 60 60 60 60 60 60 60 60 60 60 60 60 60 60 60 60 60
+
+    """
+}
