@@ -293,6 +293,16 @@ test "a cycle that takes over 12 hours is forgiven none of its overdue days" wit
     """
 }
 
+// Friday's cycle ends at about 03:00, and Saturday's within minutes, since the water is still hot.
+test "a cycle that's on time doesn't excuse the day before's" with scenarios {
+  daily = small_house(10)
+    .replace("3600", "170")
+    .replace(`"every_days": 7, "start": "22:00"`, `"every_days": 1, "start": "13:00"`)
+    .replace(`"at": "12:00"`, `"days": "friday", "at": "00:00"`)
+
+  expect june_output(daily, List.filled(7, 0)).contains("overdue on 1 day.")
+}
+
 // The timer brings the water to 60 degrees in the last second before the shower.
 test "a small shower doesn't reheat water that has just reached its setting" with scenarios {
   knife_edge = `
