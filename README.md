@@ -71,6 +71,20 @@ temperatures are in °C, and prices are in cents for each kWh.
 `days` is `every_day`, which is the default, `weekdays`, `weekends` or a day such as `monday`. A timer
 is an option with hours, a diverter has `diverts_solar`, and a diverter with grid backup has both.
 
+## When a cycle is overdue
+
+A cycle falls due at `start`, `every_days` after the day of the last hold, and runs until it finishes.
+One that runs past midnight doesn't put the next one back. A day is overdue if no full hold has ended
+in the `every_days` up to its midnight, unless its cycle ends within 12 hours of falling due.
+
+So a cycle that falls due at 22:00 is on time if its hold ends by 10:00 the next morning, even if that's
+after the readings end. One that takes longer is forgiven none of its overdue days. An option with an
+overdue day gets a warning, and each pair that it's in shows "cycle overdue" in place of a payback.
+
+`every_days` counts calendar days, so **holds can be more than `every_days` times 24 hours apart with no
+warning.** A daily hold early on Monday and another late on Tuesday are nearly 48 hours apart, and if
+Tuesday's is forgiven for ending on Wednesday morning, they can be nearly 60.
+
 ## What's proved, and what's only tested
 
 These are proved for any house, option and readings, of every run that finishes.
@@ -85,10 +99,16 @@ These are proved for any house, option and readings, of every run that finishes.
 - **No element is left idle while it's needed.** The elements only rest for part of a minute if neither
   has both power, from its hours or a diverter's surplus, and a thermostat that's below its deadband.
 - **The cycle is never skipped.** By each day's end, a full, unbroken hold has ended within the last
-  `every_days`, or the day is reported overdue. A day is only overdue if no hold lay wholly within
-  those days, and if every minute from `start` to midnight left the water hot enough or ran the bottom
-  element at full power for all 60 seconds. The water is judged at the end of each minute.
-  When a due cycle ends, the next is due within `every_days`, except after the warm-up's first.
+  `every_days`, or that day's cycle ends within 12 hours of falling due, or the day is reported overdue.
+  A day is only overdue if no hold lay wholly within those days, and if every minute from `start` to
+  midnight left the water hot enough or ran the bottom element at full power for all 60 seconds. The
+  water is judged at the end of each minute. When a due cycle ends, the next is due within
+  `every_days`, except after the warm-up's first.
+- **A cycle that runs past midnight, and ends within 12 hours of falling due, leaves its day not
+  overdue.** A day is only forgiven if the day before it had a hold within `every_days`.
+- **A thermostat opens when heating brings its water to the setting,** even in a minute's last second.
+  It doesn't close again until that water has cooled by its deadband. This is proved of each turn that
+  an element takes.
 - **Every shower is counted exactly once,** and is too cool just when one of its minutes ran cool. A
   minute runs cool just when some water leaves the tank below `too_cool_below`. A shower draws water in
   all of its minutes, so one whose warm water runs out is never called comfortable.
@@ -104,13 +124,17 @@ These are proved for any house, option and readings, of every run that finishes.
 
 These are only tested:
 
-- How much heat a draw takes, how heat spreads and leaks, and when a thermostat switches. They're
-  tested against a plain model and sums done by hand, and haven't been compared with a real tank.
+- How much heat a draw takes, how heat spreads and leaks, and that a thermostat stays closed until its
+  setting. They're tested against a plain model and sums done by hand, and haven't been compared with
+  a real tank.
 - Whether a timer or the diverter goes first, on which element, and that it uses all the power it may.
 - That cycles which run past midnight keep in step over a whole run.
+- That an option with no overdue day gets no warning, and that forgiving a day changes no heating or
+  cost. The heater is never told which days are forgiven.
 - The calendar: a date's weekday, its month's mains and air, the number of days in the readings, and
   which of them stand in for the warm-up.
-- Reading the files, and printing the report with each option's own run in its column.
+- Reading the files, and printing the report with each option's own run in its column. `--day` is
+  proved to count all of a minute's heating, but putting the minutes into lines is only tested.
 - That a run finishes. Every number's range is checked as it's read, and sums are checked for overflow
   as the program runs.
 
