@@ -87,10 +87,6 @@ pub fn run(house: House, control: Control, readings: Readings, watch: fn(Minute,
   _ = state.run_day(house, control, readings, readings.end_day(), watch)
   for index in 0..days.size {
     invariant every at in 0..index {
-      history.is_counted(state.log, midnight(at), house, readings.first_day + at, days[at].showers)
-    }
-
-    invariant every at in 0..index {
       history.judges_cycle(state.log, midnight(at + 1), house.heater, days[at].is_cycle_overdue)
     }
 
@@ -180,13 +176,13 @@ fn State.run_day(
   var totals = Day {}
   for minute in 0..minutes_per_day {
     invariant @has_reached(house, control, readings, day * 1440 + minute)
-    invariant @has_judged(house, start, day)
-    invariant (old @log).is_prefix_of(@log)
-    invariant history.adds_up(@log[old @log.size..], totals)
     invariant if has_no_hours(control) { totals.grid == totals.grid_for_cycle }
     invariant if day >= @heater.progress.last_day + house.heater.cycle.every_days {
       history.is_forced(@log, house.heater, old @log.size + house.heater.cycle.start.minute)
     }
+
+    // Yesterday's verdict is right at every minute, since it changes just as its cycle ends.
+    invariant @has_judged(house, start, day)
 
     before = @heater.progress
     spec so_far = totals

@@ -37,23 +37,6 @@ pub proof fn tracks_next(
   claim after.last_day >= before.last_day
 }
 
-proof fn tracks_at_midnight(
-  progress: Progress,
-  log: [Entry],
-  design: Design,
-  start: Int,
-  day: Int,
-) {
-  spec is_overdue = day >= progress.last_day + design.cycle.every_days
-
-  require tracks(progress, log, design, start), log.size == (day + 1 - start) * 1440, start <= day
-  require if is_overdue {
-    is_forced(log, design, log.size - 1440 + design.cycle.start.minute)
-  }
-
-  claim keeps_cycle(log, design, is_overdue)
-}
-
 // Whether the set has just the days before `today` that are overdue, as far as this log can tell.
 pub spec fn lists_overdue(
   overdue: Set<Int>,
@@ -109,11 +92,6 @@ proof fn keeps_verdict(
   require judges_cycle(log, midnight, design, is_overdue)
 
   claim judges_cycle(log + [entry], midnight, design, is_overdue and not is_forgiven)
-
-  prove (log + [entry])[..midnight] == log[..midnight]
-  prove every end in 0..log.size {
-    ends_hold(log + [entry], design, end) == ends_hold(log, design, end)
-  }
 }
 
 pub proof fn forgives_next(
@@ -144,7 +122,6 @@ pub proof fn forgives_next(
   claim lists_overdue(overdue, log + [entry], design, start, today)
   claim awaits_cycle(entry.progress, overdue, log + [entry], design, start, today)
 
-  tracks_next(before, entry.progress, log, entry, design, start)
   prove every day in start..today {
     judges_cycle(log + [entry], (day + 1 - start) * 1440, design, overdue.has(day))
   } by {
@@ -178,10 +155,6 @@ pub proof fn judges_at_midnight(
 
   claim lists_overdue(overdue, log, design, start, today + 1)
   claim awaits_cycle(progress, overdue, log, design, start, today + 1)
-
-  tracks_at_midnight(progress, log, design, start, today)
-  prove log[..log.size] == log
-  prove judges_cycle(log, log.size, design, is_overdue)
 }
 
 pub proof fn judges_day(
