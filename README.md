@@ -105,7 +105,8 @@ These are proved for any house, option and readings, of every run that finishes.
   water is judged at the end of each minute. When a due cycle ends, the next is due within
   `every_days`, except after the warm-up's first.
 - **A cycle that runs past midnight, and ends within 12 hours of falling due, leaves its day not
-  overdue.** A day is only forgiven if the day before it had a hold within `every_days`.
+  overdue.** The grace never hides more than one day: a day that isn't reported has always had a hold
+  within `every_days` plus one.
 - **A thermostat opens when heating brings its water to the setting,** even in a minute's last second.
   It doesn't close again until that water has cooled by its deadband. This is proved of each turn that
   an element takes.
