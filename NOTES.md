@@ -1,7 +1,8 @@
 # Notes
 
 ## Open questions about the spec
-None.
+1. Should a power of exactly half a watt always round up? In kW, a few halves have always gone down, as 0.5005 kW does to 500 W. Old files have to keep their output, and every unit has to agree, so 500.5 W goes down too.
+2. Should a column called just `heater`, with no unit, be refused? It's ignored like any unknown column, since such a file was accepted before. That leaves the heater in `house` with no warning.
 
 ## Rules that must always hold
 1. The diverter never sends the tank more power than the solar surplus.
@@ -12,6 +13,9 @@ None.
 6. An option's cost is exactly what it adds to the power bill, including the feed-in credit that it gives up.
 7. A cycle that ends within 12 hours of falling due never brings a warning or takes away a payback.
 8. Forgiving a late cycle never changes when an element runs or what an option costs.
+9. Filling never changes a real reading. Each filled one is a copy of a real one, and is counted in the note.
+10. The same readings give the same report, in any unit, date form or clock.
+11. No payback is shown if more than a tenth of the readings were filled.
 
 ## Other rules
 - If several things call for heat, a forced cycle goes first, then the top element in its hours, the bottom element in its hours, the diverter on the top element, and last the diverter on the bottom one. One that stops partway through a minute leaves the rest of it to the next.
@@ -36,5 +40,11 @@ None.
 - Costs leave out fixed daily charges. A payback ignores interest and changes in prices.
 - Each option's payback is set against every option that's cheaper to install. In a tie, the later in the file is the upgrade.
 - A payback needs readings that cover at least a week and at least one cycle's `every_days`, but not whole weeks or cycles. Savings are scaled to 365 days, with a note if the seasons aren't covered evenly or the readings are more than 5 minutes apart.
+- A house with one option has no payback table, so it gets no line about too few days or readings.
+- No power may be over 1,000 kW, in any unit. `house` and `heater` are each rounded, and raised to 0, before one is taken off the other.
+- Every row is checked, even one that has a blank cell or is on a day that's left out, and every row counts toward the interval. A blank time is refused. A mistake in a time is reported before one in a power.
+- A date that's day first has a year of four digits. The house file and `--day` don't take that form, or an hour of one digit.
+- Without `--daylight-saving`, October's hour is "exactly" skipped when one row ends at 02:00 and the next starts at 03:00. A longer or shorter gap there, or blank rows, are filled as usual.
+- Only one day is left out at each end. A gap is measured within the remaining days, and runs across midnight.
 - Each line of `--day` shows all the heating in its half hour.
 - The house file is refused if it has an unknown field, a thermostat below its element, `top_hours` with no top element, or a controlled load with no `bottom_hours`.
