@@ -2,7 +2,8 @@
 // interval.
 import csv
 import time
-import ./schedule { ClockTime, MinuteOfDay, minutes_per_day }
+import ./clock
+import ./schedule { MinuteOfDay, minutes_per_day }
 
 pub type Watts = Int where 0 <= it <= 1_000_000
 
@@ -36,8 +37,10 @@ pub fn parse(text: Str) -> Readings {
   while reader.next() {
     line = reader.line
     row = reader.decode<Row>(csv.RecordOptions { trim_cells: true })
-    now = parse_time(row.time)
-      else fail Invalid { line, reason: "the time must look like 2026-01-31 13:30" }
+    now = clock.parse(row.time) else fail Invalid {
+      line,
+      reason: "the time must look like 2026-01-31 13:30 or 31/1/2026 13:30",
+    }
 
     if rows.size == 0 { start = now }
     if rows.size == 1 { interval = now - start }
@@ -71,11 +74,6 @@ fn timing_problem(now: Int, index: Int, start: Int, interval: Int) -> Text? {
   if now == start + index * interval { return none }
   "the time must be {interval.with_noun("minute", "minutes")} after the one before, "
     + "with no gaps, repeats or daylight saving"
-}
-
-fn parse_time(text: Str) -> Int? {
-  (date, some(clock)) = text.cut(if text.has('T') { 'T' } else { ' ' }) else return none
-  (try ClockTime.read(clock)).on((try time.Date.parse(date)).day_number())
 }
 
 fn watts(kilowatts: F64) -> Watts? { Watts.of(try (kilowatts * 1000.0).round().to_int()) }
