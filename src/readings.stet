@@ -13,7 +13,7 @@ pub data Reading { solar: Watts, house: Watts }
 // The solar power that the house isn't using.
 pub fn Reading.surplus(self) -> Watts { max(@solar - @house, 0) }
 
-type Interval = Int where 1 <= it <= 60
+pub type Interval = Int where 1 <= it <= 60
 
 pub type Readings {
   pub readonly first_day: time.DayNumber,
@@ -27,27 +27,30 @@ Invalid is Shown {
   fn text(self) -> Text { "line {@line}: {@reason}" }
 }
 
-data Row { time: Text, solar_kw: F64, house_kw: F64 }
+data Row { solar_kw: F64, house_kw: F64 }
 Row is csv.Csv
 
 pub fn parse(text: Str) -> Readings {
-  var reader = csv.named_reader(text, ','), rows = List<Reading>(), start = 0, interval = 0
-  reader.rename_columns(name => name.trim().lower_ascii())
+  var reader = open(text), rows = List<Reading>()
+  time_column = reader.names.find("time")
+    else fail Invalid { line: reader.line, reason: "there's no column called time" }
+
+  // The times are read first, since it takes all of them to find the interval.
+  timeline = clock.read_timeline(open(text), time_column)
+  interval = timeline.interval
   var line = 1
   while reader.next() {
     line = reader.line
+    if timeline.problem(rows.size) is some(reason) { fail Invalid { line, reason } }
+    if schedule.minute_of(timeline.times[0]) != 0 {
+      fail Invalid { line, reason: "the readings must start at 00:00" }
+    }
+
+    if timeline.times[rows.size] != timeline.times[0] + rows.size * interval {
+      fail Invalid { line, reason: "the readings must have no gaps" }
+    }
+
     row = reader.decode<Row>(csv.RecordOptions { trim_cells: true })
-    now = clock.parse(row.time) else fail Invalid {
-      line,
-      reason: "the time must look like 2026-01-31 13:30 or 31/1/2026 13:30",
-    }
-
-    if rows.size == 0 { start = now }
-    if rows.size == 1 { interval = now - start }
-    if timing_problem(now, rows.size, start, interval) is some(reason) {
-      fail Invalid { line, reason }
-    }
-
     rows.push(Reading {
       solar: watts(row.solar_kw) else fail Invalid { line, reason: "solar_kw must be 0 to 1000" },
       house: watts(row.house_kw) else fail Invalid { line, reason: "house_kw must be 0 to 1000" },
@@ -58,22 +61,13 @@ pub fn parse(text: Str) -> Readings {
     fail Invalid { line, reason: "the readings must cover one or more whole days" }
   }
 
-  Readings { first_day: schedule.day_of(start), interval_minutes: interval, rows }
+  Readings { first_day: schedule.day_of(timeline.times[0]), interval_minutes: interval, rows }
 }
 
-// Says why the row at this index can't have this time, if it can't.
-fn timing_problem(now: Int, index: Int, start: Int, interval: Int) -> Text? {
-  if index == 0 {
-    return if schedule.minute_of(now) == 0 { none } else { "the readings must start at 00:00" }
-  }
-
-  if not (1 <= interval <= 60 and 60 % interval == 0) {
-    return "the interval between readings must divide an hour evenly, as 5 or 30 minutes does"
-  }
-
-  if now == start + index * interval { return none }
-  "the time must be {interval.with_noun("minute", "minutes")} after the one before, "
-    + "with no gaps, repeats or daylight saving"
+fn open(text: Str) -> csv.Reader {
+  var reader = csv.named_reader(text, ',')
+  reader.rename_columns(name => name.trim().lower_ascii())
+  reader
 }
 
 fn watts(kilowatts: F64) -> Watts? { Watts.of(try (kilowatts * 1000.0).round().to_int()) }

@@ -33,10 +33,21 @@ test "a spreadsheet's way of writing the file reads the same" {
   expect parse("\u{feff}" + text.replace("time,", "Time, ")) == parse(two_days())
 }
 
-test "a gap, a repeat or a row out of order is refused" {
-  wrong = each("2026-02-28 03:00", "2026-02-28 01:00", "2025-02-28 02:00")
+test "a repeat or a row out of order is refused" {
+  wrong = each("2026-02-28 01:00", "2025-02-28 02:00")
   expect problem(two_days().replace("2026-02-28 02:00", wrong))
-    .starts_with("line 4: the time must be 60 minutes after the one before")
+    == "line 4: the time must be later than the one before"
+  expect problem(two_days().replace("28 02:00", "28 03:00"))
+    .starts_with("line 5: the time must be later")
+  expect problem(two_days().replace("28 01:00", "28 00:00"))
+    .starts_with("line 3: the time must be later")
+  expect problem(two_days().replace("28 01:00", "28 02:00"))
+    .starts_with("line 4: the time must be later")
+}
+
+test "a gap is refused" {
+  expect problem(two_days().replace("2026-02-28 02:00,0.002,0.01\n", ""))
+    == "line 4: the readings must have no gaps"
 }
 
 test "a power that's out of range is refused" {
@@ -53,9 +64,33 @@ test "part of a day is refused" {
     == "line 1: the readings must cover one or more whole days"
 }
 
+// Rows at these minutes of one day.
+fn rows_at(minutes: [MinuteOfDay]) -> Text {
+  rows = minutes.map(minute => "2026-02-28 {schedule.ClockTime { minute }},0,0\n")
+  "time,solar_kw,house_kw\n" + rows.join("")
+}
+
+test "the interval is the commonest step, and the shortest in a tie" {
+  (minutes, interval): (List<MinuteOfDay>, Int) = each(
+    ([0, 60, 90, 120], 30),
+    ([0, 5, 35, 65], 30),
+    ([0, 30, 60, 75, 90], 15),
+    ([0, 15, 30, 60, 90], 15),
+  )
+
+  expect clock.read_timeline(open(rows_at(minutes)), 0).interval == interval
+}
+
+test "a row that's between intervals is refused" {
+  reason = "the time must be a whole number of 60-minute intervals from midnight"
+  expect problem(two_days().replace("28 01:00", "28 00:07")) == "line 3: {reason}"
+  expect problem(two_days().replace(":00,", ":30,")) == "line 2: {reason}"
+}
+
 test "an odd interval or time is refused" {
-  wrong = each("00:00", "00:07", "02:00")
-  expect problem(two_days().replace("28 01:00", "28 {wrong}")).starts_with("line 3: the interval")
+  step = each(7, 45, 120)
+  expect problem(rows_at([0, step, 2 * step, 2 * step + 1])).starts_with("line 3: the interval")
+  expect problem(two_days() + ",,\n").starts_with("line 50: the time must look")
   expect problem(two_days().replace("02-28 01", "02-30 01"))
     .starts_with("line 3: the time must look")
 }
