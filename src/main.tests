@@ -76,8 +76,9 @@ test "a bad input is refused with its file and the place" with scenarios {
       == refusal(`bad.json: "options[1].name": can't have control characters`)
 
     write_file("bad.csv", "time,solar_kw,house_kw\n2026-01-01 00:00,0,-1\n")
-    expect run_command("house.json bad.csv")
-      == refusal("bad.csv: line 2: house_kw must be 0 to 1000")
+    expect run_command("house.json bad.csv") == refusal(
+      "bad.csv: line 2: house_kw must be 0 to 1000 kW on average, or at most 100 W below 0"
+    )
 
     expect run_command("house.json").exit_code == 2
   })

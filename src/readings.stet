@@ -3,6 +3,7 @@
 import csv
 import time
 import ./clock
+import ./columns { Columns }
 import ./schedule { MinuteOfDay, minutes_per_day }
 
 pub type Watts = Int where 0 <= it <= 1_000_000
@@ -27,16 +28,12 @@ Invalid is Shown {
   fn text(self) -> Text { "line {@line}: {@reason}" }
 }
 
-data Row { solar_kw: F64, house_kw: F64 }
-Row is csv.Csv
-
 pub fn parse(text: Str) -> Readings {
   var reader = open(text), rows = List<Reading>()
-  time_column = reader.names.find("time")
-    else fail Invalid { line: reader.line, reason: "there's no column called time" }
+  layout = Columns.new(reader)
 
   // The times are read first, since it takes all of them to find the interval.
-  timeline = clock.read_timeline(open(text), time_column)
+  timeline = clock.read_timeline(open(text), layout.time)
   interval = timeline.interval
   var line = 1
   while reader.next() {
@@ -50,11 +47,8 @@ pub fn parse(text: Str) -> Readings {
       fail Invalid { line, reason: "the readings must have no gaps" }
     }
 
-    row = reader.decode<Row>(csv.RecordOptions { trim_cells: true })
-    rows.push(Reading {
-      solar: watts(row.solar_kw) else fail Invalid { line, reason: "solar_kw must be 0 to 1000" },
-      house: watts(row.house_kw) else fail Invalid { line, reason: "house_kw must be 0 to 1000" },
-    })
+    rows.push(layout.reading(reader, interval)
+      else fail Invalid { line, reason: "a power is blank" })
   }
 
   if rows.size < 2 or rows.size * interval % minutes_per_day != 0 {
@@ -69,8 +63,6 @@ fn open(text: Str) -> csv.Reader {
   reader.rename_columns(name => name.trim().lower_ascii())
   reader
 }
-
-fn watts(kilowatts: F64) -> Watts? { Watts.of(try (kilowatts * 1000.0).round().to_int()) }
 
 pub fn Readings.day_count(self) -> Int { @rows.size * @interval_minutes / minutes_per_day }
 

@@ -52,7 +52,8 @@ test "a gap is refused" {
 
 test "a power that's out of range is refused" {
   wrong = each("-0.5", "4500", "1e300")
-  expect problem(two_days().replace("0.002", wrong)) == "line 4: solar_kw must be 0 to 1000"
+  expect problem(two_days().replace("0.002", wrong))
+    == "line 4: solar_kw must be 0 to 1000 kW on average, or at most 100 W below 0"
 }
 
 test "part of a day is refused" {
