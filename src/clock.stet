@@ -1,28 +1,41 @@
-// The times of the readings' rows, as minutes from the start of 1970.
+// The times of the readings' rows, as minutes from the start of 1970, and daylight saving.
 import csv
 import time { Date }
 import ./readings { Interval, Invalid }
 import ./schedule { ClockTime }
 
-// The time of each row, in order, and the minutes that each reading lasts.
-pub data Timeline { times: List<Int>, interval: Interval }
+// Clocks change on the first Sundays of these months.
+const april = 4
+const october = 10
+
+const option_advice = "use --daylight-saving if the readings' clock changes"
+
+// The standard time of each row, in order, and the minutes that each reading lasts.
+pub data Timeline { times: List<Int>, interval: Interval, has_daylight_saving: Bool }
 
 // How often rows are some number of minutes apart, and the line where they first are.
 data Step { minutes: Int, line: Int, count: Int = 0 }
 
-pub fn read_timeline(take reader: csv.Reader, column: Int) -> Timeline {
+pub fn read_timeline(take reader: csv.Reader, column: Int, has_daylight_saving: Bool) -> Timeline {
   var times = List<Int>(), steps = Map<Int, Step>()
   while reader.next() {
     line = reader.line
-    now = parse(reader.row[column].trim()) else fail Invalid {
+    shown = parse(reader.row[column].trim()) else fail Invalid {
       line,
       reason: "the time must look like 2026-01-31 13:30 or 31/1/2026 13:30",
+    }
+
+    now = if has_daylight_saving {
+      standard_time(shown, times.last())
+        else fail Invalid { line, reason: "the time is in the hour that daylight saving skips" }
+    } else {
+      shown
     }
 
     if times.last() is some(before) {
       minutes = now - before
       if minutes <= 0 {
-        fail Invalid { line, reason: "the time must be later than the one before" }
+        fail Invalid { line, reason: out_of_order(shown, has_daylight_saving) }
       }
 
       steps.get_or_insert(minutes, Step { minutes, line }).count += 1
@@ -31,7 +44,13 @@ pub fn read_timeline(take reader: csv.Reader, column: Int) -> Timeline {
     times.push(now)
   }
 
-  Timeline { times, interval: interval_of(steps.values()) }
+  Timeline { times, interval: interval_of(steps.values()), has_daylight_saving }
+}
+
+fn out_of_order(shown: Int, has_daylight_saving: Bool) -> Text {
+  reason = "the time must be later than the one before"
+  if has_daylight_saving or not is_changing(shown, april) { return reason }
+  "{reason}: {option_advice}"
 }
 
 fn interval_of(steps: [Step]) -> Interval {
@@ -46,12 +65,43 @@ fn interval_of(steps: [Step]) -> Interval {
 
 // Says why the row at this index doesn't fit the interval, if it doesn't.
 pub fn Timeline.problem(self, index: Int) -> Text? {
-  if schedule.minute_of(@times[index]) % @interval != 0 {
+  now = @times[index]
+  if schedule.minute_of(now) % @interval != 0 {
     return "the time must be a whole number of {@interval}-minute intervals from midnight"
+  }
+
+  follows_lost_hour = index > 0 and now - @times[index - 1] == @interval + 60 and now % 60 == 0
+  if follows_lost_hour and not @has_daylight_saving and is_changing(now - 60, october) {
+    return "the rows skip from 02:00 to 03:00: {option_advice}"
   }
 
   none
 }
+
+// The standard time at which a clock with daylight saving shows this, or none if it never does.
+// `before` is the standard time of the row before.
+fn standard_time(shown: Int, before: Int?) -> Int? {
+  if is_changing(shown, october) { return none }
+  if is_changing(shown, april) {
+    return if before is some(earlier) and shown - 60 <= earlier { shown } else { shown - 60 }
+  }
+
+  year = year_of(shown)
+  if change_time(year, april) < shown < change_time(year, october) { shown } else { shown - 60 }
+}
+
+// Whether this is from 02:00 to 02:59 on the month's first Sunday.
+fn is_changing(shown: Int, month: time.Month) -> Bool {
+  0 <= shown - change_time(year_of(shown), month) < 60
+}
+
+// 02:00 on the month's first Sunday.
+fn change_time(year: time.Year, month: time.Month) -> Int {
+  first = Date { year, month, day: 1 }
+  ClockTime { minute: 2 * 60 }.on(first.day_number() + 7 - first.weekday())
+}
+
+fn year_of(shown: Int) -> time.Year { Date.from_day_number(schedule.day_of(shown)).year }
 
 // Reads a time such as 2026-01-31 13:30 or 1/2/2026 9:30.
 fn parse(text: Str) -> Int? {

@@ -15,8 +15,9 @@ import ./totals { Outcome }
 data Options {
   house: cli.File,
   readings: cli.File,
-  months: Bool,     // also show each month's cost and cool showers
-  day: time.Date?,  // show the tank's layers through this day, in place of the comparison
+  months: Bool,           // also show each month's cost and cool showers
+  day: time.Date?,        // show the tank's layers through this day, in place of the comparison
+  daylight_saving: Bool,  // the readings' clock goes forward in October, and back in April
 } where day is none or not months, "--day and --months can't be used together"
 
 Options is cli.Cli {
@@ -57,7 +58,7 @@ fn show_day(home: House, recorded: Readings, date: time.Date) -> Text {
 
 fn run(options: Options) -> Text {
   home = load(options.house, text => house.parse(text))
-  recorded = load(options.readings, text => readings.parse(text))
+  recorded = load(options.readings, text => readings.parse(text, options.daylight_saving))
   if options.day is some(date) { return show_day(home, recorded, date) }
   compare(home, recorded, options.months)
 }

@@ -28,12 +28,12 @@ Invalid is Shown {
   fn text(self) -> Text { "line {@line}: {@reason}" }
 }
 
-pub fn parse(text: Str) -> Readings {
+pub fn parse(text: Str, has_daylight_saving: Bool = false) -> Readings {
   var reader = open(text), rows = List<Reading>()
   layout = Columns.new(reader)
 
   // The times are read first, since it takes all of them to find the interval.
-  timeline = clock.read_timeline(open(text), layout.time)
+  timeline = clock.read_timeline(open(text), layout.time, has_daylight_saving)
   interval = timeline.interval
   var line = 1
   while reader.next() {

@@ -9,8 +9,8 @@ fn two_days() -> Text {
   text
 }
 
-fn problem(text: Str) -> Text {
-  _ = parse(text) catch e { return "{e}" }
+fn problem(text: Str, has_daylight_saving: Bool = false) -> Text {
+  _ = parse(text, has_daylight_saving) catch e { return "{e}" }
   "none"
 }
 
@@ -66,8 +66,8 @@ test "part of a day is refused" {
 }
 
 // Rows at these minutes of one day.
-fn rows_at(minutes: [MinuteOfDay]) -> Text {
-  rows = minutes.map(minute => "2026-02-28 {schedule.ClockTime { minute }},0,0\n")
+fn rows_at(minutes: [MinuteOfDay], date: Str = "2026-02-28") -> Text {
+  rows = minutes.map(minute => "{date} {schedule.ClockTime { minute }},0,0\n")
   "time,solar_kw,house_kw\n" + rows.join("")
 }
 
@@ -79,7 +79,7 @@ test "the interval is the commonest step, and the shortest in a tie" {
     ([0, 15, 30, 60, 90], 15),
   )
 
-  expect clock.read_timeline(open(rows_at(minutes)), 0).interval == interval
+  expect clock.read_timeline(open(rows_at(minutes)), 0, false).interval == interval
 }
 
 test "a row that's between intervals is refused" {
@@ -94,4 +94,49 @@ test "an odd interval or time is refused" {
   expect problem(two_days() + ",,\n").starts_with("line 50: the time must look")
   expect problem(two_days().replace("02-28 01", "02-30 01"))
     .starts_with("line 3: the time must look")
+}
+
+// A day's rows, but for those from `start` until `end`.
+fn day_without(date: Str, interval: Int, start: Int, end: Int) -> Text {
+  var minutes = List<MinuteOfDay>()
+  for minute in 0..1440 by interval {
+    if not (start <= minute < end) { minutes.push(minute) }
+  }
+
+  rows_at(minutes, date)
+}
+
+test "skipping October's hour needs --daylight-saving" {
+  interval = each(1, 5, 30, 60)
+  expect problem(day_without("2026-10-04", interval, 120, 180))
+    == "line {2 + 120 / interval}: the rows skip from 02:00 to 03:00: "
+      + "use --daylight-saving if the readings' clock changes"
+}
+
+test "no other gap is taken for a change of clocks" {
+  (date, start, end) = each(
+    ("2026-10-04", 90, 180),
+    ("2026-10-04", 120, 210),
+    ("2026-10-04", 150, 180),
+    ("2026-10-04", 150, 210),
+    ("2026-10-04", 60, 120),
+    ("2026-10-04", 180, 240),
+    ("2026-10-11", 120, 180),
+    ("2026-04-05", 120, 180),
+  )
+
+  expect problem(day_without(date, 30, start, end)).ends_with("the readings must have no gaps")
+}
+
+test "repeating April's hour needs --daylight-saving, and it can only come twice" {
+  reason = "the time must be later than the one before"
+  text = rows_at([60, 120, 120, 120], "2026-04-05")
+  expect problem(text) == "line 4: {reason}: use --daylight-saving if the readings' clock changes"
+  expect problem(text, has_daylight_saving: true) == "line 5: {reason}"
+  expect problem(rows_at([120, 180, 180], "2026-04-05")) == "line 4: {reason}"
+}
+
+test "a time in the skipped hour is refused" {
+  expect problem(rows_at([60, each(120, 179)], "2026-10-04"), has_daylight_saving: true)
+    == "line 3: the time is in the hour that daylight saving skips"
 }

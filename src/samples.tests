@@ -28,3 +28,11 @@ pub fn readings_csv(solar_watts: [Int], first: Str = "2026-06-29", house_kw: F64
 pub fn days_of(solar_watts: [Int]) -> Readings {
   readings.parse(readings_csv(solar_watts)) catch _ { panic("the sample is valid") }
 }
+
+// What a clock with daylight saving shows at this standard time. Both changes come at 02:00
+// standard time, so it's ahead if the latest Sunday 02:00 was in October to March.
+pub fn daylight_clock(now: Int) -> Int {
+  day = (now - 120).floor_div(1440)
+  sunday = time.Date.from_day_number(day - time.Date.from_day_number(day).weekday() % 7)
+  if 4 <= sunday.month < 10 { now } else { now + 60 }
+}
