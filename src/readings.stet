@@ -1,9 +1,9 @@
-// The solar output and household demand, from a CSV file that covers whole days at an even
-// interval.
+// The solar output and household demand through whole days, from a monitoring portal's CSV file.
 import csv
 import time
 import ./clock
 import ./columns { Columns }
+import ./gaps { Real }
 import ./schedule { MinuteOfDay, minutes_per_day }
 
 pub type Watts = Int where 0 <= it <= 1_000_000
@@ -20,6 +20,7 @@ pub type Readings {
   pub readonly first_day: time.DayNumber,
   pub readonly interval_minutes: Interval,
   rows: List<Reading>,
+  is_filled: List<Bool>,  // For each row, whether it was missing from the file.
 }
 
 pub data Invalid { line: Int, reason: Text }
@@ -29,33 +30,32 @@ Invalid is Shown {
 }
 
 pub fn parse(text: Str, has_daylight_saving: Bool = false) -> Readings {
-  var reader = open(text), rows = List<Reading>()
+  var reader = open(text), real = List<Real>()
   layout = Columns.new(reader)
 
   // The times are read first, since it takes all of them to find the interval.
   timeline = clock.read_timeline(open(text), layout.time, has_daylight_saving)
-  interval = timeline.interval
-  var line = 1
+  var index = 0
   while reader.next() {
-    line = reader.line
-    if timeline.problem(rows.size) is some(reason) { fail Invalid { line, reason } }
-    if schedule.minute_of(timeline.times[0]) != 0 {
-      fail Invalid { line, reason: "the readings must start at 00:00" }
+    if timeline.problem(index) is some(reason) { fail Invalid { line: reader.line, reason } }
+    if layout.reading(reader, timeline.interval) is some(reading) {
+      real.push(Real { start: timeline.times[index], reading })
     }
 
-    if timeline.times[rows.size] != timeline.times[0] + rows.size * interval {
-      fail Invalid { line, reason: "the readings must have no gaps" }
-    }
-
-    rows.push(layout.reading(reader, interval)
-      else fail Invalid { line, reason: "a power is blank" })
+    index += 1
   }
 
-  if rows.size < 2 or rows.size * interval % minutes_per_day != 0 {
-    fail Invalid { line, reason: "the readings must cover one or more whole days" }
-  }
+  Readings.new(real, timeline.interval)
+}
 
-  Readings { first_day: schedule.day_of(timeline.times[0]), interval_minutes: interval, rows }
+fn Readings.new(real: [Real], interval: Interval) -> Readings {
+  grid = gaps.lay_out(real, interval)
+  Readings {
+    first_day: grid.first_day,
+    interval_minutes: interval,
+    rows: gaps.fill(grid.slots, interval),
+    is_filled: grid.slots.map(slot => slot is none),
+  }
 }
 
 fn open(text: Str) -> csv.Reader {

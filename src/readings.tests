@@ -45,9 +45,10 @@ test "a repeat or a row out of order is refused" {
     .starts_with("line 4: the time must be later")
 }
 
-test "a gap is refused" {
-  expect problem(two_days().replace("2026-02-28 02:00,0.002,0.01\n", ""))
-    == "line 4: the readings must have no gaps"
+test "an absent row and a blank cell are filled alike" {
+  absent = parse(two_days().replace("2026-02-28 02:00,0.002,0.01\n", ""))
+  expect absent.at(absent.first_day, 120) == Reading { solar: 1, house: 10 }
+  expect parse(two_days().replace("0.002,0.01", each(",0.5", "0.5,"))) == absent
 }
 
 test "a power that's out of range is refused" {
@@ -56,13 +57,26 @@ test "a power that's out of range is refused" {
     == "line 4: solar_kw must be 0 to 1000 kW on average, or at most 100 W below 0"
 }
 
-test "part of a day is refused" {
-  expect problem(two_days().replace("2026-02-28 00:00,0.000,0.01\n", ""))
-    == "line 2: the readings must start at 00:00"
-  expect problem(two_days() + "2026-03-02 00:00,0,0\n")
-    == "line 50: the readings must cover one or more whole days"
-  expect problem("time,solar_kw,house_kw\n")
-    == "line 1: the readings must cover one or more whole days"
+test "part of a day is left out, even if it has blank rows" {
+  expect parse(two_days() + "2026-03-02 00:00,0,0\n2026-03-02 23:00,,\n") == parse(two_days())
+  expect parse(two_days().replace("2026-02-28 00:00,0.000,0.01\n", "")).day_count() == 2
+  expect parse(two_days().replace("0.000,", ",").replace("0.001,", ",")).day_count() == 1
+}
+
+test "a file with no day in it is refused" {
+  expect problem("time,solar_kw,house_kw\n" + each("", "1/1/2026 0:00,0,0", "1/1/2026 0:00,,"))
+    == "the readings must cover one or more days, at least from 01:00 to 23:00"
+}
+
+test "a mistyped year is refused without making room for its readings" {
+  expect problem(rows_at([0, 1, 2]) + "9999-12-31 23:59,0,0\n")
+    == "over half the readings are missing: 4,193,834,396 of 4,193,834,400"
+}
+
+test "the calendar's first and last days can be read, on either clock" {
+  (first, second) = each(("0000-01-01", "0000-01-02"), ("9999-12-30", "9999-12-31"))
+  text = two_days().replace("2026-02-28", first).replace("2026-03-01", second)
+  expect parse(text, each(false, true)).day_count() == 2
 }
 
 // Rows at these minutes of one day.
@@ -125,7 +139,9 @@ test "no other gap is taken for a change of clocks" {
     ("2026-04-05", 120, 180),
   )
 
-  expect problem(day_without(date, 30, start, end)).ends_with("the readings must have no gaps")
+  next = time.Date.read(date)?.plus_days(1) else panic("that's a date")
+  whole_day = day_without("{next}", 30, 0, 0).lines()[1..].join("\n")
+  expect problem(day_without(date, 30, start, end) + whole_day) == "none"
 }
 
 test "repeating April's hour needs --daylight-saving, and it can only come twice" {
