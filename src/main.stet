@@ -38,7 +38,7 @@ fn compare(home: House, recorded: Readings, shows_months: Bool) -> Text {
   })
 
   sections: List<Text> = [
-    report.heading(recorded),
+    report.heading(recorded) + report.filled_note(recorded.tally()),
     report.comparison(outcomes),
     if shows_months { report.by_month(outcomes, recorded) } else { "" },
     payback.section(outcomes, recorded, home.heater.cycle),
@@ -53,7 +53,9 @@ fn show_day(home: House, recorded: Readings, date: time.Date) -> Text {
     fail BadInput { message: "the readings don't include {date}" }
   }
 
-  home.options.map(control => day_view.show(home, control, recorded, date)).join("\n")
+  note = report.filled_note(recorded.tally_on(date.day_number()))
+  views = home.options.map(control => day_view.show(home, control, recorded, date)).join("\n")
+  if note.is_empty() { views } else { "{note}\n{views}" }
 }
 
 fn run(options: Options) -> Text {

@@ -121,6 +121,33 @@ test "--day needs a day of the readings, and doesn't go with --months" with scen
   })
 }
 
+test "filled readings are counted after the heading, and by --day for its own day" with scenarios {
+  with_tool(() => {
+    whole = readings_csv([4500, 900, 900])
+    write_file("power.csv", whole)
+
+    // These are at night, when every reading is the same, so only the note should differ.
+    var patchy = copy whole
+    for at in ["06-29 23:00", "06-30 00:00", "06-30 23:00"] {
+      patchy = patchy.replace("{at},0,", "{at},,")
+    }
+
+    write_file("patchy.csv", patchy)
+    expect run_command("house.json patchy.csv --months").stdout
+      == run_command("house.json power.csv --months").stdout
+        .replace("(3 days)\n", "(3 days)\nNote: filled in 3 of 72 readings.\n")
+
+    for (date, note) in [
+      ("2026-06-29", "Note: filled in 1 of 24 readings.\n\n"),
+      ("2026-06-30", "Note: filled in 2 of 24 readings.\n\n"),
+      ("2026-07-01", ""),
+    ] {
+      expect run_command("house.json patchy.csv --day {date}").stdout
+        == note + run_command("house.json power.csv --day {date}").stdout
+    }
+  })
+}
+
 // What the command prints for a house, with hourly readings from Monday 1 June 2026.
 fn june_output(house_text: Str, solar_watts: [Int], options: Str = "") -> Text {
   readings_text = readings_csv(solar_watts, first: "2026-06-01", house_kw: 0.3)

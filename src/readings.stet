@@ -69,6 +69,23 @@ pub fn Readings.day_count(self) -> Int { @rows.size * @interval_minutes / minute
 // The day after the last.
 pub fn Readings.end_day(self) -> Int { @first_day + @day_count() }
 
+// How many readings there are, and how many of those were filled in.
+pub data Tally { filled: Size, total: Size }
+
+pub fn Readings.tally(self) -> Tally { tally_of(@is_filled) }
+
+pub fn Readings.tally_on(self, day: Int) -> Tally {
+  require @first_day <= day < @end_day()
+
+  per_day = minutes_per_day / @interval_minutes
+  start = (day - @first_day) * per_day
+  tally_of(@is_filled[start..start + per_day])
+}
+
+fn tally_of(marks: [Bool]) -> Tally {
+  Tally { filled: marks.count(is_filled => is_filled), total: marks.size }
+}
+
 // Outside the days that they cover, the readings repeat. This returns the day that stands in.
 pub fn Readings.recorded_day(self, day: Int) -> time.DayNumber {
   @first_day + (day - @first_day).floor_mod(@day_count())

@@ -1,7 +1,7 @@
 // The comparison that the customer sees.
 import time
 import unicode
-import ./readings { Readings }
+import ./readings { Readings, Tally }
 import ./totals { Outcome }
 
 type Dollars = Decimal(2)
@@ -26,6 +26,11 @@ pub fn heading(readings: Readings) -> Text {
   first = time.Date.from_day_number(readings.first_day)
   last = time.Date.from_day_number(readings.end_day() - 1)
   "Hot water from {first} to {last} ({readings.day_count().with_noun("day", "days")})\n"
+}
+
+pub fn filled_note(tally: Tally) -> Text {
+  if tally.filled == 0 { return "" }
+  "Note: filled in {tally.filled.with_commas()} of {tally.total.with_commas()} readings.\n"
 }
 
 pub fn comparison(outcomes: [Outcome]) -> Text {
