@@ -36,6 +36,13 @@ fn per_year(amount: Int, day_count: Int) -> Int {
 
 // Sets each option against every one that's cheaper to install. In a tie, the later is the upgrade.
 pub fn section(outcomes: [Outcome], readings: Readings, rule: cycle.Rule) -> Text {
+  // Nobody is sold a payback that rests on too many guesses.
+  claim if 10 * readings.tally().filled > readings.tally().total {
+    result == ""
+      or result == "A payback needs at least {max(7, rule.every_days)} days of readings.\n"
+      or result == "A payback needs at least 90% of the readings.\n"
+  }
+
   if outcomes.size < 2 { return "" }
 
   // Fewer days would give some weekdays or a cycle too much weight.
@@ -43,6 +50,9 @@ pub fn section(outcomes: [Outcome], readings: Readings, rule: cycle.Rule) -> Tex
   if readings.day_count() < days_needed {
     return "A payback needs at least {days_needed} days of readings.\n"
   }
+
+  tally = readings.tally()
+  if 10 * tally.filled > tally.total { return "A payback needs at least 90% of the readings.\n" }
 
   var rows: List<List<Text>> = [
     ["Upgrade", "Instead of", "Extra price", "Saves a year", "Cool showers a year", "Pays back in"],

@@ -1,5 +1,5 @@
 import ./control { Control, Dollars }
-import ./samples { days_of, example_house }
+import ./samples { days_of, example_house, readings_csv }
 import ./showers { Count }
 import ./simulation { Day }
 import ./tariff
@@ -50,4 +50,23 @@ test "readings that are shorter than a cycle give no payback" {
   rule = cycle.Rule { ..example_house().heater.cycle, every_days: 14 }
   expect section([week("A", 0, 100), week("B", 0, 50)], days_of(List.filled(7, 0)), rule)
     == "A payback needs at least 14 days of readings.\n"
+}
+
+// Hourly readings, in which this many from 01:00 on the first day are missing.
+fn days_lacking(day_count: Size, missing: Size) -> Readings {
+  whole = readings_csv(List.filled(day_count, 0))
+  lines = whole.lines()
+  readings.parse((lines[..2] + lines[2 + missing..]).join("\n"))
+}
+
+test "a tenth of the readings may be filled, and no more" {
+  rule = example_house().heater.cycle
+  outcomes = [week("A", 0, 100), week("B", 0, 50)]
+  expect section(outcomes, days_lacking(10, 24), rule)
+    == section(outcomes, days_lacking(10, 0), rule)
+  expect section(outcomes, days_lacking(10, 25), rule)
+    == "A payback needs at least 90% of the readings.\n"
+  expect section(outcomes, days_lacking(6, 25), rule)
+    == "A payback needs at least 7 days of readings.\n"
+  expect section(outcomes[..1], days_lacking(10, 25), rule) == ""
 }
