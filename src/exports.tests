@@ -1,0 +1,321 @@
+// The command's whole output, for readings as a monitoring portal exports them.
+import math { pi }
+import time { Date }
+import server/scenarios { CommandResult, run_command }
+import ./main
+import ./readings
+import ./samples { daylight_clock }
+import ./schedule { ClockTime, day_of, minute_of }
+
+const timer = `{"name": "Timer", "bottom_hours": ["10:00-15:00"]},`
+
+const house_json = `
+  {
+    "heater": {
+      "tank": {"litres": 250, "height_mm": 1400, "loss_kwh_per_day": 2},
+      "bottom": {"watts": 2400, "height_mm": 100, "thermostat": {"height_mm": 200, "degrees": 70}},
+      "cycle": {"degrees": 60, "hold_minutes": 10, "every_days": 7, "start": "09:00"}
+    },
+    "water": {
+      "showers": [
+        {"at": "07:00", "minutes": 10, "litres_per_minute": 9},
+        {"at": "20:00", "minutes": 12, "litres_per_minute": 9}
+      ],
+      "mains_degrees": [15],
+      "air_degrees": [15]
+    },
+    "tariff": {"import_cents": 30, "feed_in_cents": 5},
+    "options": [
+      {"name": "Timer", "bottom_hours": ["10:00-15:00"]},
+      {"name": "Diverter", "install_dollars": 900, "diverts_solar": true}
+    ]
+  }
+  `
+
+fn run_on(csv: Str, options: Str = "", house: Str = house_json) -> CommandResult {
+  var ran = CommandResult {}
+  files = [("house.json", house.bytes), ("power.csv", csv.bytes)]
+  scenarios.run(main.main, autostart: false, files: files, () => {
+    ran = run_command("house.json power.csv {options}")
+  })
+
+  ran
+}
+
+fn moment(month: time.Month, day: Int, hour: Int = 0) -> Int {
+  Date { year: 2026, month, day }.day_number() * 1440 + hour * 60
+}
+
+fn date_of(now: Int) -> Date { Date.from_day_number(day_of(now)) }
+
+fn year_first(now: Int) -> Text { "{date_of(now)} {ClockTime { minute: minute_of(now) }}" }
+
+fn day_first(now: Int) -> Text {
+  date = date_of(now)
+  "{date.day}/{date.month}/{date.year} {minute_of(now) / 60}:{(now % 60).zero_pad(2)}"
+}
+
+// The watts at noon on each day from 1 June, over and over.
+const peaks = [600, 2200, 1000, 1700, 1200, 2600, 700, 0, 900, 3000, 1500]
+
+fn solar(now: Int) -> Int {
+  peak = peaks[day_of(now - moment(6, 1)).floor_mod(peaks.size)]
+  height = (F64(minute_of(now) - 360) / 720.0 * pi).sin()
+  20 * (F64(peak) * height / 20.0).round().to_int_clamped(0, peak)
+}
+
+fn demand(now: Int) -> Int { 300 + 100 * ((date_of(now).day + minute_of(now) / 60) % 3) }
+
+fn times(start: Int, end: Int, interval: Int = 30) -> List<Int> {
+  List.filled_by((end - start) / interval, index => start + index * interval)
+}
+
+fn export(names: Str, starts: [Int], row: fn(Int) -> Text) -> Text {
+  "time,{names}\n{starts.map(row).join("\n")}\n"
+}
+
+fn on_daylight_clock(starts: [Int]) -> Text {
+  export("solar_w,house_w", starts, now => {
+    "{year_first(daylight_clock(now))},{solar(now)},{demand(now)}"
+  })
+}
+
+fn in_kilowatts(starts: [Int]) -> Text {
+  export("solar_kw,house_kw", starts, now => {
+    "{year_first(now)},{F64(solar(now)) / 1000.0},{F64(demand(now)) / 1000.0}"
+  })
+}
+
+test "the same readings are read alike in any unit, date form or clock" {
+  month: time.Month = each(4, 10)
+  interval = each(6, 30, 60)
+  has_daylight_saving = each(false, true)
+  is_day_first = each(false, true)
+  (unit, factor, places) =
+    each(("kw", 1, 3), ("w", 1, 0), ("kwh", interval / 6, 4), ("wh", interval / 6, 1))
+  starts = times(moment(month, 3), moment(month, 7, 9), interval)
+    .filter(now => not (moment(month, 5, 9) <= now < moment(month, 5, 12)))
+  text = export("solar_{unit},house_{unit},heater_{unit}", starts, now => {
+    shown = if has_daylight_saving { daylight_clock(now) } else { now }
+    powers = [solar(now), demand(now) + 2400, 2400].map(watts => "{watts * factor}e-{places}")
+    "{if is_day_first { day_first(shown) } else { year_first(shown) }},{powers.join(",")}"
+  })
+
+  expect readings.parse(text, has_daylight_saving) == readings.parse(in_kilowatts(starts))
+}
+
+test "mixed units, a heater and an inverter that draws a little at night" with scenarios {
+  text = export("solar_wh,house_w,heater_kwh", times(moment(6, 1), moment(6, 3)), now => {
+    at_night = if minute_of(now) < 60 { -50 } else { -2 }
+    heater = if 600 <= minute_of(now) < 780 { 2400 } else { 0 }
+    house = if now == moment(6, 1, 12) { 2300 } else { demand(now) + heater }
+    watt_hours = if solar(now) == 0 { at_night } else { solar(now) / 2 }
+    "{day_first(now)},{watt_hours},{house},{F64(heater) / 2000.0}"
+  })
+
+  stdout = """
+    Hot water from 2026-06-01 to 2026-06-02 (2 days)
+
+                          Timer  Diverter
+    Cost                  $2.89     $0.67
+    Comfortable showers       4         4
+    Too cool showers          0         0
+    Solar used (kWh)        5.9      13.5
+    Grid used (kWh)         8.6       0.0
+      by forced cycles      0.0       0.0
+    Days using the grid       2         0
+    Days forcing a cycle      0         0
+    Heat to taps (kWh)     11.5      11.5
+    Heat lost (kWh)         3.0       2.2
+
+    A payback needs at least 7 days of readings.
+
+    """
+
+  expect run_on(text) == CommandResult { stdout }
+}
+
+test "a heater that uses 101 W more than the house is refused" with scenarios {
+  text = export("solar_w,house_w,heater_w", times(moment(6, 1), moment(6, 2), 60), now => {
+    "{year_first(now)},{solar(now)},{demand(now)},{if now == moment(6, 1, 22) { 601 } else { 0 }}"
+  })
+
+  stderr = "hotwater: power.csv: line 24: the heater uses over 100 W more than the whole house\n"
+  expect run_on(text) == CommandResult { exit_code: 2, stderr }
+}
+
+test "three days in which the clocks go back" with scenarios {
+  text = on_daylight_clock(times(moment(4, 3, 23), moment(4, 7)))
+  stdout = """
+    Hot water from 2026-04-04 to 2026-04-06 (3 days)
+
+                          Timer  Diverter
+    Cost                  $3.61     $1.06
+    Comfortable showers       6         6
+    Too cool showers          0         0
+    Solar used (kWh)       11.7      21.3
+    Grid used (kWh)        10.1       0.0
+      by forced cycles      0.0       0.0
+    Days using the grid       3         0
+    Days forcing a cycle      0         0
+    Heat to taps (kWh)     17.2      17.2
+    Heat lost (kWh)         4.6       4.0
+
+    A payback needs at least 7 days of readings.
+
+    """
+
+  expect run_on(text, "--daylight-saving") == CommandResult { stdout }
+}
+
+test "three days in which the clocks go forward, with the option and without" with scenarios {
+  text = on_daylight_clock(times(moment(10, 3), moment(10, 5, 23)))
+  stdout = """
+    Hot water from 2026-10-03 to 2026-10-05 (3 days)
+    Note: filled in 2 of 144 readings.
+
+                          Timer  Diverter
+    Cost                  $3.47     $1.08
+    Comfortable showers       6         6
+    Too cool showers          0         0
+    Solar used (kWh)       12.3      21.6
+    Grid used (kWh)         9.5       0.0
+      by forced cycles      0.0       0.0
+    Days using the grid       3         0
+    Days forcing a cycle      0         0
+    Heat to taps (kWh)     17.2      17.2
+    Heat lost (kWh)         4.6       4.4
+
+    A payback needs at least 7 days of readings.
+
+    """
+
+  expect run_on(text, "--daylight-saving") == CommandResult { stdout }
+  stderr = "hotwater: power.csv: line 54: the rows skip from 02:00 to 03:00: "
+    + "use --daylight-saving if the readings' clock changes\n"
+  expect run_on(text) == CommandResult { exit_code: 2, stderr }
+}
+
+// Fifteen days that lack their first hour, ten hours of the 3rd, all of the 8th and one cell.
+fn patchy_june() -> Text {
+  starts = times(moment(6, 1, 1), moment(6, 16), 60)
+    .filter(now => not (moment(6, 3, 8) <= now < moment(6, 3, 18)) and date_of(now).day != 8)
+  on_daylight_clock(starts).replace("06-12 09:00,420,300", "06-12 09:00,420,")
+}
+
+test "with just a tenth filled, there's still a payback" with scenarios {
+  stdout = """
+    Hot water from 2026-06-01 to 2026-06-15 (15 days)
+    Note: filled in 36 of 360 readings.
+
+                           Timer  Diverter
+    Cost                  $20.66     $4.82
+    Comfortable showers       30        25
+    Too cool showers           0         5
+    Solar used (kWh)        48.2      96.4
+    Grid used (kWh)         60.8       0.0
+      by forced cycles       0.0       0.0
+    Days using the grid       15         0
+    Days forcing a cycle       0         0
+    Heat to taps (kWh)      86.2      80.1
+    Heat lost (kWh)         22.8      16.4
+
+    Upgrade   Instead of  Extra price  Saves a year  Cool showers a year  Pays back in
+    Diverter  Timer           $900.00       $385.44             122 more     2 yr 5 mo
+    Note: a year is scaled from 15 days, which don't cover the seasons evenly.
+    Note: 60-minute readings hide passing clouds and appliances, which flatters a daytime timer.
+
+    """
+
+  expect run_on(patchy_june()) == CommandResult { stdout }
+}
+
+test "with one more filled, there isn't" with scenarios {
+  stdout = """
+    Hot water from 2026-06-01 to 2026-06-15 (15 days)
+    Note: filled in 37 of 360 readings.
+
+                           Timer  Diverter
+    Cost                  $20.66     $4.83
+    Comfortable showers       30        25
+    Too cool showers           0         5
+    Solar used (kWh)        48.2      96.6
+    Grid used (kWh)         60.8       0.0
+      by forced cycles       0.0       0.0
+    Days using the grid       15         0
+    Days forcing a cycle       0         0
+    Heat to taps (kWh)      86.2      80.2
+    Heat lost (kWh)         22.8      16.4
+
+    A payback needs at least 90% of the readings.
+
+    """
+
+  text = patchy_june().lines().filter(line => not line.contains("06-14 15:00")).join("\n")
+  expect run_on(text) == CommandResult { stdout }
+}
+
+test "--day on a day with a short gap and a long one" with scenarios {
+  starts = times(moment(5, 31, 13) + 30, moment(6, 2, 8))
+    + times(moment(6, 2, 9), moment(6, 2, 11))
+    + times(moment(6, 2, 12) + 30, moment(6, 3, 20))
+    + times(moment(6, 3, 20) + 30, moment(6, 4, 9))
+  stdout = """
+    Note: filled in 5 of 48 readings.
+
+    Diverter on 2026-06-02: each layer's °C at the end of the half hour
+    From   bottom                                                  top
+    00:00  16 17 19 24 30 38 45 51 54 56 58 58 58 58 58 58 58 58 58 58
+    00:30  16 17 19 24 30 38 45 50 54 56 57 58 58 58 58 58 58 58 58 58
+    01:00  16 17 20 24 31 38 45 50 54 56 57 58 58 58 58 58 58 58 58 58
+    01:30  16 17 20 24 31 38 44 50 54 56 57 58 58 58 58 58 58 58 58 58
+    02:00  16 17 20 24 31 38 44 50 53 56 57 57 58 58 58 58 58 58 58 58
+    02:30  16 17 20 25 31 37 44 49 53 55 57 57 58 58 58 58 58 58 58 58
+    03:00  16 17 20 25 31 37 44 49 53 55 57 57 57 58 58 58 58 58 58 58
+    03:30  16 18 20 25 31 37 44 49 53 55 56 57 57 57 57 57 57 57 57 57
+    04:00  16 18 20 25 31 37 44 49 52 55 56 57 57 57 57 57 57 57 57 57
+    04:30  17 18 21 25 31 37 43 48 52 55 56 57 57 57 57 57 57 57 57 57
+    05:00  17 18 21 25 31 37 43 48 52 54 56 57 57 57 57 57 57 57 57 57
+    05:30  17 18 21 25 31 37 43 48 52 54 56 56 57 57 57 57 57 57 57 57
+    06:00  17 18 21 25 31 37 43 48 52 54 56 56 57 57 57 57 57 57 57 57
+    06:30  17 18 21 25 31 37 43 48 51 54 55 56 57 57 57 57 57 57 57 57
+    07:00  15 18 18 18 18 19 22 25 30 35 40 45 49 52 54 55 56 56 57 57  90 L, bottom diverter 0.13 kWh
+    07:30  16 22 22 22 22 22 22 25 30 35 40 45 49 52 54 55 56 56 56 57  bottom diverter 0.27 kWh
+    08:00  16 25 25 25 25 25 25 26 30 35 40 45 48 51 54 55 56 56 56 56  bottom diverter 0.27 kWh
+    08:30  17 28 28 28 28 28 28 28 30 35 40 44 48 51 53 55 56 56 56 56  bottom diverter 0.27 kWh
+    09:00  18 32 32 32 32 32 32 32 32 35 40 44 48 51 53 55 55 56 56 56  bottom diverter 0.53 kWh
+    09:30  19 37 37 37 37 37 37 37 37 37 40 44 48 51 53 54 55 56 56 56  bottom diverter 0.62 kWh
+    10:00  21 43 43 43 43 43 43 43 43 43 43 44 48 51 53 54 55 56 56 56  bottom diverter 0.80 kWh
+    10:30  23 48 48 48 48 48 48 48 48 48 48 48 48 51 53 54 55 55 56 56  bottom diverter 0.87 kWh
+    11:00  25 49 49 49 49 49 49 49 49 49 49 49 49 50 53 54 55 55 56 56  bottom diverter 0.14 kWh
+    11:30  27 49 49 49 49 49 49 49 49 49 49 49 49 50 52 54 55 55 55 56  bottom diverter 0.15 kWh
+    12:00  29 50 50 50 50 50 50 50 50 50 50 50 50 50 52 54 55 55 55 55  bottom diverter 0.10 kWh
+    12:30  31 54 54 54 54 54 54 54 54 54 54 54 54 54 54 54 54 55 55 55  bottom diverter 0.84 kWh
+    13:00  33 57 57 57 57 57 57 57 57 57 57 57 57 57 57 57 57 57 57 57  bottom diverter 0.91 kWh
+    13:30  35 60 60 60 60 60 60 60 60 60 60 60 60 60 60 60 60 60 60 60  bottom diverter 0.87 kWh
+    14:00  37 62 62 62 62 62 62 62 62 62 62 62 62 62 62 62 62 62 62 62  bottom diverter 0.75 kWh
+    14:30  39 65 65 65 65 65 65 65 65 65 65 65 65 65 65 65 65 65 65 65  bottom diverter 0.67 kWh
+    15:00  42 66 66 66 66 66 66 66 66 66 66 66 66 66 66 66 66 66 66 66  bottom diverter 0.53 kWh
+    15:30  44 68 68 68 68 68 68 68 68 68 68 68 68 68 68 68 68 68 68 68  bottom diverter 0.42 kWh
+    16:00  46 69 69 69 69 69 69 69 69 69 69 69 69 69 69 69 69 69 69 69  bottom diverter 0.40 kWh
+    16:30  48 70 70 70 70 70 70 70 70 70 70 70 70 70 70 70 70 70 70 70  bottom diverter 0.27 kWh
+    17:00  49 70 70 70 70 70 70 70 70 70 70 70 70 70 70 70 70 70 70 70  bottom diverter 0.08 kWh
+    17:30  51 68 69 69 69 69 69 69 69 69 69 69 69 69 69 69 69 69 69 69
+    18:00  52 67 69 69 69 69 69 69 69 69 69 69 69 69 69 69 69 69 69 69
+    18:30  53 65 69 69 69 69 69 69 69 69 69 69 69 69 69 69 69 69 69 69
+    19:00  54 65 68 69 69 69 69 69 69 69 69 69 69 69 69 69 69 69 69 69
+    19:30  55 64 68 69 69 69 69 69 69 69 69 69 69 69 69 69 69 69 69 69
+    20:00  15 17 23 33 44 55 62 66 68 68 69 69 69 69 69 69 69 69 69 69  108 L
+    20:30  16 18 23 33 44 54 62 66 68 68 69 69 69 69 69 69 69 69 69 69
+    21:00  16 18 24 33 44 54 61 65 67 68 68 68 68 68 68 68 68 68 68 68
+    21:30  16 18 24 33 44 54 61 65 67 68 68 68 68 68 68 68 68 68 68 68
+    22:00  16 19 24 33 44 53 61 65 67 68 68 68 68 68 68 68 68 68 68 68
+    22:30  16 19 24 33 43 53 60 64 67 68 68 68 68 68 68 68 68 68 68 68
+    23:00  17 19 25 33 43 53 60 64 66 67 68 68 68 68 68 68 68 68 68 68
+    23:30  17 19 25 33 43 52 59 64 66 67 68 68 68 68 68 68 68 68 68 68
+
+    """
+
+  expect run_on(in_kilowatts(starts), "--day 2026-06-02", house_json.replace(timer, ""))
+    == CommandResult { stdout }
+}
