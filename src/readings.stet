@@ -49,6 +49,24 @@ pub fn parse(text: Str, has_daylight_saving: Bool = false) -> Readings {
 }
 
 fn Readings.new(real: [Real], interval: Interval) -> Readings {
+  // A real reading is kept at its own time, and just the others are marked as filled.
+  claim if succeeds { result.is_filled.size == result.rows.size }
+  claim if succeeds and gaps.is_in_step(real, interval) {
+    every at, reading in result.rows {
+      start = result.first_day * 1440 + at * result.interval_minutes
+      (every row in real {
+        if row.start == start { reading == row.reading }
+      }) and result.is_filled[at] == (every row in real { row.start != start })
+    }
+  }
+
+  // No reading is made up, and none has one row's solar with another's house.
+  claim if succeeds and gaps.is_in_step(real, interval) {
+    every reading in result.rows {
+      any row in real { row.reading == reading }
+    }
+  }
+
   grid = gaps.lay_out(real, interval)
   Readings {
     first_day: grid.first_day,
@@ -72,7 +90,11 @@ pub fn Readings.end_day(self) -> Int { @first_day + @day_count() }
 // How many readings there are, and how many of those were filled in.
 pub data Tally { filled: Size, total: Size }
 
-pub fn Readings.tally(self) -> Tally { tally_of(@is_filled) }
+pub fn Readings.tally(self) -> Tally {
+  claim result.filled == @is_filled.count(mark => mark) and result.total == @is_filled.size
+
+  tally_of(@is_filled)
+}
 
 pub fn Readings.tally_on(self, day: Int) -> Tally {
   require @first_day <= day < @end_day()
