@@ -110,6 +110,9 @@ pub fn fill(slots: [Reading?], interval: Interval) -> List<Reading> {
     }
   }
 
+  // A file with no gaps needn't pay for the two long lists below.
+  if slots.all(slot => slot is not none) { return slots.map(slot => slot else panic("it's real")) }
+
   per_day = minutes_per_day / interval
   weeks_away = nearest_real(slots, 7 * per_day)
   days_away = nearest_real(slots, per_day)
