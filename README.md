@@ -39,7 +39,7 @@ To see each month's cost and cool showers, or every layer's temperature through 
     out/hotwater examples/house.json out/year.csv --months
     out/hotwater examples/house.json out/year.csv --day 2026-06-20
 
-A mistake in either file is named by its field or line, and the exit code is 2.
+A mistake in either file is named by its field or line, if one is at fault, and the exit code is 2.
 
 ## The readings
 
@@ -47,9 +47,35 @@ A mistake in either file is named by its field or line, and the exit code is 2.
     2026-01-01 00:00,0.000,0.300
     2026-01-01 00:05,0.000,0.300
 
-Each row is the average power until the next, and `house_kw` leaves out the water heater. The rows
-must cover whole days with no gaps, at an interval that divides an hour. Use standard time all year,
-here and in the house file. A year of readings, 5 minutes apart or less, gives the fairest payback.
+Each row is one interval's average, from its time on. A year of readings, 5 minutes apart or less,
+gives the fairest payback.
+
+- **Columns.** `solar`, `house` and an optional `heater` each end in `_kw` or `_w`, or in `_kwh` or
+  `_wh` for one interval's energy. **If `house` includes the present water heater, give `heater` too,**
+  and it's taken off. Other columns are ignored, even a `heater` with no unit.
+- **Powers** are rounded to the nearest watt. From -100 W up to 0 counts as 0, and lower is refused.
+  The same goes for `house` less `heater`.
+- **Times** may also be day first, as `31/01/2026 13:30` or `1/2/2026 9:30`. Each must be later than the
+  one before. The interval is the commonest step between rows, or the shortest in a tie. It must divide
+  an hour, and every row must be a whole number of intervals from midnight.
+- **Daylight saving.** Add `--daylight-saving` if the readings' clock jumps from 02:00 to 03:00 on
+  October's first Sunday, and back on April's. Without it, a file that shows either jump is refused,
+  but one that lies within a summer is read an hour out. The house file, the report and `--day` are
+  always in standard time.
+
+### Missing readings
+
+A reading is missing if its row is absent or has a blank power. The first day is left out if its real
+readings start after 01:00, and the last if they end before 23:00. In the days that remain:
+
+- A gap of up to an hour repeats the reading before it, or at the very start the one after it.
+- A longer gap copies the same time of day from the nearest day that has it and is whole weeks away,
+  or else from the nearest that has it. The earlier wins a tie.
+- The file is refused if no day remains, no day has a time that's needed, or over half is missing.
+
+**Filled readings are guesses.** The day that's copied may have had quite different weather, yet a
+filled day counts like any other. The report and `--day` say how many there are, as in
+`Note: filled in 3 of 1,440 readings.` If more than a tenth were filled, no payback is shown.
 
 ## The house file
 
@@ -123,8 +149,20 @@ These are proved for any house, option and readings, of every run that finishes.
   the first month in which a given yearly saving covers a given extra price. Working out those two, and
   putting the months into words, are only tested.
 
+These are proved of any real readings that are in order, and on an interval that divides an hour:
+
+- **Filling never changes a real reading** in the remaining days, or moves it to another time. Just
+  the others are counted as filled.
+- **Each filled reading is a whole copy of a real one,** and is the one that the rules above choose.
+  The days that are left out are the ones that those rules say.
+- **No payback is shown if more than a tenth of the readings were filled.**
+
 These are only tested:
 
+- Getting those real readings from the file, and checking their order. That covers units, dates, the
+  heater column, daylight saving and the interval, and that **the same readings give the same report in
+  any unit, date form or clock.**
+- Which files are refused, counting one day's filled readings for `--day`, and printing either note.
 - How much heat a draw takes, how heat spreads and leaks, and that a thermostat stays closed until its
   setting. They're tested against a plain model and sums done by hand, and haven't been compared with
   a real tank.
@@ -134,7 +172,7 @@ These are only tested:
   cost. The heater is never told which days are forgiven.
 - The calendar: a date's weekday, its month's mains and air, the number of days in the readings, and
   which of them stand in for the warm-up.
-- Reading the files, and printing the report with each option's own run in its column. `--day` is
+- Reading the house file, and printing the report with each option's own run in its column. `--day` is
   proved to count all of a minute's heating, but putting the minutes into lines is only tested.
 - That a run finishes. Every number's range is checked as it's read, and sums are checked for overflow
   as the program runs.
