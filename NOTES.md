@@ -1,13 +1,12 @@
 # Notes
 
 ## Open questions about the spec
-1. Should a power of exactly half a watt always round up? In kW, a few halves have always gone down, as 0.5005 kW does to 500 W. Old files have to keep their output, and every unit has to agree, so 500.5 W goes down too.
-2. Should a column called just `heater`, with no unit, be refused? It's ignored like any unknown column, since such a file was accepted before. That leaves the heater in `house` with no warning.
+1. Should a high-temperature cycle still be forced while the household is away? The ticket says that the heater is switched off, but names only the timers and the diverter, and SPEC.md says that the cycle is never skipped to save money. So it runs, and is paid for. A customer who cuts all power to the heater would have no cycles until they came home.
 
 ## Rules that must always hold
 1. The diverter never sends the tank more power than the solar surplus.
 2. Only one element runs at a time.
-3. A high-temperature cycle that's due is never skipped or put off, whatever power costs. Each day has had a full hold within the last `every_days`, or its cycle ended within 12 hours of falling due, or it's reported overdue.
+3. A high-temperature cycle that's due is never skipped or put off, whatever power costs, even on an away day. Each day has had a full hold within the last `every_days`, or its cycle ended within 12 hours of falling due, or it's reported overdue.
 4. Every shower is counted exactly once, as comfortable or as too cool.
 5. No heat comes from nowhere: the electricity used equals the heat delivered, lost and stored.
 6. An option's cost is exactly what it adds to the power bill, including the feed-in credit that it gives up.
@@ -16,6 +15,8 @@
 9. Filling never changes a real reading. Each filled one is a copy of a real one, and is counted in the note.
 10. The same readings give the same report, in any unit, date form or clock.
 11. No payback is shown if more than a tenth of the readings were filled.
+12. On an away day, no use of hot water starts, and no timer or diverter heats the tank.
+13. A house with no away day in its readings gets the same figures as one with no trips.
 
 ## Other rules
 - If several things call for heat, a forced cycle goes first, then the top element in its hours, the bottom element in its hours, the diverter on the top element, and last the diverter on the bottom one. One that stops partway through a minute leaves the rest of it to the next.
@@ -35,6 +36,10 @@
 - Each option first runs uncounted for 7 days, on the last days of the readings, from a cold tank with a cycle due on the first of them.
 - A shower is too cool if its water is below the house's `too_cool_below` during any one of its minutes.
 - A shower belongs to the day on which it starts. Uses that overlap share the water, and `other_uses` are blended to the shower's temperature but aren't counted as showers.
+- A shower that would have started on an away day isn't counted at all.
+- A cycle that's forced on an away day is priced as on any other, so in `bottom_hours` it uses a controlled load.
+- Thermostats go on opening and closing through an away day, so a timer may heat from the midnight that ends a trip.
+- An uncounted day is away if the day whose readings it borrows is, whatever its own date.
 - A tariff period's `days` are those of the minute itself, so weekdays 22:00-07:00 covers early Monday and not early Saturday.
 - Where tariff periods overlap, the last one that gives a price wins. Solar power above the export limit is free.
 - Costs leave out fixed daily charges. A payback ignores interest and changes in prices.
@@ -42,6 +47,8 @@
 - A payback needs readings that cover at least a week and at least one cycle's `every_days`, but not whole weeks or cycles. Savings are scaled to 365 days, with a note if the seasons aren't covered evenly or the readings are more than 5 minutes apart.
 - A house with one option has no payback table, so it gets no line about too few days or readings.
 - No power may be over 1,000 kW, in any unit. `house` and `heater` are each rounded, and raised to 0, before one is taken off the other.
+- Half a watt rounds as its value in kW does as a float, in every unit. So a few halves go down, as 0.5005 kW and 500.5 W do to 500 W.
+- A column called just `heater` is refused, even beside one that has a unit.
 - Every row is checked, even one that has a blank cell or is on a day that's left out, and every row counts toward the interval. A blank time is refused. A mistake in a time is reported before one in a power.
 - A date that's day first has a year of four digits. The house file and `--day` don't take that form, or an hour of one digit.
 - Without `--daylight-saving`, October's hour is "exactly" skipped when one row ends at 02:00 and the next starts at 03:00. A longer or shorter gap there, or blank rows, are filled as usual.
