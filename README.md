@@ -52,7 +52,7 @@ gives the fairest payback.
 
 - **Columns.** `solar`, `house` and an optional `heater` each end in `_kw` or `_w`, or in `_kwh` or
   `_wh` for one interval's energy. **If `house` includes the present water heater, give `heater` too,**
-  and it's taken off. Other columns are ignored, even a `heater` with no unit.
+  and it's taken off. A `heater` with no unit is refused, and other columns are ignored.
 - **Powers** are rounded to the nearest watt. From -100 W up to 0 counts as 0, and lower is refused.
   The same goes for `house` less `heater`.
 - **Times** may also be day first, as `31/01/2026 13:30` or `1/2/2026 9:30`. Each must be later than the

@@ -23,7 +23,7 @@ pub fn Columns.new(header: csv.Reader) -> Columns {
       else fail Invalid { line: header.line, reason: "there's no column called time" },
     solar: find_needed(header, "solar"),
     house: find_needed(header, "house"),
-    heater: find(header, "heater"),
+    heater: find_heater(header),
   }
 }
 
@@ -45,6 +45,18 @@ fn find_needed(header: csv.Reader, thing: Str) -> Column {
     line: header.line,
     reason: "there's no column called {thing}_kw, {thing}_w, {thing}_kwh or {thing}_wh",
   }
+}
+
+// Ignoring a heater that has no unit would leave it in `house`, and skew the payback unseen.
+fn find_heater(header: csv.Reader) -> Column? {
+  if header.names.has("heater") {
+    fail Invalid {
+      line: header.line,
+      reason: "the heater column needs a unit: call it heater_kw, heater_w, heater_kwh or heater_wh",
+    }
+  }
+
+  find(header, "heater")
 }
 
 // The reading in the reader's current row, or none if a power is blank. The rest are still checked.

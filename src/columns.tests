@@ -62,7 +62,12 @@ test "each thing has one column, and other columns are ignored" {
     == "line 1: there's more than one {thing} column"
   expect outcome("solar_w,house", "0,0")
     == "line 1: there's no column called house_kw, house_w, house_kwh or house_wh"
-  expect outcome("solar_w,house_w,heater,solar_kva,grid_kw", "1,2,3,,x") == "1 2"
+  expect outcome("solar_w,house_w,heater_on,solar_kva,grid_kw", "1,2,3,,x") == "1 2"
+}
+
+test "a heater with no unit is refused, even beside one that has a unit" {
+  expect outcome("solar_w,house_w,heater,{each("solar_kva", "heater_w")},grid_kw", "1,2,3,,x")
+    == "line 1: the heater column needs a unit: call it heater_kw, heater_w, heater_kwh or heater_wh"
 }
 
 // These are multiples of 1.5 W, so that their energy can be written exactly at every interval.
