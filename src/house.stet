@@ -6,6 +6,7 @@ import ./heater { Design }
 import ./showers { Draw }
 import ./tank { Celsius, Mixer }
 import ./tariff { Tariff }
+import ./trips { Trip }
 
 pub type Mains = Celsius where 0 <= it <= 34
 pub type Air = Celsius where -20 <= it <= 45
@@ -37,7 +38,13 @@ type Options = List<Control>
   where not it.is_empty(), "can't be empty",
     Set.of(it.map(control => control.name)).size == it.size, "must have different names"
 
-pub data House { heater: Design, water: Water, tariff: Tariff, options: Options }
+pub data House {
+  heater: Design,
+  water: Water,
+  tariff: Tariff,
+  options: Options,
+  away: List<Trip> = [],
+}
   where heater.top is not none or options.all(control => control.top_hours.is_empty()),
     "has an option with top_hours, but no top element"
 

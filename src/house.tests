@@ -42,3 +42,19 @@ test "wiring that would be ignored is refused" {
   expect problem(`"bottom_hours": ["22:00-07:00"], `, "")
     == `"options[0]": has a controlled load, but no bottom_hours in which it's on`
 }
+
+fn trip_problem(trip: Str) -> Text { problem(`"options"`, `"away": [` + trip + `], "options"`) }
+
+test "a trip needs two real dates, in order" {
+  expect trip_problem("") == "none"
+  expect trip_problem(`{"from": "2028-02-29", "to": "2028-02-29"}`) == "none"
+  expect trip_problem(`{"from": "2026-04-01", "to": "2026-03-31"}`)
+    == "\"away[0]\": has `to` before `from`"
+  expect trip_problem(`{"from": "2026-03-04"}`) == `"away[0].to": is needed`
+  expect trip_problem(`{"to": "2026-03-04"}`) == `"away[0].from": is needed`
+  expect trip_problem(`{"from": null, "to": "2026-03-04"}`) == `"away[0].from": is null`
+  for date in [`"2026-02-29"`, `"4/3/2026"`, `"2026-03-04 10:00"`, `""`, "20000"] {
+    expect trip_problem(`{"to": "2026-12-31", "from": ` + date + `}`)
+      .starts_with(`"away[0].from": must be`)
+  }
+}
