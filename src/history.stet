@@ -32,8 +32,12 @@ spec fn Entry.has_own_inputs(self, house: House, readings: Readings) -> Bool {
   minute = @minute.now.floor_mod(1440)
   @reading == readings.at(day, minute)
     and @rates == house.tariff.rates(day, minute)
-    and @minute.millilitres
-      == showers.wanted(house.water.showers + house.water.other_uses, @minute.now)
+    and @minute.millilitres == wanted(house, day, minute) + wanted(house, day - 1, 1440 + minute)
+}
+
+// What the uses that start on a day draw, this many minutes after it began.
+spec fn wanted(house: House, day: Int, elapsed: Int) -> Int {
+  showers.wanted(house.water.showers + house.water.other_uses, day, elapsed)
 }
 
 spec fn Entry.diverts_only_surplus(self) -> Bool {

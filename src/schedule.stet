@@ -4,7 +4,6 @@ import json { Json }
 import time
 
 pub const minutes_per_day = 24 * 60
-pub const minutes_per_week = 7 * minutes_per_day
 
 pub type MinuteOfDay = Int where 0 <= it < minutes_per_day
 

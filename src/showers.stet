@@ -1,76 +1,75 @@
 // When the household uses hot water, and whether each shower was comfortable.
 import json { Json }
-import ./schedule { ClockTime, Days, minutes_per_week }
+import ./schedule { ClockTime, Days, minutes_per_day }
 
-type Minutes = Int where 1 <= it <= schedule.minutes_per_day
+type Minutes = Int where 1 <= it <= minutes_per_day
 pub type Flow = Decimal(1) where 0.1 <= it <= 100
 
 // A shower or another regular use. Its flow is of blended water, as it leaves the tap.
 pub data Draw { at: ClockTime, minutes: Minutes, litres_per_minute: Flow, days: Days = :every_day }
 pub Draw is Json
 
-// A draw lasts a day at most, so only its latest start can still be running.
-pub spec fn Draw.is_running(self, now: Int) -> Bool {
-  since_first = now - @at.minute
-  @days.includes(since_first.floor_div(1440).floor_mod(7))
-    and since_first.floor_mod(1440) < @minutes
+// A draw lasts a day at most, so it's over within two days of the midnight before it starts.
+const reach_minutes = 2 * minutes_per_day
+pub type Elapsed = Int where 0 <= it < reach_minutes
+
+spec fn Draw.millilitres(self, day: Int, elapsed: Int) -> Int {
+  is_running = @days.includes(day.floor_mod(7)) and 0 <= elapsed - @at.minute < @minutes
+  if is_running { @litres_per_minute.units * 100 } else { 0 }
 }
 
-spec fn Draw.millilitres(self, now: Int) -> Int {
-  if @is_running(now) { @litres_per_minute.units * 100 } else { 0 }
+// What the draws that start on a day want, this many minutes after it began. Overlaps add up.
+pub spec fn wanted(draws: [Draw], day: Int, elapsed: Int) -> Int {
+  draws.sum(draw => draw.millilitres(day, elapsed))
 }
-
-// Draws that overlap add up.
-pub spec fn wanted(draws: [Draw], now: Int) -> Int { draws.sum(draw => draw.millilitres(now)) }
 
 // Water is drawn in every minute of a use, so no shower can pass as warm by never running.
-pub proof fn is_wanted(draws: [Draw], draw: Draw, day: Int, now: Int) {
+pub proof fn is_wanted(draws: [Draw], draw: Draw, day: Int, elapsed: Int) {
   require draws.has(draw), draw.days.includes(day)
-  require 0 <= now - day * 1440 - draw.at.minute < draw.minutes
-  claim wanted(draws, now) > 0
+  require 0 <= elapsed - draw.at.minute < draw.minutes
+  claim wanted(draws, day, elapsed) > 0
 }
 
-// The millilitres that the household draws in each minute of the week.
-pub type Demand { millilitres: List<Int>, pub readonly draws: ProofOnly<List<Draw>> }
-  where millilitres.size == minutes_per_week
-  claim every slot in 0..minutes_per_week { @millilitres[slot] == wanted(@draws, slot) }
+// For each day of the week, the millilitres that its draws take in each minute. What runs past
+// midnight is kept apart from the next day's, since just one of the two may be an away day.
+pub type Demand { weekdays: List<List<Int>>, pub readonly draws: ProofOnly<List<Draw>> }
+  claim @weekdays.size == 7
+  claim every day, flows in @weekdays { are_flows_of(flows, @draws, day) }
+
+spec fn are_flows_of(flows: [Int], draws: [Draw], day: Int) -> Bool {
+  flows.size == reach_minutes
+    and every elapsed, flow in flows { flow == wanted(draws, day, elapsed) }
+}
 
 pub fn Demand.new(draws: [Draw]) -> Demand {
   claim result.draws == draws
 
-  var millilitres = List.filled(minutes_per_week, 0)
-  for draw in draws { add_to_week(edit millilitres, draw) }
-
-  Demand { millilitres, draws: proof_only(draws) }
+  Demand { weekdays: List.filled_by(7, day => flows_from(draws, day)), draws: proof_only(draws) }
 }
 
-fn add_to_week(edit week: [Int], draw: Draw) {
-  require week.size == minutes_per_week
-  claim every slot in 0..minutes_per_week { week[slot] == old week[slot] + draw.millilitres(slot) }
+fn flows_from(draws: [Draw], day: Int) -> List<Int> {
+  claim are_flows_of(result, draws, day)
 
-  for day in 0..7 {
-    if not draw.days.includes(day) { continue }
-    start = draw.at.on(day)
-    for now in start..start + draw.minutes {
-      invariant is_added(week, old week, draw, now - draw.at.minute)
+  var flows = List.filled(reach_minutes, 0)
+  for draw in draws { add_draw(edit flows, draw, day) }
+  flows
+}
 
-      week[now.floor_mod(minutes_per_week)] += draw.litres_per_minute.units * 100
-    }
+fn add_draw(edit flows: [Int], draw: Draw, day: Int) {
+  require flows.size == reach_minutes
+  claim every at in 0..reach_minutes { flows[at] == old flows[at] + draw.millilitres(day, at) }
+
+  if not draw.days.includes(day) { return }
+  for elapsed in draw.at.minute..draw.at.minute + draw.minutes {
+    flows[elapsed] += draw.litres_per_minute.units * 100
   }
 }
 
-// Whether a draw has been added for this many minutes from its time on the week's first day.
-spec fn is_added(week: [Int], before: [Int], draw: Draw, minutes: Int) -> Bool {
-  week.size == before.size and every slot in 0..week.size {
-    is_done = (slot - draw.at.minute).floor_mod(minutes_per_week) < minutes
-    week[slot] == before[slot] + if is_done { draw.millilitres(slot) } else { 0 }
-  }
-}
+// The flow of just the draws that start on this day.
+pub fn Demand.at(self, day: Int, elapsed: Elapsed) -> Int {
+  claim result == wanted(@draws, day, elapsed)
 
-pub fn Demand.at(self, now: Int) -> Int {
-  claim result == wanted(@draws, now)
-
-  @millilitres[now.floor_mod(minutes_per_week)]
+  @weekdays[day.floor_mod(7)][elapsed]
 }
 
 pub data Count { comfortable: Int = 0, too_cool: Int = 0 }

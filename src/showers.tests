@@ -8,16 +8,17 @@ fn shower(at: Str, minutes: Minutes, days: Days = :every_day) -> Draw {
 
 test "draws that overlap add up" {
   demand = Demand.new([shower("07:00", 10), shower("07:05", 10)])
-  expect ["06:59", "07:00", "07:05", "07:10", "07:15"].map(at => demand.at(clock(at).on(monday)))
-    == [0, 9000, 18_000, 9000, 0]
+  expect ["06:59", "07:00", "07:05", "07:10", "07:15"].map(
+    at => demand.at(monday, clock(at).minute)
+  ) == [0, 9000, 18_000, 9000, 0]
 }
 
 test "a draw runs past midnight into a day that isn't its own" {
   (days, day) = each((Days.sunday, monday - 1), (Days.wednesday, monday + 2))
   demand = Demand.new([shower("23:55", 10, days)])
-  expect demand.at(clock("00:04").on(day + 1)) == 9000
-  expect demand.at(clock("00:04").on(day)) == 0
-  expect demand.millilitres.sum() == 90_000
+  expect demand.at(day, clock("00:04").on(1)) == 9000
+  expect demand.at(day, 4) == 0 and demand.at(day + 1, 4) == 0
+  expect demand.weekdays.sum(flows => flows.sum()) == 90_000
 }
 
 test "a shower is too cool once, however many of its minutes are" {

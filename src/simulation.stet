@@ -188,7 +188,7 @@ fn State.run_day(
     spec so_far = totals
     spec overdue = @overdue_days
     now = day * minutes_per_day + minute
-    millilitres = @demand.at(now)
+    millilitres = @demand.at(day, minute) + @demand.at(day - 1, minutes_per_day + minute)
     delivery = @heater.draw(millilitres, mixer)
     if not delivery.is_warm { @cool_minutes.add(now) }
     totals.delivered += delivery.joules

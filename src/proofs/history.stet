@@ -226,7 +226,12 @@ proof fn judges_shower(
     }
   } by {
     // A minute with no flow is called warm, so this rests on the shower drawing water throughout.
-    showers.is_wanted(house.water.showers + house.water.other_uses, shower, day, entry.minute.now)
+    showers.is_wanted(
+      house.water.showers + house.water.other_uses,
+      shower,
+      day,
+      entry.minute.now - day * 1440,
+    )
   }
 }
 
