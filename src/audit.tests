@@ -5,7 +5,7 @@ import ./control { Control }
 import ./cycle
 import ./heater { Burn, Design, Element }
 import ./house { House }
-import ./jobs { HouseParts, Recording, RecordingParts }
+import ./jobs { FewTrips, HouseParts, Recording, RecordingParts }
 import ./readings { Reading, Watts }
 import ./samples { example_house }
 import ./schedule { ClockTime, Days, Hours }
@@ -41,6 +41,13 @@ fn Recording.date_for(self, day: Int) -> Date {
   @dates[(day - @dates[0].day_number()).floor_mod(@dates.size)]
 }
 
+// These run from the night before the warm-up to the day after the readings.
+fn Recording.away_days(self, house: House) -> Set<Int> {
+  dates = house.away.flat_map(trip => trip.from.through(trip.to))
+  days = List.filled_by(@dates.size + 9, index => @dates[0].day_number() - 8 + index)
+  Set.of(days.filter(day => dates.has(@date_for(day))))
+}
+
 fn in_month<T: Copy>(values: [T], date: Date) -> T {
   if values.size == 1 { values[0] } else { values[date.month - 1] }
 }
@@ -48,6 +55,7 @@ fn in_month<T: Copy>(values: [T], date: Date) -> T {
 type Audit {
   house: House,
   control: Control,
+  away_days: Set<Int>,
   now: Int,
   layers: [F64; 20],  // The tank's temperatures as this minute begins.
   due_at: Int,
@@ -85,6 +93,7 @@ fn Audit.millilitres_wanted(self) -> Int {
   var wanted = 0
   for draw in @house.water.showers + @house.water.other_uses {
     for day in [@day() - 1, @day()] {
+      if @away_days.has(day) { continue }
       if 0 <= @now - day * 1440 - draw.at.minute < draw.minutes and falls_on(draw.days, day) {
         wanted += draw.litres_per_minute.units * 100
       }
@@ -263,7 +272,8 @@ fn Audit.check_day(self, number: Int, day: Day) {
   expect (F64(day.delivered) - heat.delivered).abs() <= heat.rounding
   expect (F64(day.lost) - heat.lost).abs() <= heat.rounding
 
-  taken = @house.water.showers.filter(shower => falls_on(shower.days, number))
+  is_home = not @away_days.has(number)
+  taken = @house.water.showers.filter(shower => is_home and falls_on(shower.days, number))
   too_cool = taken.count(shower => {
     start = number * 1440 + shower.at.minute
     @cool.any(now => start <= now < start + shower.minutes)
@@ -292,6 +302,7 @@ fn audited(house: House, control: Control, recording: Recording) -> Totals {
   var audit = Audit {
     house,
     control,
+    away_days: recording.away_days(house),
     now: start * 1440,
     layers: [F64(cold) / F64(joules_per_degree); 20],
     due_at: start * 1440 + house.heater.cycle.start.minute,
@@ -312,6 +323,17 @@ test "any house keeps the rules, and never boils" (parts: HouseParts, weather: R
   set_time_limit(120s)
   house = parts.house()
   _ = audited(house, house.options[0], weather.recording())
+}
+
+test "any house keeps the rules through any trips" (
+  parts: HouseParts,
+  weather: RecordingParts,
+  trips: FewTrips,
+) {
+  set_time_limit(120s)
+  recording = weather.recording()
+  house = House { ..parts.house(), away: trips.map(trip => trip.near(recording.dates[0])) }
+  _ = audited(house, house.options[0], recording)
 }
 
 // Generated houses lean to the ends of their ranges, so the rest are like a real job. Their days

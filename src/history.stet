@@ -9,6 +9,7 @@ import ./showers { Count, Draw }
 import ./simulation { Day, Minute, warm_up_days }
 import ./tank { Tank }
 import ./tariff { Rates }
+import ./trips
 
 part proofs/history
 
@@ -32,11 +33,17 @@ spec fn Entry.has_own_inputs(self, house: House, readings: Readings) -> Bool {
   minute = @minute.now.floor_mod(1440)
   @reading == readings.at(day, minute)
     and @rates == house.tariff.rates(day, minute)
-    and @minute.millilitres == wanted(house, day, minute) + wanted(house, day - 1, 1440 + minute)
+    and @minute.millilitres
+      == wanted(house, readings, day, minute) + wanted(house, readings, day - 1, 1440 + minute)
+}
+
+pub spec fn is_away(house: House, readings: Readings, day: Int) -> Bool {
+  trips.cover(house.away, readings, day)
 }
 
 // What the uses that start on a day draw, this many minutes after it began.
-spec fn wanted(house: House, day: Int, elapsed: Int) -> Int {
+spec fn wanted(house: House, readings: Readings, day: Int, elapsed: Int) -> Int {
+  if is_away(house, readings, day) { return 0 }
   showers.wanted(house.water.showers + house.water.other_uses, day, elapsed)
 }
 

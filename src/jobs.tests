@@ -9,6 +9,7 @@ import ./readings { Reading, Watts }
 import ./showers { Draw }
 import ./tank { Shape }
 import ./tariff { Tariff }
+import ./trips { Trip }
 
 // The parts of a house that are generated. Heights are percentages, so that they fit any tank.
 type Percent = Int where 0 <= it <= 98
@@ -107,4 +108,17 @@ pub data RecordingParts {
 pub fn RecordingParts.recording(self) -> Recording {
   day = time.days_in_month(@year, @month) - (@sunshine.size - 1) / 2
   record(Date { year: @year, month: @month, day }, intervals[@interval], @sunshine, @demand, @seed)
+}
+
+// Days from the first of a recording, which reach past the uncounted days at either end.
+type Offset = Int where -9 <= it <= 11
+
+pub data TripParts { one_end: Offset, other_end: Offset }
+pub type FewTrips = List<TripParts> where 1 <= it.size <= 3
+
+pub fn TripParts.near(self, first: Date) -> Trip {
+  Trip {
+    from: first.plus_days(min(@one_end, @other_end)) else panic("that's a date"),
+    to: first.plus_days(max(@one_end, @other_end)) else panic("that's a date"),
+  }
 }

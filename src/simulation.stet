@@ -8,6 +8,7 @@ import ./readings { Reading, Readings }
 import ./schedule { minutes_per_day }
 import ./showers { Count, Demand }
 import ./tariff
+import ./trips
 
 // Each option first runs for this long uncounted, on the last days of the readings. It then starts
 // with the tank that it would really have, and can't gain by using up a full one.
@@ -35,16 +36,22 @@ pub data Run { days: List<Day>, log: ProofOnly<List<Entry>> }
 
 // `watch` sees the heater after each minute of the log.
 pub fn run(house: House, control: Control, readings: Readings, watch: fn(Minute, Heater)) -> Run {
-  // Every shower of every day is counted exactly once.
+  // Every shower of every day is counted exactly once, and an away day has none.
   claim result.days.size == readings.day_count()
   claim every index, day in result.days {
-    day.showers.comfortable + day.showers.too_cool
-      == house.water.showers.count(shower => shower.days.includes(readings.first_day + index))
+    if history.is_away(house, readings, readings.first_day + index) {
+      day.showers == Count {}
+    } else {
+      day.showers.comfortable + day.showers.too_cool
+        == house.water.showers.count(shower => shower.days.includes(readings.first_day + index))
+    }
   }
 
   // And it's counted on the right side.
   claim every index, day in result.days {
-    history.is_counted(result.log, midnight(index), house, readings.first_day + index, day.showers)
+    number = readings.first_day + index
+    history.is_away(house, readings, number)
+      or history.is_counted(result.log, midnight(index), house, number, day.showers)
   }
 
   // Every day has had a full hold within the last `every_days`, or its cycle ended within 12 hours
@@ -91,9 +98,11 @@ pub fn run(house: House, control: Control, readings: Readings, watch: fn(Minute,
     }
 
     day = readings.first_day + index
-    count = showers.count(house.water.showers, day, state.cool_minutes)
-    proof history.counts_showers(state.log, state.cool_minutes, house, readings, day, count)
-    days[index].showers = count
+    if not trips.is_away(house.away, readings, day) {
+      count = showers.count(house.water.showers, day, state.cool_minutes)
+      proof history.counts_showers(state.log, state.cool_minutes, house, readings, day, count)
+      days[index].showers = count
+    }
 
     spec end = readings.end_day() + 1
     proof history.judges_day(state.overdue_days, state.log, house.heater, start, end, day)
@@ -173,6 +182,8 @@ fn State.run_day(
   month = month_of(day, readings)
   mixer = house.water.mixer(month)
   air = house.water.air(month)
+  is_away = trips.is_away(house.away, readings, day)
+  was_away = trips.is_away(house.away, readings, day - 1)
   var totals = Day {}
   for minute in 0..minutes_per_day {
     invariant @has_reached(house, control, readings, day * 1440 + minute)
@@ -188,7 +199,9 @@ fn State.run_day(
     spec so_far = totals
     spec overdue = @overdue_days
     now = day * minutes_per_day + minute
-    millilitres = @demand.at(day, minute) + @demand.at(day - 1, minutes_per_day + minute)
+    from_today = if is_away { 0 } else { @demand.at(day, minute) }
+    from_last_night = if was_away { 0 } else { @demand.at(day - 1, minutes_per_day + minute) }
+    millilitres = from_today + from_last_night
     delivery = @heater.draw(millilitres, mixer)
     if not delivery.is_warm { @cool_minutes.add(now) }
     totals.delivered += delivery.joules

@@ -1,7 +1,7 @@
 import ./cycle
 import ./heater { Design }
 import ./house { Water }
-import ./samples { days_of, example_house, house_json }
+import ./samples { days_of, example_house, house_json, trip }
 import ./schedule { ClockTime }
 import ./showers { Draw }
 
@@ -148,4 +148,20 @@ test "a run of one whole cycle isn't helped by the heat that the tank starts wit
 test "a run that's shorter than a cycle pays for heat that's left in the tank" {
   [day] = quietly(example_house(), diverter, days_of([2000])) else panic("there's one day")
   expect day.is_cycle_forced and day.solar + day.grid - day.delivered - day.lost > 5 * 3_600_000
+}
+
+test "no use starts on an away day, but the night before's runs to its end" {
+  late = Draw { at: ClockTime { minute: 1435 }, minutes: 8, litres_per_minute: 9 }
+  var home = House { ..example_house(), away: [trip("2026-06-30", "2026-07-01")] }
+  home.water.showers = [late]
+  home.water.other_uses = [Draw { ..late, litres_per_minute: 1 }]
+  recorded = days_of([4500; 3])
+  var litres = Map<Int, Int>()
+  days = run(home, diverter, recorded, (minute, _) => {
+    litres.get_or_insert(minute.now / 1440, 0) += minute.millilitres / 1000
+  }).days
+
+  // The three days repeat through the warm-up, the night before it and the day after the readings.
+  expect litres.values() == [0, 50, 30, 0, 50, 30, 0, 50, 30, 0, 50]
+  expect days.map(day => day.showers) == [Count { comfortable: 1 }, Count {}, Count {}]
 }

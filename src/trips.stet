@@ -8,7 +8,18 @@ pub data Trip { from: Date, to: Date } where from <= to, "has `to` before `from`
 pub Trip is Json
 
 // A day outside the readings is away if the day whose readings it borrows is.
+pub spec fn cover(trips: [Trip], readings: Readings, day: Int) -> Bool {
+  opaque
+  if readings.day_count() <= 0 { return false }
+  recorded = readings.first_day + (day - readings.first_day).floor_mod(readings.day_count())
+  any trip in trips {
+    trip.from.day_number() <= recorded and recorded <= trip.to.day_number()
+  }
+}
+
 pub fn is_away(trips: [Trip], readings: Readings, day: Int) -> Bool {
+  claim result == cover(trips, readings, day)
+
   recorded = readings.recorded_day(day)
   trips.any(trip => trip.from.day_number() <= recorded <= trip.to.day_number())
 }

@@ -213,7 +213,7 @@ proof fn judges_shower(
   spec first = day * 1440 + shower.at.minute
 
   require is_log_of(log, house, readings), lists_cool(cool, log, start)
-  require house.water.showers.has(shower)
+  require house.water.showers.has(shower), not is_away(house, readings, day)
 
   claim ran_cool(log, midnight, shower) == shower.overlaps(day, cool)
   claim if shower.days.includes(day) and ran_out(log, midnight, shower, house) {
@@ -247,6 +247,7 @@ pub proof fn counts_showers(
   spec midnight = (day - start) * 1440
 
   require is_log_of(log, house, readings), lists_cool(cool, log, start)
+  require not is_away(house, readings, day)
   require count.too_cool
     == house.water.showers.count(shower => shower.days.includes(day) and shower.overlaps(day, cool))
 
