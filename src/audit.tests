@@ -7,7 +7,7 @@ import ./heater { Burn, Design, Element }
 import ./house { House }
 import ./jobs { FewTrips, HouseParts, Recording, RecordingParts }
 import ./readings { Reading, Watts }
-import ./samples { example_house }
+import ./samples { example_house, trip }
 import ./schedule { ClockTime, Days, Hours }
 import ./showers { Count }
 import ./simulation { Day, Minute }
@@ -83,7 +83,12 @@ fn Audit.see(edit self, recording: Recording, minute: Minute, tank: Tank) {
   for burn in minute.burns { @see_burn(burn, recording.minutes[elapsed]) }
   seconds = minute.burns.sum(burn => burn.seconds)
   expect seconds <= 60
-  if seconds < 60 { @see_rest(recording.minutes[elapsed]) }
+  if @away_days.has(@day()) {
+    expect minute.burns.all(burn => burn.heating.reason is :cycle)
+  } else if seconds < 60 {
+    @see_rest(recording.minutes[elapsed])
+  }
+
   @see_cycle(minute.burns, tank)
   @now += 1
 }
@@ -358,6 +363,18 @@ test "the example's options keep the rules over a new year and a leap day" {
   expect 0 < diverter.grid_for_cycle == diverter.grid
   expect 0 < boosted.grid_for_cycle < boosted.grid
   expect 0 < boosted.forced_days < boosted.grid_days < 75
+}
+
+test "the example's options keep the rules through six weeks away, and force six cycles" {
+  set_time_limit(120s)
+  house = House { ..example_house(), away: [trip("2026-06-20", "2026-07-31")] }
+  [off_peak, timer, diverter, boosted] = house.options.map(
+    control => audited(house, control, recorded("2026-06-15", 54, 30))
+  ) else panic("there are four")
+
+  // At home, the night timer never needs one.
+  expect off_peak.forced_days == 6 and off_peak.overdue_days == 0
+  for sums in [timer, diverter, boosted] { expect sums.forced_days >= 6 and sums.overdue_days == 0 }
 }
 
 test "a controlled load buys all its power, even in hours of surplus" {

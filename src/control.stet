@@ -34,7 +34,8 @@ pub type Reason = cycle | timer | diverter
 // The one element that runs.
 pub data Heating { element: Position, watts: Watts, supply: Supply, reason: Reason }
 
-// What asks for heat in this minute. An element's power is none unless its thermostat is closed.
+// What asks for heat in this minute. An element's power is none unless its thermostat is closed
+// and the household is home.
 pub data Calls { cycle: Rating?, bottom: Rating?, top: Rating? }
 
 // Prices have no say here, so they can't put a cycle off.

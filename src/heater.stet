@@ -68,22 +68,37 @@ pub spec fn Burn.cost(self, reading: Reading, rates: Rates) -> Int {
 }
 
 // Runs the elements for a minute. They take turns, so one that stops early leaves the rest of the
-// minute to the next that calls for heat.
-pub fn Heater.run(edit self, control: Control, now: Int, reading: Reading) -> List<Burn> {
+// minute to the next that calls for heat. While the household is away, only a due cycle does.
+pub fn Heater.run(
+  edit self,
+  control: Control,
+  now: Int,
+  reading: Reading,
+  is_away: Bool = false,
+) -> List<Burn> {
   spec is_due = (old @progress).is_due((old @design).cycle, now)
   spec needs_cycle = is_due and not is_cycle_hot(old @tank, old @design)
 
   // The turns fit into the minute one after another, and the water gets just what's reported.
   claim result.sum(burn => burn.seconds) <= 60
   claim @tank.layers.sum() == old @tank.layers.sum() + result.sum(burn => burn.joules())
-  claim every Heater.take_turn(_, _, _, _, _) returned turn {
+  claim every Heater.take_turn(_, _, _, _, _, _) returned turn {
     turn is not some(burn) or result.has(burn)
   }
 
   claim every burn in result { burn.is_allowed(control, now, reading, is_due) }
 
-  // The elements only rest if neither has both power to use and cold water at its thermostat.
-  claim if result.sum(burn => burn.seconds) < 60 { may_rest(@tank, @design, control, now, reading) }
+  // With nobody home, the water gets no heat but what a due cycle needs.
+  claim if is_away {
+    every burn in result { burn.heating.reason is :cycle }
+  }
+
+  claim if is_away and not needs_cycle { result.is_empty() and @tank == old @tank }
+
+  // Otherwise they only rest if neither has both power to use and cold water at its thermostat.
+  claim if not is_away and result.sum(burn => burn.seconds) < 60 {
+    may_rest(@tank, @design, control, now, reading)
+  }
 
   // A due cycle never leaves the water too cool while the element could have done more.
   claim if is_due {
@@ -117,7 +132,7 @@ pub fn Heater.run(edit self, control: Control, now: Int, reading: Reading) -> Li
       is_cycle_hot(@tank, @design) or seconds_left == 0 and is_full_burn(burns, @design)
     }
 
-    burn = @take_turn(control, now, reading, seconds_left) else break
+    burn = @take_turn(control, now, reading, is_away, seconds_left) else break
     seconds_left -= burn.seconds
     burns.push(burn)
   }
@@ -132,6 +147,7 @@ fn Heater.take_turn(
   control: Control,
   now: Int,
   reading: Reading,
+  is_away: Bool,
   seconds_left: Seconds,
 ) -> Burn? {
   spec is_due = (old @progress).is_due((old @design).cycle, now)
@@ -154,8 +170,10 @@ fn Heater.take_turn(
 
   claim match result {
     some(burn) => burn.seconds <= seconds_left and burn.is_allowed(control, now, reading, is_due)
-    none => may_rest(@tank, @design, control, now, reading)
+    none => is_away or may_rest(@tank, @design, control, now, reading)
   }
+
+  claim if is_away and not needs_cycle { result is none and @tank == old @tank }
 
   // While a cycle is due, the water is hot enough or the bottom element runs at full power.
   claim (result is some(burn) and burn.heating.reason is :cycle) == needs_cycle
@@ -186,7 +204,7 @@ fn Heater.take_turn(
   }
 
   @read_thermostats()
-  heating = try control.choose(schedule.minute_of(now), reading, @calls(now))
+  heating = try control.choose(schedule.minute_of(now), reading, @calls(now, is_away))
   burn = @apply(heating, seconds_left)
 
   // A thermostat has to see the peak, or the next minute's cooling would keep it closed.
@@ -296,12 +314,12 @@ fn Heater.is_hot_enough_for_cycle(self) -> Bool {
 
 fn Heater.layer_at(self, height_mm: Millimetres) -> Layer { @design.tank.layer_at(height_mm) }
 
-fn Heater.calls(self, now: Int) -> Calls {
+fn Heater.calls(self, now: Int, is_away: Bool) -> Calls {
   needs_cycle = @progress.is_due(@design.cycle, now) and not @is_hot_enough_for_cycle()
   Calls {
     cycle: if needs_cycle { @design.bottom.watts } else { none },
-    bottom: if @is_bottom_closed { @design.bottom.watts } else { none },
-    top: if @is_top_closed { @design.top?.watts } else { none },
+    bottom: if @is_bottom_closed and not is_away { @design.bottom.watts } else { none },
+    top: if @is_top_closed and not is_away { @design.top?.watts } else { none },
   }
 }
 

@@ -137,3 +137,18 @@ test "in full sun, a controlled load is used in its hours and never outside them
   [burn] = heater.run(control, now, Reading { solar: 9000, house: 0 }) else panic("one runs")
   expect burn.heating.supply == if is_live { :controlled_load(20) } else { :house }
 }
+
+test "no timer or diverter heats while the household is away, and each resumes at once" {
+  control = each(always_on, diverter, Control { name: "Top", top_hours: always_on.bottom_hours })
+  sunny = Reading { solar: 9000, house: 0 }
+  var heater = Heater.new(design, 15, first_day: 5)
+  expect heater.run(control, 1439, sunny, is_away: true).is_empty()
+  expect heater.run(control, 1440, sunny).size == 1
+}
+
+test "a due cycle runs while the household is away, on its usual supply" {
+  off_peak = Control { ..always_on, controlled_load_cents: 20 }
+  var heater = Heater.new(design, 15, first_day: 0)
+  heating = Heating { element: :bottom, watts: 3600, supply: :controlled_load(20), reason: :cycle }
+  expect heater.run(off_peak, 0, dark, is_away: true) == [Burn { heating, seconds: 60 }]
+}

@@ -13,8 +13,15 @@ import ./trips
 
 part proofs/history
 
-// A minute, its reading and prices, and the tank and the cycle's progress as it left them.
-pub data Entry { minute: Minute, reading: Reading, rates: Rates, tank: Tank, progress: Progress }
+// A minute, its inputs, and the tank and the cycle's progress as it left them.
+pub data Entry {
+  minute: Minute,
+  reading: Reading,
+  rates: Rates,
+  is_away: Bool,
+  tank: Tank,
+  progress: Progress,
+}
 
 // Whether the log has each minute in turn from the start of the warm-up, with that minute's own
 // reading, prices and flow, and each kept the rules of diverting and of warmth.
@@ -33,6 +40,7 @@ spec fn Entry.has_own_inputs(self, house: House, readings: Readings) -> Bool {
   minute = @minute.now.floor_mod(1440)
   @reading == readings.at(day, minute)
     and @rates == house.tariff.rates(day, minute)
+    and @is_away == is_away(house, readings, day)
     and @minute.millilitres
       == wanted(house, readings, day, minute) + wanted(house, readings, day - 1, 1440 + minute)
 }
@@ -53,8 +61,8 @@ spec fn Entry.diverts_only_surplus(self) -> Bool {
   }
 }
 
-// Whether the elements took turns in each minute, as this control allows and requires. That a
-// forced cycle was really due is only claimed of `Heater.run`.
+// Whether the elements took turns in each minute, as this control allows and requires. On an
+// away day, only a cycle heats. That it was really due is only claimed of `Heater.run`.
 pub spec fn obeys(log: [Entry], design: Design, control: Control) -> Bool {
   opaque
   every entry in log { entry.obeys(design, control) }
@@ -62,10 +70,11 @@ pub spec fn obeys(log: [Entry], design: Design, control: Control) -> Bool {
 
 pub spec fn Entry.obeys(self, design: Design, control: Control) -> Bool {
   seconds = @minute.burns.sum(burn => burn.seconds)
-  (seconds == 60 or seconds < 60 and may_rest(@tank, design, control, @minute.now, @reading))
-    and every burn in @minute.burns {
-      burn.is_allowed(control, @minute.now, @reading, is_cycle_due: true)
-    }
+  can_rest = @is_away or may_rest(@tank, design, control, @minute.now, @reading)
+  (seconds == 60 or seconds < 60 and can_rest) and every burn in @minute.burns {
+    burn.is_allowed(control, @minute.now, @reading, is_cycle_due: true)
+      and (not @is_away or burn.heating.reason is :cycle)
+  }
 }
 
 // Whether a minute is called warm or not in keeping with the tank that it began with. Only a draw

@@ -75,6 +75,11 @@ pub fn run(house: House, control: Control, readings: Readings, watch: fn(Minute,
     every day in result.days { day.grid == day.grid_for_cycle }
   }
 
+  // Nobody pays to heat a tank while they're away, except for a cycle.
+  claim every index, day in result.days {
+    if history.is_away(house, readings, readings.first_day + index) { day.heats_only_for_cycle() }
+  }
+
   start = readings.first_day - warm_up_days
   var state = State {
     heater: Heater.new(house.heater, house.water.mixer(month_of(start, readings)).mains, start),
@@ -117,6 +122,10 @@ spec fn midnight(index: Int) -> Int { (warm_up_days + index) * 1440 }
 
 spec fn has_no_hours(control: Control) -> Bool {
   control.bottom_hours.is_empty() and control.top_hours.is_empty()
+}
+
+spec fn Day.heats_only_for_cycle(self) -> Bool {
+  @grid == @grid_for_cycle and (@is_cycle_forced or @solar == 0 and @grid == 0 and @cost == 0)
 }
 
 fn month_of(day: Int, readings: Readings) -> time.Month {
@@ -173,6 +182,7 @@ fn State.run_day(
   claim @has_judged(house, start, day + 1)
   claim history.adds_up(@log[old @log.size..], result)
   claim if has_no_hours(control) { result.grid == result.grid_for_cycle }
+  claim if history.is_away(house, readings, day) { result.heats_only_for_cycle() }
 
   // The power that's used is all delivered, lost or stored.
   claim result.solar + result.grid
@@ -188,6 +198,7 @@ fn State.run_day(
   for minute in 0..minutes_per_day {
     invariant @has_reached(house, control, readings, day * 1440 + minute)
     invariant if has_no_hours(control) { totals.grid == totals.grid_for_cycle }
+    invariant if is_away { totals.heats_only_for_cycle() }
     invariant if day >= @heater.progress.last_day + house.heater.cycle.every_days {
       history.is_forced(@log, house.heater, old @log.size + house.heater.cycle.start.minute)
     }
@@ -209,7 +220,7 @@ fn State.run_day(
 
     reading = readings.at(day, minute)
     rates = house.tariff.rates(day, minute)
-    burns = @heater.run(control, now, reading)
+    burns = @heater.run(control, now, reading, is_away)
     totals.add(burns, reading, rates)
     if @heater.progress.has_ended_in_time(before, rule, now) {
       _ = @overdue_days.swap_remove(before.due_day(rule))
@@ -220,6 +231,7 @@ fn State.run_day(
       minute: happened,
       reading,
       rates,
+      is_away,
       tank: @heater.tank,
       progress: @heater.progress,
     }

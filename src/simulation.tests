@@ -165,3 +165,21 @@ test "no use starts on an away day, but the night before's runs to its end" {
   expect litres.values() == [0, 50, 30, 0, 50, 30, 0, 50, 30, 0, 50]
   expect days.map(day => day.showers) == [Count { comfortable: 1 }, Count {}, Count {}]
 }
+
+test "through a long trip the tank cools, and only its weekly cycle is paid for" {
+  home = House { ..example_house(), away: [trip("2026-01-01", "2026-12-31")] }
+  for index, day in quietly(home, home.options[each(0..4)], days_of([4500; 15])) {
+    is_due = index % 7 == 0
+    expect day.is_cycle_forced == is_due and not day.is_cycle_overdue
+    expect (day.solar + day.grid > 0) == is_due and (day.cost > 0) == is_due
+    expect day.delivered == 0 and day.lost > 0
+  }
+}
+
+test "trips that miss the readings change nothing, though they cover the uncounted days' dates" {
+  home = example_house()
+  away = [trip("2026-06-01", "2026-06-28"), trip("2026-07-02", "2026-07-31")]
+  recorded = days_of([4500, 900, 0])
+  control = home.options[each(0..4)]
+  expect quietly(House { ..home, away }, control, recorded) == quietly(home, control, recorded)
+}
