@@ -37,8 +37,9 @@ fn compare(home: House, recorded: Readings, shows_months: Bool) -> Text {
     days: simulation.run(home, control, recorded, (_, _) => {}).days,
   })
 
+  notes = report.filled_note(recorded.tally()) + report.away_note(home.away, recorded)
   sections: List<Text> = [
-    report.heading(recorded) + report.filled_note(recorded.tally()),
+    report.heading(recorded) + notes,
     report.comparison(outcomes),
     if shows_months { report.by_month(outcomes, recorded) } else { "" },
     payback.section(outcomes, recorded, home.heater.cycle),

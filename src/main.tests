@@ -148,6 +148,22 @@ test "filled readings are counted after the heading, and by --day for its own da
   })
 }
 
+test "away days are counted once each, in a note that an empty list doesn't get" with scenarios {
+  (away, note) = each(
+    ("", ""),
+    (`{"from": "2026-07-01", "to": "2026-07-01"}`, "Note: away on 0 of 2 days."),
+    (
+      `{"from": "2026-06-30", "to": "2026-07-09"}, {"from": "2026-06-30", "to": "2026-06-30"}`,
+      "Note: away on 1 of 2 days.",
+    ),
+  )
+
+  with_tool(() => {
+    write_file("house.json", house_json.replace(`"options"`, `"away": [` + away + `], "options"`))
+    expect run_command("house.json power.csv").stdout.lines()[1] == note
+  })
+}
+
 // What the command prints for a house, with hourly readings from Monday 1 June 2026.
 fn june_output(house_text: Str, solar_watts: [Int], options: Str = "") -> Text {
   readings_text = readings_csv(solar_watts, first: "2026-06-01", house_kw: 0.3)

@@ -3,6 +3,7 @@ import time
 import unicode
 import ./readings { Readings, Tally }
 import ./totals { Outcome }
+import ./trips { Trip }
 
 type Dollars = Decimal(2)
 
@@ -31,6 +32,12 @@ pub fn heading(readings: Readings) -> Text {
 pub fn filled_note(tally: Tally) -> Text {
   if tally.filled == 0 { return "" }
   "Note: filled in {tally.filled.with_commas()} of {tally.total.with_commas()} readings.\n"
+}
+
+pub fn away_note(away: [Trip], readings: Readings) -> Text {
+  if away.is_empty() { return "" }
+  count = trips.days_away(away, readings)
+  "Note: away on {count.with_commas()} of {readings.day_count().with_noun("day", "days")}.\n"
 }
 
 pub fn comparison(outcomes: [Outcome]) -> Text {

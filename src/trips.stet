@@ -23,3 +23,8 @@ pub fn is_away(trips: [Trip], readings: Readings, day: Int) -> Bool {
   recorded = readings.recorded_day(day)
   trips.any(trip => trip.from.day_number() <= recorded <= trip.to.day_number())
 }
+
+pub fn days_away(trips: [Trip], readings: Readings) -> Int {
+  days = List.filled_by(readings.day_count(), index => readings.first_day + index)
+  days.count(day => is_away(trips, readings, day))
+}
