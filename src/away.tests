@@ -1,0 +1,298 @@
+// The command's whole output, for households that go away.
+import math { pi }
+import time { Date }
+import server/scenarios { CommandResult, run_command }
+import ./main
+
+const off_peak =
+  `{"name": "Off-peak", "bottom_hours": ["22:00-07:00"], "controlled_load_cents": 21}`
+
+const day_timer = `{"name": "Day timer", "install_dollars": 250, "bottom_hours": ["10:00-15:00"]}`
+const diverter = `{"name": "Diverter", "install_dollars": 1200, "diverts_solar": true}`
+const boosted = `
+  {
+    "name": "Diverter+boost", "install_dollars": 1300,
+    "diverts_solar": true, "top_hours": ["00:00-24:00"]
+  }
+  `
+
+const late_shower = `"showers": [{"at": "23:55", "minutes": 10, "litres_per_minute": 9}]`
+const family = `
+  "showers": [
+    {"at": "06:30", "minutes": 8, "litres_per_minute": 9, "days": "weekdays"},
+    {"at": "07:00", "minutes": 6, "litres_per_minute": 9, "days": "weekdays"},
+    {"at": "08:30", "minutes": 10, "litres_per_minute": 9, "days": "weekends"},
+    {"at": "19:30", "minutes": 7, "litres_per_minute": 9},
+    {"at": "21:00", "minutes": 10, "litres_per_minute": 9}
+  ],
+  "other_uses": [{"at": "18:45", "minutes": 4, "litres_per_minute": 6}]
+  `
+
+const house_json = `
+  {
+    "heater": {
+      "tank": {"litres": 315, "height_mm": 1500, "loss_kwh_per_day": LOSS},
+      "bottom": {"watts": 3600, "height_mm": 150, "thermostat": {"height_mm": 250, "degrees": 62}},
+      "top": {"watts": 3600, "height_mm": 1050, "thermostat": {"height_mm": 1150, "degrees": 55}},
+      "cycle": {"degrees": 60, "hold_minutes": 32, "every_days": 7, "start": "12:00"}
+    },
+    "water": {
+      DRAWS,
+      "mains_degrees": [23, 23, 21, 18, 15, 12, 11, 12, 15, 18, 20, 22],
+      "air_degrees": [23, 23, 22, 19, 16, 13, 12, 14, 16, 18, 20, 22]
+    },
+    "tariff": {
+      "import_cents": 31,
+      "feed_in_cents": 4,
+      "periods": [{"hours": "15:00-21:00", "days": "weekdays", "import_cents": 52}],
+      "export_limit_watts": 5000
+    },
+    "options": [OPTIONS],
+    "away": [TRIPS]
+  }
+  `
+
+fn house(options: [Str], trips: [Text], draws: Str = family, loss_kwh: Str = "2.4") -> Text {
+  house_json
+    .replace("OPTIONS", options.join(", "))
+    .replace("TRIPS", trips.join(", "))
+    .replace("DRAWS", draws)
+    .replace("LOSS", loss_kwh)
+}
+
+fn trip(from: Str, to: Str) -> Text { `{"from": "` + from + `", "to": "` + to + `"}` }
+
+// Hourly readings of days in 2026 that are all alike.
+fn clear_days(month: time.Month, first: time.Day, last: time.Day, peak_kw: F64) -> Text {
+  var text = "time,solar_kw,house_kw\n"
+  for day in first..=last {
+    date = Date { year: 2026, month, day }
+    for hour in 0..24 {
+      solar = peak_kw * max(((F64(hour) - 5.5) / 12.0 * pi).sin(), 0.0)
+      text.add("{date} {hour.zero_pad(2)}:00,{solar.to_fixed(1)},0.4\n")
+    }
+  }
+
+  text
+}
+
+fn run_on(home: Str, csv: Str, options: Str = "") -> CommandResult {
+  var ran = CommandResult {}
+  files = [("house.json", home.bytes), ("power.csv", csv.bytes)]
+  scenarios.run(main.main, autostart: false, files: files, () => {
+    ran = run_command("house.json power.csv {options}")
+  })
+
+  ran
+}
+
+test "a long weekend away" with scenarios {
+  home = house([off_peak, day_timer, boosted], [trip("2026-03-07", "2026-03-09")])
+  stdout = """
+    Hot water from 2026-03-02 to 2026-03-12 (11 days)
+    Note: away on 3 of 11 days.
+
+                          Off-peak  Day timer  Diverter+boost
+    Cost                    $14.40      $2.61           $3.11
+    Comfortable showers         32         32              32
+    Too cool showers             0          0               0
+    Solar used (kWh)           0.0       65.2            65.0
+    Grid used (kWh)           68.6        0.0             1.7
+      by forced cycles         0.0        0.0             0.0
+    Days using the grid          8          0               1
+    Days forcing a cycle         0          0               0
+    Heat to taps (kWh)        53.5       53.5            53.5
+    Heat lost (kWh)           15.1       11.7            13.1
+
+    Upgrade         Instead of  Extra price  Saves a year  Cool showers a year  Pays back in
+    Day timer       Off-peak        $250.00       $391.21                 same          8 mo
+    Diverter+boost  Off-peak      $1,300.00       $374.62                 same     3 yr 6 mo
+    Diverter+boost  Day timer     $1,050.00       -$16.59                 same         never
+    Note: a year is scaled from 11 days, which don't cover the seasons evenly.
+    Note: 60-minute readings hide passing clouds and appliances, which flatters a daytime timer.
+
+    """
+
+  expect run_on(home, clear_days(3, 2, 12, peak_kw: 5.0)) == CommandResult { stdout }
+}
+
+test "trips that overlap, are out of order and begin before the readings" with scenarios {
+  trips = [trip("2026-03-03", "2026-03-04"), trip("2026-02-20", "2026-03-03")]
+  home = house([off_peak, day_timer], trips)
+  stdout = """
+    Hot water from 2026-03-02 to 2026-03-07 (6 days)
+    Note: away on 3 of 6 days.
+
+                          Off-peak  Day timer
+    Cost                     $5.75      $1.25
+    Comfortable showers         11         11
+    Too cool showers             0          0
+    Solar used (kWh)           0.0       24.3
+    Grid used (kWh)           27.4        0.9
+      by forced cycles         0.0        0.0
+    Days using the grid          3          3
+    Days forcing a cycle         0          0
+    Heat to taps (kWh)        19.3       19.3
+    Heat lost (kWh)            8.1        6.0
+
+    A payback needs at least 7 days of readings.
+
+    """
+
+  expect run_on(home, clear_days(3, 2, 7, peak_kw: 4.0)) == CommandResult { stdout }
+}
+
+test "a trip in another year" with scenarios {
+  home = house([off_peak, day_timer], [trip("2025-03-02", "2025-03-04")])
+  stdout = """
+    Hot water from 2026-03-02 to 2026-03-02 (1 day)
+    Note: away on 0 of 1 day.
+
+                          Off-peak  Day timer
+    Cost                     $1.69      $0.40
+    Comfortable showers          4          4
+    Too cool showers             0          0
+    Solar used (kWh)           0.0        7.6
+    Grid used (kWh)            8.1        0.3
+      by forced cycles         0.0        0.0
+    Days using the grid          1          1
+    Days forcing a cycle         0          0
+    Heat to taps (kWh)         6.7        6.7
+    Heat lost (kWh)            1.4        1.2
+
+    A payback needs at least 7 days of readings.
+
+    """
+
+  expect run_on(home, clear_days(3, 2, 2, peak_kw: 4.0)) == CommandResult { stdout }
+}
+
+test "a shower that runs into an away day, and a filled reading" with scenarios {
+  home = house([day_timer, diverter], [trip("2026-03-04", "2026-03-04")], late_shower, "2.2")
+  csv = clear_days(3, 2, 5, peak_kw: 4.0).replace("2026-03-03 03:00,0.0,0.4\n", "")
+  stdout = """
+    Hot water from 2026-03-02 to 2026-03-05 (4 days)
+    Note: filled in 1 of 96 readings.
+    Note: away on 1 of 4 days.
+
+                          Day timer  Diverter
+    Cost                      $0.66     $0.45
+    Comfortable showers           3         3
+    Too cool showers              0         0
+    Solar used (kWh)           10.1      11.2
+    Grid used (kWh)             0.8       0.0
+      by forced cycles          0.0       0.0
+    Days using the grid           3         0
+    Days forcing a cycle          0         0
+    Heat to taps (kWh)          6.0       6.0
+    Heat lost (kWh)             4.9       5.2
+
+    A payback needs at least 7 days of readings.
+
+    """
+
+  expect run_on(home, csv) == CommandResult { stdout }
+}
+
+test "--day on an away day" with scenarios {
+  home = house([diverter], [trip("2026-03-04", "2026-03-04")], late_shower)
+  csv = clear_days(3, 2, 8, peak_kw: 4.0)
+  stdout = """
+    Diverter on 2026-03-04: each layer's °C at the end of the half hour
+    From   bottom                                                  top
+    00:00  22 25 31 39 46 52 55 58 59 60 60 60 60 60 60 60 60 60 60 60  45 L
+    00:30  22 26 31 39 46 51 55 58 59 60 60 60 60 60 60 60 60 60 60 60
+    01:00  23 26 32 39 46 51 55 58 59 60 60 60 60 60 60 60 60 60 60 60
+    01:30  23 26 32 39 45 51 55 57 59 60 60 60 60 60 60 60 60 60 60 60
+    02:00  23 26 32 39 45 51 55 57 59 59 60 60 60 60 60 60 60 60 60 60
+    02:30  23 26 32 39 45 51 54 57 59 59 60 60 60 60 60 60 60 60 60 60
+    03:00  23 26 32 38 45 50 54 57 58 59 59 60 60 60 60 60 60 60 60 60
+    03:30  24 27 32 38 45 50 54 57 58 59 59 60 60 60 60 60 60 60 60 60
+    04:00  24 27 32 38 45 50 54 57 58 59 59 59 59 59 59 59 59 59 59 59
+    04:30  24 27 32 38 45 50 54 56 58 59 59 59 59 59 59 59 59 59 59 59
+    05:00  24 27 32 38 44 50 54 56 58 59 59 59 59 59 59 59 59 59 59 59
+    05:30  25 27 32 38 44 49 53 56 58 59 59 59 59 59 59 59 59 59 59 59
+    06:00  25 27 32 38 44 49 53 56 58 58 59 59 59 59 59 59 59 59 59 59
+    06:30  25 28 32 38 44 49 53 56 57 58 59 59 59 59 59 59 59 59 59 59
+    07:00  25 28 32 38 44 49 53 56 57 58 59 59 59 59 59 59 59 59 59 59
+    07:30  25 28 32 38 44 49 53 55 57 58 58 59 59 59 59 59 59 59 59 59
+    08:00  26 28 33 38 44 49 53 55 57 58 58 59 59 59 59 59 59 59 59 59
+    08:30  26 28 33 38 44 49 52 55 57 58 58 59 59 59 59 59 59 59 59 59
+    09:00  26 28 33 38 44 48 52 55 57 58 58 58 59 59 59 59 59 59 59 59
+    09:30  26 28 33 38 43 48 52 55 57 58 58 58 58 58 58 58 58 58 58 58
+    10:00  26 29 33 38 43 48 52 55 56 57 58 58 58 58 58 58 58 58 58 58
+    10:30  26 29 33 38 43 48 52 54 56 57 58 58 58 58 58 58 58 58 58 58
+    11:00  27 29 33 38 43 48 52 54 56 57 58 58 58 58 58 58 58 58 58 58
+    11:30  27 29 33 38 43 48 51 54 56 57 58 58 58 58 58 58 58 58 58 58
+    12:00  27 29 33 38 43 48 51 54 56 57 57 58 58 58 58 58 58 58 58 58
+    12:30  27 29 33 38 43 47 51 54 56 57 57 58 58 58 58 58 58 58 58 58
+    13:00  27 29 33 38 43 47 51 54 56 57 57 58 58 58 58 58 58 58 58 58
+    13:30  27 29 33 38 43 47 51 54 55 57 57 57 58 58 58 58 58 58 58 58
+    14:00  27 29 33 38 43 47 51 53 55 56 57 57 58 58 58 58 58 58 58 58
+    14:30  28 30 33 38 43 47 51 53 55 56 57 57 57 58 58 58 58 58 58 58
+    15:00  28 30 33 38 42 47 50 53 55 56 57 57 57 57 57 57 58 58 58 58
+    15:30  28 30 33 38 42 47 50 53 55 56 57 57 57 57 57 57 57 57 57 57
+    16:00  28 30 33 38 42 47 50 53 55 56 57 57 57 57 57 57 57 57 57 57
+    16:30  28 30 33 38 42 46 50 53 55 56 57 57 57 57 57 57 57 57 57 57
+    17:00  28 30 33 38 42 46 50 53 54 56 56 57 57 57 57 57 57 57 57 57
+    17:30  28 30 33 38 42 46 50 52 54 56 56 57 57 57 57 57 57 57 57 57
+    18:00  28 30 33 38 42 46 50 52 54 55 56 57 57 57 57 57 57 57 57 57
+    18:30  29 30 34 38 42 46 49 52 54 55 56 56 57 57 57 57 57 57 57 57
+    19:00  29 30 34 38 42 46 49 52 54 55 56 56 57 57 57 57 57 57 57 57
+    19:30  29 31 34 38 42 46 49 52 54 55 56 56 57 57 57 57 57 57 57 57
+    20:00  29 31 34 38 42 46 49 52 54 55 56 56 56 57 57 57 57 57 57 57
+    20:30  29 31 34 38 42 46 49 52 54 55 56 56 56 56 57 57 57 57 57 57
+    21:00  29 31 34 38 42 46 49 52 53 55 56 56 56 56 56 56 56 56 56 56
+    21:30  29 31 34 37 42 45 49 51 53 55 55 56 56 56 56 56 56 56 56 56
+    22:00  29 31 34 37 41 45 49 51 53 54 55 56 56 56 56 56 56 56 56 56
+    22:30  29 31 34 37 41 45 49 51 53 54 55 56 56 56 56 56 56 56 56 56
+    23:00  30 31 34 37 41 45 48 51 53 54 55 56 56 56 56 56 56 56 56 56
+    23:30  30 31 34 37 41 45 48 51 53 54 55 55 56 56 56 56 56 56 56 56
+
+    """
+
+  expect run_on(home, csv, "--day 2026-03-04") == CommandResult { stdout }
+}
+
+test "a trip that runs past the readings, and so into the warm-up" with scenarios {
+  home = house([off_peak, day_timer], [trip("2026-07-13", "2026-07-20")], loss_kwh: "2.5")
+  stdout = """
+    Hot water from 2026-07-06 to 2026-07-14 (9 days)
+    Note: away on 2 of 9 days.
+
+                          Off-peak  Day timer
+    Cost                    $17.57      $9.77
+    Comfortable showers         26         26
+    Too cool showers             0          0
+    Solar used (kWh)           0.0       56.7
+    Grid used (kWh)           83.7       24.2
+      by forced cycles         0.0        0.0
+    Days using the grid          7          7
+    Days forcing a cycle         0          0
+    Heat to taps (kWh)        69.0       69.0
+    Heat lost (kWh)           15.1       11.9
+
+    Upgrade    Instead of  Extra price  Saves a year  Cool showers a year  Pays back in
+    Day timer  Off-peak        $250.00       $316.33                 same         10 mo
+    Note: a year is scaled from 9 days, which don't cover the seasons evenly.
+    Note: 60-minute readings hide passing clouds and appliances, which flatters a daytime timer.
+
+    """
+
+  expect run_on(home, clear_days(7, 6, 14, peak_kw: 3.0)) == CommandResult { stdout }
+}
+
+test "a trip that ends before it begins is refused" with scenarios {
+  home = house([off_peak], [trip("2026-03-04", "2026-03-03")])
+  stderr = "hotwater: house.json: \"away[0]\": has `to` before `from`\n"
+  expect run_on(home, clear_days(3, 2, 4, peak_kw: 4.0)) == CommandResult { exit_code: 2, stderr }
+}
+
+test "a heater column with no unit is refused" with scenarios {
+  csv = clear_days(3, 2, 2, peak_kw: 4.0)
+    .replace("house_kw", "house_kw,{each("heater", " Heater ")}")
+    .replace("0.4\n", "0.4,0\n")
+  stderr = "hotwater: power.csv: line 1: the heater column needs a unit: "
+    + "call it heater_kw, heater_w, heater_kwh or heater_wh\n"
+  expect run_on(house([off_peak], []), csv) == CommandResult { exit_code: 2, stderr }
+}
