@@ -39,12 +39,7 @@ pub fn run(house: House, control: Control, readings: Readings, watch: fn(Minute,
   // Every shower of every day is counted exactly once, and an away day has none.
   claim result.days.size == readings.day_count()
   claim every index, day in result.days {
-    if history.is_away(house, readings, readings.first_day + index) {
-      day.showers == Count {}
-    } else {
-      day.showers.comfortable + day.showers.too_cool
-        == house.water.showers.count(shower => shower.days.includes(readings.first_day + index))
-    }
+    counts_each_once(day.showers, house, readings, readings.first_day + index)
   }
 
   // And it's counted on the right side.
@@ -91,6 +86,7 @@ pub fn run(house: House, control: Control, readings: Readings, watch: fn(Minute,
   var days = List<Day>()
   for index in 0..readings.day_count() {
     invariant days.size == index
+    invariant every day in days { day.showers == Count {} }
 
     days.push(state.run_day(house, control, readings, readings.first_day + index, watch))
   }
@@ -100,6 +96,14 @@ pub fn run(house: House, control: Control, readings: Readings, watch: fn(Minute,
   for index in 0..days.size {
     invariant every at in 0..index {
       history.judges_cycle(state.log, midnight(at + 1), house.heater, days[at].is_cycle_overdue)
+    }
+
+    invariant every at, counted in days {
+      if at < index {
+        counts_each_once(counted.showers, house, readings, readings.first_day + at)
+      } else {
+        counted.showers == Count {}
+      }
     }
 
     day = readings.first_day + index
@@ -119,6 +123,12 @@ pub fn run(house: House, control: Control, readings: Readings, watch: fn(Minute,
 
 // Where the counted day with this index begins in the log.
 spec fn midnight(index: Int) -> Int { (warm_up_days + index) * 1440 }
+
+spec fn counts_each_once(count: Count, house: House, readings: Readings, day: Int) -> Bool {
+  if history.is_away(house, readings, day) { return count == Count {} }
+  count.comfortable + count.too_cool
+    == house.water.showers.count(shower => shower.days.includes(day))
+}
 
 spec fn has_no_hours(control: Control) -> Bool {
   control.bottom_hours.is_empty() and control.top_hours.is_empty()
@@ -181,6 +191,7 @@ fn State.run_day(
   claim (old @log).is_prefix_of(@log)
   claim @has_judged(house, start, day + 1)
   claim history.adds_up(@log[old @log.size..], result)
+  claim result.showers == Count {}
   claim if has_no_hours(control) { result.grid == result.grid_for_cycle }
   claim if history.is_away(house, readings, day) { result.heats_only_for_cycle() }
 

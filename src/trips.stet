@@ -24,6 +24,16 @@ pub fn is_away(trips: [Trip], readings: Readings, day: Int) -> Bool {
   trips.any(trip => trip.from.day_number() <= recorded <= trip.to.day_number())
 }
 
+// Trips that miss the readings leave the household home on every day, even an uncounted one.
+pub proof fn ignores_other_dates(trips: [Trip], readings: Readings, day: Int) {
+  require every trip in trips {
+    trip.to.day_number() < readings.first_day
+      or trip.from.day_number() >= readings.first_day + readings.day_count()
+  }
+
+  claim not cover(trips, readings, day)
+}
+
 pub fn days_away(trips: [Trip], readings: Readings) -> Int {
   days = List.filled_by(readings.day_count(), index => readings.first_day + index)
   days.count(day => is_away(trips, readings, day))
