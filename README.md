@@ -93,9 +93,24 @@ temperatures are in °C, and prices are in cents for each kWh.
 | `tariff` | `import_cents`, `feed_in_cents` | `periods`, `export_limit_watts` |
 | a period | `hours`, such as `"15:00-21:00"` | `days`, `import_cents`, `feed_in_cents` |
 | each of `options` | `name` | `install_dollars` (0), `diverts_solar`, `bottom_hours`, `top_hours`, `controlled_load_cents` |
+| each trip in `away`, if there are any | `from`, `to` | |
 
 `days` is `every_day`, which is the default, `weekdays`, `weekends` or a day such as `monday`. A timer
 is an option with hours, a diverter has `diverts_solar`, and a diverter with grid backup has both.
+
+## While the household is away
+
+    "away": [{"from": "2026-06-20", "to": "2026-07-31"}]
+
+A trip covers whole days, with both dates included. Trips may overlap and come in any order, and dates
+outside the readings are ignored. On an away day:
+
+- No shower or other use starts. One that began the night before runs to its end.
+- `bottom_hours`, `top_hours` and the diverter heat nothing, and the tank goes on cooling.
+- **A high-temperature cycle that's due still runs,** and is paid for, since it's never skipped.
+
+Away days still count as days, in the heading and in a payback. If any trip is listed, the report has a
+line like `Note: away on 42 of 365 days.`
 
 ## When a cycle is overdue
 
@@ -122,9 +137,15 @@ These are proved for any house, option and readings, of every run that finishes.
 - **Only one element heats at a time.** They take turns, which add up to at most 60 seconds in each
   minute. The heat goes in at the height of the element that's reported, within its rating, and none of
   it goes in lower.
-- **No element is left idle while it's needed.** The elements only rest for part of a minute if neither
-  has both power, from its hours or a diverter's surplus, and a thermostat that's below its deadband.
-- **The cycle is never skipped.** By each day's end, a full, unbroken hold has ended within the last
+- **No element is left idle while it's needed.** Except on an away day, the elements only rest for part
+  of a minute if neither has both power, from its hours or a diverter's surplus, and a thermostat that's
+  below its deadband.
+- **On an away day, no use of hot water starts, and no timer or diverter heats the tank.** Just the
+  night before's uses draw water, and only a cycle that's due heats it. A day is away just when a trip
+  includes it, or for an uncounted day, the day whose readings it borrows. So trips that miss the
+  readings make no day away.
+- **The cycle is never skipped, even while the household is away.**
+  By each day's end, a full, unbroken hold has ended within the last
   `every_days`, or that day's cycle ends within 12 hours of falling due, or the day is reported overdue.
   A day is only overdue if no hold lay wholly within those days, and if every minute from `start` to
   midnight left the water hot enough or ran the bottom element at full power for all 60 seconds. The
@@ -138,7 +159,7 @@ These are proved for any house, option and readings, of every run that finishes.
   an element takes.
 - **Every shower is counted exactly once,** and is too cool just when one of its minutes ran cool. A
   minute runs cool just when some water leaves the tank below `too_cool_below`. A shower draws water in
-  all of its minutes, so one whose warm water runs out is never called comfortable.
+  all of its minutes, so one whose warm water runs out is never called comfortable. An away day has none.
 - **Backup heating and cost add up.** Each day's solar and grid power, the part bought for forced
   cycles and the cost are the sums of its own minutes, at each minute's reading and prices. The cost is
   what the element adds to the bill, including the feed-in credit that it gives up. The totals, and
@@ -162,7 +183,8 @@ These are only tested:
 - Getting those real readings from the file, and checking their order. That covers units, dates, the
   heater column, daylight saving and the interval, and that **the same readings give the same report in
   any unit, date form or clock.**
-- Which files are refused, counting one day's filled readings for `--day`, and printing either note.
+- Which files are refused, counting the away days and one day's filled readings, and printing the notes.
+- That **a house with no away day in its readings gets the same figures** as one with no trips.
 - How much heat a draw takes, how heat spreads and leaks, and that a thermostat stays closed until its
   setting. They're tested against a plain model and sums done by hand, and haven't been compared with
   a real tank.
@@ -179,4 +201,5 @@ These are only tested:
 
 [src/audit.tests](src/audit.tests) also keeps its own books of every minute of a run, with its own
 readings, calendar, prices and taps, and checks each day against them. It runs generated houses for
-up to ten days across the end of a month or a year, at every interval, and the example for 75 days.
+up to ten days across the end of a month or a year, at every interval, with trips and without, and the
+example for 75 days.
