@@ -114,6 +114,9 @@ line like `Note: away on 42 of 365 days.`
 
 ## When a cycle is overdue
 
+A hold is `hold_minutes` in a row with all the water from the bottom element up at the cycle's
+`degrees` or more, whatever heated it. **The water below that element isn't covered.**
+
 A cycle falls due at `start`, `every_days` after the day of the last hold, and runs until it finishes.
 One that runs past midnight doesn't put the next one back. A day is overdue if no full hold has ended
 in the `every_days` up to its midnight, unless its cycle ends within 12 hours of falling due.
@@ -137,35 +140,35 @@ These are proved for any house, option and readings, of every run that finishes.
 - **Only one element heats at a time.** They take turns, which add up to at most 60 seconds in each
   minute. The heat goes in at the height of the element that's reported, within its rating, and none of
   it goes in lower.
-- **No element is left idle while it's needed.** Except on an away day, the elements only rest for part
-  of a minute if neither has both power, from its hours or a diverter's surplus, and a thermostat that's
-  below its deadband.
-- **On an away day, no use of hot water starts, and no timer or diverter heats the tank.** Just the
-  night before's uses draw water, and only a cycle that's due heats it. A day is away just when a trip
-  includes it, or for an uncounted day, the day whose readings it borrows. So trips that miss the
-  readings make no day away.
-- **The cycle is never skipped, even while the household is away.**
-  By each day's end, a full, unbroken hold has ended within the last
-  `every_days`, or that day's cycle ends within 12 hours of falling due, or the day is reported overdue.
-  A day is only overdue if no hold lay wholly within those days, and if every minute from `start` to
-  midnight left the water hot enough or ran the bottom element at full power for all 60 seconds. The
-  water is judged at the end of each minute. When a due cycle ends, the next is due within
+- **No element is left idle while it's needed,** except on an away day. An element is needed if it has
+  power, from its hours or a diverter's surplus, and the water at its thermostat is more than the
+  deadband below the setting. Then one of the elements is heating.
+- **On an away day, no use of hot water starts, and no timer or diverter heats the tank.** Only a use
+  from the night before draws water, and only a cycle that's due heats it. A day of the readings is away
+  just when a trip includes it. A run also has a week of warm-up before the readings and a day after,
+  and each of those is away just when the day whose readings it borrows is.
+- **The cycle is never skipped, even while the household is away.** Each day has had a full hold within
+  the last `every_days`, or its cycle ends within 12 hours of falling due, or it's counted as overdue.
+  The water is judged at the end of each minute. When a due cycle ends, the next is due within
   `every_days`, except after the warm-up's first.
-- **A cycle that runs past midnight, and ends within 12 hours of falling due, leaves its day not
-  overdue.** The grace never hides more than one day: a day that isn't reported has always had a hold
-  within `every_days` plus one.
+- **A day is only overdue if the heater did all it could.** No hold lay wholly within the last
+  `every_days`, and from `start` to midnight the water was hot enough or the bottom element ran at full
+  power. A day isn't overdue if its cycle runs past midnight and ends within 12 hours of falling due.
+- **Those 12 hours never hide more than one day.** A day that isn't overdue has always had a hold within
+  `every_days` plus one.
 - **A thermostat opens when heating brings its water to the setting,** even in a minute's last second.
   It doesn't close again until that water has cooled by its deadband. This is proved of each turn that
   an element takes.
-- **Every shower is counted exactly once,** and is too cool just when one of its minutes ran cool. A
-  minute runs cool just when some water leaves the tank below `too_cool_below`. A shower draws water in
-  all of its minutes, so one whose warm water runs out is never called comfortable. An away day has none.
+- **Every shower is counted exactly once,** and an away day has none. A shower is too cool if any of its
+  minutes begins with the top of the tank below `too_cool_below`, and otherwise it's comfortable. The
+  exception is a minute that draws more than a twentieth of the tank, which may also run cool partway
+  through. Noticing that is only tested.
 - **Backup heating and cost add up.** Each day's solar and grid power, the part bought for forced
   cycles and the cost are the sums of its own minutes, at each minute's reading and prices. The cost is
   what the element adds to the bill, including the feed-in credit that it gives up. The totals, and
   the counts of days using the grid, forcing a cycle and overdue, are those of the days.
-- **No heat comes from nowhere.** Each day's electricity equals the heat delivered, lost and stored, to
-  the joule, and no layer is left warmer than the one above it.
+- **The heat adds up.** Each day's electricity equals the heat delivered, lost and stored, to the joule,
+  and no layer is left warmer than the one above it.
 - **No payback is shown if either option of a pair has even one overdue day.** Otherwise a payback is
   the first month in which a given yearly saving covers a given extra price. Working out those two, and
   putting the months into words, are only tested.
@@ -189,13 +192,17 @@ These are only tested:
   setting. They're tested against a plain model and sums done by hand, and haven't been compared with
   a real tank.
 - Whether a timer or the diverter goes first, on which element, and that it uses all the power it may.
-- That cycles which run past midnight keep in step over a whole run.
-- That an option with no overdue day gets no warning, and that forgiving a day changes no heating or
-  cost. The heater is never told which days are forgiven.
+- That only an option with `diverts_solar` diverts.
+- That cycles which run past midnight keep in step over a whole run. Nothing proves that a forced cycle
+  was needed, and **a daily one that runs into a night timer's hours can go on being forced every
+  night,** which overstates that timer's cost. [REVIEWS.md](REVIEWS.md) has an example.
+- That an option gets a warning just when it has an overdue day, and that forgiving a day changes no
+  heating or cost. The heater is never told which days are forgiven.
 - The calendar: a date's weekday, its month's mains and air, the number of days in the readings, and
   which of them stand in for the warm-up.
-- Reading the house file, and printing the report with each option's own run in its column. `--day` is
-  proved to count all of a minute's heating, but putting the minutes into lines is only tested.
+- Reading the house file, turning the sums into dollars and kWh, and printing each option's own run in
+  its column. `--day` is proved to count all of a minute's heating, but putting the minutes into lines
+  is only tested.
 - That a run finishes. Every number's range is checked as it's read, and sums are checked for overflow
   as the program runs.
 
