@@ -78,3 +78,56 @@ proved. The tests weren't run on them. README.md now calls these jobs only teste
 - Every cost is ten times too high.
 - The tank gains heat from colder air.
 - An option with no diverter diverts solar power.
+
+## 2027-01-08, of 07566dd
+
+A second review of the same code, which looked where the first didn't. **No new bug was found.** The one
+above is still there.
+
+### What was tried
+- A separate model of the tank, thermostats, cycle and tariff. It was written after reading the code, so
+  it checks the sums, and not that a real tank behaves this way. Once it rounded leaks and conduction to
+  whole joules, it matched the example's costs to the cent, and its cool showers.
+- 2,000 generated houses of four options each. All but 7 of the 8,000 runs were within one cool shower
+  of the model, and 1% or 5 cents. Changing the model's heat loss by up to 0.1% moved its costs as far
+  as those 7. All 7,668 payback rows had the right extra price, saving and time.
+- `--months` against the model, and heights on either side of a layer's edge.
+- The warm-up, by running 1,000 houses on one week, and then on that week 12 times over.
+- Some 40 odd fields, spans of hours, time zones and option names. Each was read or clearly refused.
+- A year with 100 options took 10 s, and one with a price for each half hour of the week took 1 s.
+
+### For the owner to decide
+Each of these follows README.md or NOTES.md, but could mislead a customer. The worst are first.
+
+1. **A short file can give an option free heat from the warm-up.**
+
+       sed -e 's/"degrees": 62/"degrees": 60/' \
+           -e 's/"every_days": 7, "start": "12:00"/"every_days": 3, "start": "15:00"/' \
+           examples/house.json > three.json
+       grep -E '^(time|2026-05-1[2-8])' year.csv > week.csv
+       tmp/main three.json week.csv
+
+   The diverter costs $3.99, and pays back against Off-peak in 2 yr 1 mo. With the same week three times
+   over, it costs $9.87 a week and takes 3 yr 9 mo. In the one week it pays for 53.8 kWh, but delivers
+   and loses 62.8. The only note is about the seasons. A payback needn't cover whole cycles, and over
+   the 1,000 houses, one week put a year's cost out by up to $273, or $60 with a weekly cycle.
+2. **An inverter with an export limit never records the power that it held back.** The program takes
+   `solar` as all that the panels could make, and README.md doesn't say so. Set `export_limit_watts` to
+   1500, and cut the readings as that inverter would:
+
+       awk -F, -v OFS=, 'NR > 1 && $2 > $3 + 1.5 { $2 = $3 + 1.5 } 1' year.csv > held.csv
+
+   The day timer costs $747.16 and not $495.27. The diverter pays back against it in 1 yr 8 mo and not
+   2 yr 6 mo, and has 212 cool showers and not 119. There's no note.
+3. **An outage that a portal writes as zeros counts as real.** With `solar` and `house` both 0 through
+   February and March, the diverter has 292 cool showers, and pays back against the day timer in
+   2 yr 2 mo and not 2 yr 6 mo, with no note. With those cells blank, the payback is withheld.
+4. **Starting a cycle later can clear the warning that says "Start it earlier".** Give the example a
+   1,800 W bottom element and a hold of 120 minutes. A `start` of 12:00 withholds all six paybacks, and
+   10:00 or 08:00 still withholds five. 06:00 withholds none, and nor does 14:00, whose 12 hours run
+   past midnight.
+5. **Some likely slips in the house file are accepted.** An `export_limit_watts` of 5, meant as kW, makes
+   the diverter cost $19.96 and not $140.80. A period with no price does nothing. An option with no
+   hours and no `diverts_solar` still "pays back" in 2 yr 3 mo, beside its 1,073 cool showers.
+6. **Up to 30 days over a year get no note about the seasons.** 395 days from 1 June count June twice,
+   and the diverter pays back against the day timer in 2 yr 4 mo. From 1 January, it's 2 yr 7 mo.
