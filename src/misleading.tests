@@ -38,3 +38,38 @@ test "a heater column that goes by another name gets a note" with scenarios {
   expect run_on(sunny_house(), csv).stdout.lines()[1]
     == "Note: ignored 1 column, and found no heater column such as heater_kw."
 }
+
+data OtherColumn { name: Text, place: u8 }
+type OtherColumns = List<OtherColumn> where it.size <= 4
+
+test "without a heater column, every named column that's ignored is counted, and no figure changes" (
+  others: OtherColumns,
+  has_heater: Bool,
+) with scenarios {
+  var names: List<Text> = ["solar_w", "house_w"]
+  if has_heater { names.push("heater_wh") }
+  var expected = steady_report(names)
+
+  var named = 0
+  for index, other in others {
+    // The index keeps the names apart from each other, and from those that are read.
+    name = if other.name.is_blank() { other.name } else { "{other.name}{index}" }
+    if not name.is_blank() { named += 1 }
+    names.insert(other.place % (names.size + 1), `"` + name.replace(`"`, `""`) + `"`)
+  }
+
+  if named > 0 and not has_heater {
+    columns = if named == 1 { "1 column" } else { "{named} columns" }
+    expected.insert(1, "Note: ignored {columns}, and found no heater column such as heater_kw.")
+  }
+
+  expect steady_report(names) == expected
+}
+
+// The report's lines, for a day in which each of these columns has 900 throughout.
+fn steady_report(names: [Text]) -> List<Text> {
+  cells = List.filled(names.size, "900").join(",")
+  ran = run_on(sunny_house(), hourly(names.join(","), "2026-03-02", 1, (_, _) => cells))
+  expect ran.exit_code == 0
+  ran.stdout.lines().map(line => "{line}")
+}
