@@ -49,6 +49,7 @@
 - No power may be over 1,000 kW, in any unit. `house` and `heater` are each rounded, and raised to 0, before one is taken off the other.
 - Half a watt rounds as its value in kW does as a float, in every unit. So a few halves go down, as 0.5005 kW and 500.5 W do to 500 W.
 - A column called just `heater` is refused, even beside one that has a unit.
+- A column whose name is empty or all spaces isn't counted as ignored.
 - Every row is checked, even one that has a blank cell or is on a day that's left out, and every row counts toward the interval. A blank time is refused. A mistake in a time is reported before one in a power.
 - A date that's day first has a year of four digits. The house file and `--day` don't take that form, or an hour of one digit.
 - Without `--daylight-saving`, October's hour is "exactly" skipped when one row ends at 02:00 and the next starts at 03:00. A longer or shorter gap there, or blank rows, are filled as usual.

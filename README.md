@@ -52,7 +52,10 @@ gives the fairest payback.
 
 - **Columns.** `solar`, `house` and an optional `heater` each end in `_kw` or `_w`, or in `_kwh` or
   `_wh` for one interval's energy. **If `house` includes the present water heater, give `heater` too,**
-  and it's taken off. A `heater` with no unit is refused, and other columns are ignored.
+  and it's taken off. A `heater` with no unit is refused, and other columns are ignored. With no
+  heater column, the report counts those that have names, as in
+  `Note: ignored 2 columns, and found no heater column such as heater_kw.` It can't tell whether one of
+  them is the heater, and a heater that's in `house` with no column of its own gets no note.
 - **Powers** are rounded to the nearest watt. From -100 W up to 0 counts as 0, and lower is refused.
   The same goes for `house` less `heater`.
 - **Times** may also be day first, as `31/01/2026 13:30` or `1/2/2026 9:30`. Each must be later than the

@@ -59,6 +59,13 @@ fn find_heater(header: csv.Reader) -> Column? {
   find(header, "heater")
 }
 
+// How many named columns are ignored, if one of them could be the heater under another name.
+pub fn Columns.suspect_count(self, header: csv.Reader) -> Size {
+  if @heater is not none { return 0 }
+  used = [@time, @solar.index, @house.index]
+  header.names.count(name => not name.is_empty()) - used.size
+}
+
 // The reading in the reader's current row, or none if a power is blank. The rest are still checked.
 pub fn Columns.reading(self, reader: csv.Reader, interval: Interval) -> Reading? {
   solar = @solar.power(reader, interval)

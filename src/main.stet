@@ -37,7 +37,9 @@ fn compare(home: House, recorded: Readings, shows_months: Bool) -> Text {
     days: simulation.run(home, control, recorded, (_, _) => {}).days,
   })
 
-  notes = report.filled_note(recorded.tally()) + report.away_note(home.away, recorded)
+  notes = report.filled_note(recorded.tally())
+    + report.away_note(home.away, recorded)
+    + report.ignored_note(recorded)
   sections: List<Text> = [
     report.heading(recorded) + notes,
     report.comparison(outcomes),

@@ -19,6 +19,7 @@ pub type Interval = Int where 1 <= it <= 60
 pub type Readings {
   pub readonly first_day: time.DayNumber,
   pub readonly interval_minutes: Interval,
+  pub readonly suspect_columns: Size,  // How many ignored columns could be the heater.
   rows: List<Reading>,
   is_filled: List<Bool>,  // For each row, whether it was missing from the file.
 }
@@ -45,10 +46,10 @@ pub fn parse(text: Str, has_daylight_saving: Bool = false) -> Readings {
     index += 1
   }
 
-  Readings.new(real, timeline.interval)
+  Readings.new(real, timeline.interval, layout.suspect_count(reader))
 }
 
-fn Readings.new(real: [Real], interval: Interval) -> Readings {
+fn Readings.new(real: [Real], interval: Interval, suspect_columns: Size) -> Readings {
   // A real reading is kept at its own time, and just the others are marked as filled.
   claim if succeeds { result.is_filled.size == result.rows.size }
   claim if succeeds and gaps.is_in_step(real, interval) {
@@ -71,6 +72,7 @@ fn Readings.new(real: [Real], interval: Interval) -> Readings {
   Readings {
     first_day: grid.first_day,
     interval_minutes: interval,
+    suspect_columns,
     rows: gaps.fill(grid.slots, interval),
     is_filled: grid.slots.map(slot => slot is none),
   }

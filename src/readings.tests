@@ -30,7 +30,8 @@ test "the readings repeat before and after their days" {
 
 test "a spreadsheet's way of writing the file reads the same" {
   text = two_days().replace(" ", "T").replace(":00,", ":00:00, ").replace("\n", ",note\r\n")
-  expect parse("\u{feff}" + text.replace("time,", "Time, ")) == parse(two_days())
+  expect parse("\u{feff}" + text.replace("time,", "Time, "))
+    == Readings { ..parse(two_days()), suspect_columns: 1 }
 }
 
 test "a repeat or a row out of order is refused" {

@@ -40,6 +40,12 @@ pub fn away_note(away: [Trip], readings: Readings) -> Text {
   "Note: away on {count.with_commas()} of {readings.day_count().with_noun("day", "days")}.\n"
 }
 
+pub fn ignored_note(readings: Readings) -> Text {
+  if readings.suspect_columns == 0 { return "" }
+  ignored = readings.suspect_columns.with_noun("column", "columns")
+  "Note: ignored {ignored}, and found no heater column such as heater_kw.\n"
+}
+
 pub fn comparison(outcomes: [Outcome]) -> Text {
   sums = outcomes.map(outcome => totals.add_up(outcome.days))
   columns([
