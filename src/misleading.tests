@@ -1,7 +1,7 @@
 // The command's output, for inputs that could give a wrong payback unnoticed.
 import time { Date }
 import server/scenarios { CommandResult }
-import ./commands { day_timer, diverter, house, run_on }
+import ./commands { day_timer, diverter, house, run_on, trip }
 
 // The watts in each hour of a clear day.
 const sun = [
@@ -72,4 +72,86 @@ fn steady_report(names: [Text]) -> List<Text> {
   ran = run_on(sunny_house(), hourly(names.join(","), "2026-03-02", 1, (_, _) => cells))
   expect ran.exit_code == 0
   ran.stdout.lines().map(line => "{line}")
+}
+
+test "the notes come in order, and --day has neither of the last two" with scenarios {
+  home = sunny_house(export_limit: "1500", trips: [trip("2026-03-04", "2026-03-04")])
+  csv = hourly("solar_w,house_w,Heater (kW),volts", "2026-03-02", 3, (_, hour) => {
+    if hour is 10 | 11 { "{sun[hour]},3960,3.6,240" } else { "{min(sun[hour], 1860)},360,0.0,240" }
+  }).replace("2026-03-03 02:00,0,360,0.0,240\n", "")
+
+  stdout = """
+    Hot water from 2026-03-02 to 2026-03-04 (3 days)
+    Note: filled in 1 of 72 readings.
+    Note: away on 1 of 3 days.
+    Note: ignored 2 columns, and found no heater column such as heater_kw.
+    Note: 18 of 72 readings sit at the export limit, so solar may be understated.
+
+                          Day timer  Diverter
+    Cost                      $4.71     $0.69
+    Comfortable showers           8         8
+    Too cool showers              0         0
+    Solar used (kWh)            2.0      17.2
+    Grid used (kWh)            14.9       0.0
+      by forced cycles          0.0       0.0
+    Days using the grid           2         0
+    Days forcing a cycle          0         0
+    Heat to taps (kWh)         13.4      13.4
+    Heat lost (kWh)             3.6       3.7
+
+    A payback needs at least 7 days of readings.
+
+    """
+
+  expect run_on(home, csv) == CommandResult { stdout }
+  day = run_on(home, csv, "--day 2026-03-02")
+  expect day.exit_code == 0 and not day.stdout.contains("Note")
+}
+
+// With a house of 360 W, six hours of the first day are within 50 W of exporting 1,500 W.
+fn near_limit(day: Int, hour: Int, second_noon: Int) -> Int {
+  match (day, hour) {
+    (0, 9..=14) => [1860, 1910, 1810, 1860, 1870, 1860][hour - 9]
+    (1, 11) => 1911
+    (1, 12) => second_noon
+    else => sun[hour]
+  }
+}
+
+test "a twentieth of the readings may sit at the export limit, and one more gets a note"
+    with scenarios {
+  home = sunny_house(export_limit: "1500")
+  seven = hourly("solar_w,house_w,HWS", "2026-03-02", 5, (day, hour) => {
+    "{near_limit(day, hour, second_noon: 1810)},360,0"
+  })
+
+  stdout = """
+    Hot water from 2026-03-02 to 2026-03-06 (5 days)
+    Note: ignored 1 column, and found no heater column such as heater_kw.
+    Note: 7 of 120 readings sit at the export limit, so solar may be understated.
+
+                          Day timer  Diverter
+    Cost                      $2.81     $1.12
+    Comfortable showers          20        20
+    Too cool showers              0         0
+    Solar used (kWh)           32.7      40.5
+    Grid used (kWh)             7.2       0.0
+      by forced cycles          0.0       0.0
+    Days using the grid           2         0
+    Days forcing a cycle          0         0
+    Heat to taps (kWh)         33.4      33.4
+    Heat lost (kWh)             6.4       7.0
+
+    A payback needs at least 7 days of readings.
+
+    """
+
+  expect run_on(home, seven) == CommandResult { stdout }
+
+  six = hourly("solar_w,house_w,heater_w,volts", "2026-03-02", 5, (day, hour) => {
+    "{near_limit(day, hour, second_noon: 1809)},360,0,240"
+  })
+
+  without_notes = stdout.split('\n').filter(line => not line.starts_with("Note")).join("\n")
+  expect run_on(home, six) == CommandResult { stdout: without_notes }
 }
