@@ -155,3 +155,26 @@ test "a twentieth of the readings may sit at the export limit, and one more gets
   without_notes = stdout.split('\n').filter(line => not line.starts_with("Note")).join("\n")
   expect run_on(home, six) == CommandResult { stdout: without_notes }
 }
+
+type Power = Int where 0 <= it <= 4000
+type MeterError = Int where -52 <= it <= 52
+
+test "any inverter that holds solar back gets a note, in filled readings too" (
+  limit: Power,
+  demand: Power,
+  meter_error: MeterError,
+  heater: Power,
+) with scenarios {
+  solar = sun.map(watts => min(watts, max(demand + limit + meter_error, 0)))
+
+  // The second day's long gap is filled from the first, which is just like it.
+  csv = hourly("solar_w,house_w,heater_w", "2026-03-02", 2, (day, hour) => {
+    load = if hour == 20 { 2000 } else { demand }
+    if day == 1 and 8 <= hour < 13 { ",," } else { "{solar[hour]},{load + heater},{heater}" }
+  })
+
+  count = 2 * solar.count(watts => watts > 0 and limit - 50 <= watts - demand <= limit + 50)
+  note = "Note: {count} of 48 readings sit at the export limit, so solar may be understated."
+  expect run_on(sunny_house("{limit}"), csv).stdout.lines()[2] == if count > 2 { note } else { "" }
+  expect run_on(sunny_house(), csv).stdout.lines()[2] == ""
+}
