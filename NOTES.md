@@ -17,6 +17,7 @@
 11. No payback is shown if more than a tenth of the readings were filled.
 12. On an away day, no use of hot water starts, and no timer or diverter heats the tank.
 13. A house with no away day in its readings gets the same figures as one with no trips.
+14. No named column is ignored in silence by a report that has no heater column.
 
 ## Other rules
 - If several things call for heat, a forced cycle goes first, then the top element in its hours, the bottom element in its hours, the diverter on the top element, and last the diverter on the bottom one. One that stops partway through a minute leaves the rest of it to the next.
@@ -54,5 +55,7 @@
 - A date that's day first has a year of four digits. The house file and `--day` don't take that form, or an hour of one digit.
 - Without `--daylight-saving`, October's hour is "exactly" skipped when one row ends at 02:00 and the next starts at 03:00. A longer or shorter gap there, or blank rows, are filled as usual.
 - Only one day is left out at each end. A gap is measured within the remaining days, and runs across midnight.
+- The notes under the heading come in this order: filled readings, away days, ignored columns and the export limit. `--day` has only the first.
+- A reading sits at the export limit if it's 50 W or less to either side, once its powers are rounded, raised to 0 and have the heater taken off. A limit of 0 is a limit too, and a house that imports over 50 W isn't at it.
 - Each line of `--day` shows all the heating in its half hour.
 - The house file is refused if it has an unknown field, a thermostat below its element, `top_hours` with no top element, or a controlled load with no `bottom_hours`.

@@ -66,6 +66,17 @@ gives the fairest payback.
   but one that lies within a summer is read an hour out. The house file, the report and `--day` are
   always in standard time.
 
+### Solar that the inverter held back
+
+`solar` is taken as all that the panels could make, but an inverter with an export limit doesn't record
+what it held back. A reading sits at `export_limit_watts` if its solar is above 0, and its solar less its
+house is within 50 W of the limit. If over a twentieth do, counting filled ones, the report has a line like
+`Note: 7 of 120 readings sit at the export limit, so solar may be understated.`
+
+**The note doesn't put the lost power back,** and changes no figure. There's none if the house file
+leaves the limit out or gets it wrong. It misses a reading that was at the limit for only part of its
+interval, or while the heater in the `heater` column was running.
+
 ### Missing readings
 
 A reading is missing if its row is absent or has a blank power. The first day is left out if its real

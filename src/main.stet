@@ -40,6 +40,7 @@ fn compare(home: House, recorded: Readings, shows_months: Bool) -> Text {
   notes = report.filled_note(recorded.tally())
     + report.away_note(home.away, recorded)
     + report.ignored_note(recorded)
+    + report.limit_note(home.tariff.export_limit_watts, recorded)
   sections: List<Text> = [
     report.heading(recorded) + notes,
     report.comparison(outcomes),

@@ -1,7 +1,7 @@
 // The comparison that the customer sees.
 import time
 import unicode
-import ./readings { Readings, Tally }
+import ./readings { Readings, Tally, Watts }
 import ./totals { Outcome }
 import ./trips { Trip }
 
@@ -44,6 +44,15 @@ pub fn ignored_note(readings: Readings) -> Text {
   if readings.suspect_columns == 0 { return "" }
   ignored = readings.suspect_columns.with_noun("column", "columns")
   "Note: ignored {ignored}, and found no heater column such as heater_kw.\n"
+}
+
+pub fn limit_note(export_limit: Watts?, readings: Readings) -> Text {
+  limit = export_limit else return ""
+  count = readings.count_at_limit(limit)
+  total = readings.tally().total
+  if 20 * count <= total { return "" }
+  "Note: {count.with_commas()} of {total.with_commas()} readings sit at the export limit, "
+    + "so solar may be understated.\n"
 }
 
 pub fn comparison(outcomes: [Outcome]) -> Text {
