@@ -1,7 +1,7 @@
 // The command's output, for inputs that could give a wrong payback unnoticed.
 import time { Date }
 import server/scenarios { CommandResult }
-import ./commands { day_timer, diverter, house, run_on, trip }
+import ./commands { day_timer, diverter, house, off_peak, run_on, trip }
 
 // The watts in each hour of a clear day.
 const sun = [
@@ -177,4 +177,60 @@ test "any inverter that holds solar back gets a note, in filled readings too" (
   note = "Note: {count} of 48 readings sit at the export limit, so solar may be understated."
   expect run_on(sunny_house("{limit}"), csv).stdout.lines()[2] == if count > 2 { note } else { "" }
   expect run_on(sunny_house(), csv).stdout.lines()[2] == ""
+}
+
+// A night timer, and a daily cycle at 23:00.
+fn nightly_house(hours: Str, thermostat: Int, trips: [Text] = []) -> Text {
+  with_settings(house([off_peak], trips), thermostat)
+    .replace("22:00-07:00", hours)
+    .replace(`"every_days": 7, "start": "12:00"`, `"every_days": 1, "start": "23:00"`)
+}
+
+fn clear_days(first: Str, day_count: Int) -> Text {
+  hourly("solar_w,house_w", first, day_count, (_, hour) => "{sun[hour]},360")
+}
+
+test "after a day away, a night timer takes its daily cycle over again" with scenarios {
+  home = nightly_house("00:00-06:00", thermostat: 63, trips: [trip("2026-01-10", "2026-01-10")])
+  stdout = """
+    Hot water from 2026-01-09 to 2026-01-21 (13 days)
+    Note: away on 1 of 13 days.
+
+                          Off-peak
+    Cost                    $18.21
+    Comfortable showers         45
+    Too cool showers             0
+    Solar used (kWh)           0.0
+    Grid used (kWh)           85.0
+      by forced cycles         6.9
+    Days using the grid         13
+    Days forcing a cycle         2
+    Heat to taps (kWh)        69.6
+    Heat lost (kWh)           15.4
+
+    """
+
+  expect run_on(home, clear_days("2026-01-09", 13)) == CommandResult { stdout }
+}
+
+test "a timer whose hours are too short for a daily cycle doesn't take it over" with scenarios {
+  home = nightly_house("01:30-03:30", thermostat: 65)
+  stdout = """
+    Hot water from 2026-07-06 to 2026-07-13 (8 days)
+
+                          Off-peak
+    Cost                    $26.18
+    Comfortable showers         30
+    Too cool showers             0
+    Solar used (kWh)           0.0
+    Grid used (kWh)           90.5
+      by forced cycles        77.1
+    Days using the grid          8
+    Days forcing a cycle         8
+    Heat to taps (kWh)        79.2
+    Heat lost (kWh)           12.3
+
+    """
+
+  expect run_on(home, clear_days("2026-07-06", 8)) == CommandResult { stdout }
 }
