@@ -59,8 +59,11 @@ type Audit {
   now: Int,
   layers: [F64; 20],  // The tank's temperatures as this minute begins.
   due_at: Int,
-  is_after_due_cycle: Bool = false,  // Whether one has ended, and the water hasn't cooled since.
+  // Whether the water is still hot from one that wasn't the timer's.
+  is_after_due_cycle: Bool = false,
   hot_run: Int = 0,
+  hold_burns: List<Burn> = [],   // All the heating after the minute in which this hold began.
+  minutes_due_untimed: Int = 0,  // How long this cycle has been due outside `bottom_hours`.
   hold_days: Set<Int> = Set(),
   on_time_days: Set<Int> = Set(),  // When the cycles that took at most 12 hours fell due.
   cool: Set<Int> = Set(),
@@ -197,16 +200,32 @@ fn Audit.see_cycle(edit self, burns: [Burn], tank: Tank) {
   }
 
   @hot_run = if is_hot { @hot_run + 1 } else { 0 }
+  if @hot_run > 1 { @hold_burns.extend(burns) } else { @hold_burns.clear() }
+  if @is_cycle_due() and not @is_bottom_time(@now) { @minutes_due_untimed += 1 }
   if not is_hot { @is_after_due_cycle = false }
   if @hot_run > rule.hold_minutes {
     minutes_taken = @now + 1 - @due_at
     if 0 < minutes_taken <= 720 { @on_time_days.add(@due_at.floor_div(1440)) }
-    if @is_cycle_due() and not @hold_days.is_empty() { @is_after_due_cycle = true }
+    if @is_cycle_due() and not @hold_days.is_empty() { @is_after_due_cycle = not @is_timers_own() }
     @due_at = (@day() + rule.every_days) * 1440 + rule.start.minute
     if @is_after_due_cycle and @due_at - @now > rule.every_days * 1440 { @due_at -= 1440 }
     @hold_days.add(@day())
     @hot_run = 1
+    @hold_burns.clear()
+    @minutes_due_untimed = 0
   }
+}
+
+// Whether the hold that ends with this minute is the timer's own.
+fn Audit.is_timers_own(self) -> Bool {
+  minutes_ahead = List.filled_by(@minutes_due_untimed, index => @now + 1 + index)
+  @hold_burns.any(burn => burn.heating.reason == :timer and burn.heating.element == :bottom)
+    and @hold_burns.all(burn => burn.heating.reason != :cycle)
+    and minutes_ahead.all(minute => @is_bottom_time(minute))
+}
+
+fn Audit.is_bottom_time(self, now: Int) -> Bool {
+  @control.bottom_hours.any(hours => is_within(hours, now))
 }
 
 // Whether a hold ended in the `every_days` up to this day's end.
@@ -315,6 +334,8 @@ fn audited(house: House, control: Control, recording: Recording) -> Totals {
 
   days = simulation.run(house, control, readings.parse(recording.csv), (minute, heater) => {
     audit.see(recording, minute, heater.tank)
+    rule = house.heater.cycle
+    expect heater.progress.due_day(rule) * 1440 + rule.start.minute == audit.due_at
   }).days
 
   expect days.size == recording.dates.size and audit.day() == start + 7 + days.size + 1
@@ -396,4 +417,56 @@ test "a cycle that starts late is overdue on just the days without a hold or 12 
   late = House { ..example, heater: Design { ..example.heater, bottom, cycle: rule } }
   sums = audited(late, late.options[2], recorded("2026-06-20", 22, 30))
   expect (sums.overdue_days == 0) == is_always_in_time and sums.overdue_days < 22
+}
+
+type Quarters = Int where 0 <= it <= 16
+type Margin = Int where 0 <= it <= 10
+
+// A cycle that falls due late in the evening, and a timer that comes on near midnight. Times are in
+// quarters of an hour, and each part is counted from a house where the timer meets the cycle.
+data NightTimer {
+  cycle_earlier: Quarters,
+  hold_longer: Quarters,
+  is_every_other_day: Bool,
+  hours_earlier: Quarters,
+  hours_later: Quarters,
+  hours_shorter: Quarters,
+  has_break: Bool,
+  degrees_hotter: Margin,
+  is_boosted: Bool,
+}
+
+fn NightTimer.house(self) -> House {
+  var home = example_house()
+  home.heater.bottom.thermostat.degrees = Celsius.units(630 + 10 * @degrees_hotter)
+  home.heater.cycle = cycle.Rule {
+    degrees: 60,
+    hold_minutes: 32 + 15 * @hold_longer,
+    every_days: if @is_every_other_day { 2 } else { 1 },
+    start: ClockTime { minute: 23 * 60 - 15 * @cycle_earlier },
+  }
+
+  // The last hour is a span of its own, which may follow a break of a minute.
+  start = 15 * (@hours_later - @hours_earlier)
+  end = start + 6 * 60 - 15 * @hours_shorter
+  home.options[0].bottom_hours = [
+    span(end - 60, end),
+    span(start, end - if @has_break { 61 } else { 60 }),
+  ]
+  if @is_boosted { home.options[0].top_hours = [span(0, 1440)] }
+  home
+}
+
+fn span(start: Int, end: Int) -> Hours {
+  Hours { start: start.floor_mod(1440), end: (end - 1).floor_mod(1440) + 1 }
+}
+
+test "after a trip, any night timer has just the forced cycles that its own holds don't spare it" (
+  timer: NightTimer,
+  is_winter: Bool,
+) {
+  set_time_limit(120s)
+  month = if is_winter { "2026-07" } else { "2026-01" }
+  house = House { ..timer.house(), away: [trip("{month}-10", "{month}-11")] }
+  _ = audited(house, house.options[0], recorded("{month}-09", 10, 60))
 }
