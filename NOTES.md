@@ -18,6 +18,7 @@
 12. On an away day, no use of hot water starts, and no timer or diverter heats the tank.
 13. A house with no away day in its readings gets the same figures as one with no trips.
 14. No named column is ignored in silence by a report that has no heater column.
+15. After the warm-up's first, a due cycle only puts the next one back if its hold is the timer's own.
 
 ## Other rules
 - If several things call for heat, a forced cycle goes first, then the top element in its hours, the bottom element in its hours, the diverter on the top element, and last the diverter on the bottom one. One that stops partway through a minute leaves the rest of it to the next.
@@ -27,7 +28,9 @@
 - The house file gives a cycle's temperature, minutes and days. It covers all the water from the bottom element up, and heat from the sun or a timer counts too.
 - A cycle that can't finish on its day keeps running until it finishes.
 - A forced cycle bypasses the thermostat, and aims a degree above the cycle's temperature. A hold that's broken starts again.
-- Cycles are spaced in calendar days, not 24-hour spans, from the day on which the last hold ended. But a due cycle that runs past midnight, or whose heat lasts past it, counts from the latest `start` time, so it doesn't put the next one back. The warm-up's first cycle is left out of that.
+- Cycles are spaced in calendar days, not 24-hour spans, from the day on which the last hold ended. But a due cycle that runs past midnight, or whose heat lasts past it, counts from the latest `start` time, so it doesn't put the next one back. The warm-up's first cycle is left out of that, and so is a hold that's the timer's own.
+- For a timer's own hold, a cycle is due from its `start` through the hold's last minute, and the hours that are left start with the next minute. Spans of `bottom_hours` that meet or overlap are unbroken, even across midnight, and they go by the clock on an away day too.
+- If the water stays hot until another cycle is due, that cycle's hold is judged afresh, and any heat after it is its own leftover.
 - A hold is judged by the water at the end of each minute, and the next one starts as it ends.
 - A cycle that falls due at 22:00 is on time if its hold ends at 10:00 the next morning. One that ends at 10:01 or later, or never, is forgiven none of its overdue days. The 12 hours only ever forgive a day, so they change nothing for a `start` of 12:00 or earlier.
 - A cycle that falls due on the last day of the readings is judged on the uncounted day after it.

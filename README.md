@@ -132,8 +132,9 @@ A hold is `hold_minutes` in a row with all the water from the bottom element up 
 `degrees` or more, whatever heated it. **The water below that element isn't covered.**
 
 A cycle falls due at `start`, `every_days` after the day of the last hold, and runs until it finishes.
-One that runs past midnight doesn't put the next one back. A day is overdue if no full hold has ended
-in the `every_days` up to its midnight, unless its cycle ends within 12 hours of falling due.
+One that runs past midnight doesn't put the next one back, unless its hold is the timer's own, as below.
+A day is overdue if no full hold has ended in the `every_days` up to its midnight, unless its cycle ends
+within 12 hours of falling due.
 
 So a cycle that falls due at 22:00 is on time if its hold ends by 10:00 the next morning, even if that's
 after the readings end. One that takes longer is forgiven none of its overdue days. An option with an
@@ -142,6 +143,22 @@ overdue day gets a warning, and each pair that it's in shows "cycle overdue" in 
 `every_days` counts calendar days, so **holds can be more than `every_days` times 24 hours apart with no
 warning.** A daily hold early on Monday and another late on Tuesday are nearly 48 hours apart, and if
 Tuesday's is forgiven for ending on Wednesday morning, they can be nearly 60.
+
+### A hold that's the timer's own
+
+A late cycle may run into a night timer's hours. Its hold is the timer's own if:
+
+- after the minute in which the hold began, the timer heated with the bottom element and nothing was
+  forced; and
+- when it ends, `bottom_hours` run on unbroken for at least as many minutes as that cycle was due
+  outside them.
+
+That hold, and any on its leftover heat, counts for the day on which it ends, as a timer's does.
+
+**A timer that misses either condition can still have a daily cycle forced every night,** though it
+could have managed alone. Give the example a daily hold of 120 minutes at 22:00, a bottom thermostat at
+70 and Off-peak hours of 01:00-06:00. That forces no cycle and costs $705, but away on 10 January it
+forces 356 days and costs $942. So look at "Days forcing a cycle" before you trust a night timer's cost.
 
 ## What's proved, and what's only tested
 
@@ -164,7 +181,8 @@ These are proved for any house, option and readings, of every run that finishes.
 - **The cycle is never skipped, even while the household is away.** Each day has had a full hold within
   the last `every_days`, or its cycle ends within 12 hours of falling due, or it's counted as overdue.
   The water is judged at the end of each minute. When a due cycle ends, the next is due within
-  `every_days`, except after the warm-up's first.
+  `every_days`, except after the warm-up's first or a hold that's the timer's own. Those count for the
+  day on which they end. Noting what heated the water during a hold is only tested.
 - **A day is only overdue if the heater did all it could.** No hold lay wholly within the last
   `every_days`, and from `start` to midnight the water was hot enough or the bottom element ran at full
   power. A day isn't overdue if its cycle runs past midnight and ends within 12 hours of falling due.
@@ -208,8 +226,7 @@ These are only tested:
 - Whether a timer or the diverter goes first, on which element, and that it uses all the power it may.
 - That only an option with `diverts_solar` diverts.
 - That cycles which run past midnight keep in step over a whole run. Nothing proves that a forced cycle
-  was needed, and **a daily one that runs into a night timer's hours can go on being forced every
-  night,** which overstates that timer's cost. [REVIEWS.md](REVIEWS.md) has an example.
+  was needed.
 - That an option gets a warning just when it has an overdue day, and that forgiving a day changes no
   heating or cost. The heater is never told which days are forgiven.
 - The calendar: a date's weekday, its month's mains and air, the number of days in the readings, and

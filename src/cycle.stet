@@ -1,6 +1,6 @@
 // The periodic high-temperature cycle that keeps Legionella down.
 import json { Json }
-import ./schedule { ClockTime, minutes_per_day }
+import ./schedule { ClockTime, Hours, minutes_per_day }
 import ./tank { Celsius }
 
 pub type Temperature = Celsius where 45 <= it <= 90
@@ -12,19 +12,29 @@ const grace_minutes = 12 * 60
 
 // What the user requires. If the water hasn't been this hot for this long by `start`, on the day
 // that's `every_days` after it last was, the cycle is forced. One that runs past midnight doesn't
-// put the next one back.
+// put the next one back, unless its hold is the timer's own.
 pub data Rule { degrees: Temperature, hold_minutes: Minutes, every_days: Days, start: ClockTime }
 pub Rule is Json
 
 // A forced cycle aims a degree high, so that the element needn't run in every minute of the hold.
 pub fn Rule.target(self) -> Celsius { @degrees + 1 }
 
+// Why the bottom element ran in a minute, or in several. A diverter is neither of these.
+pub data Causes { has_timer: Bool = false, has_forced: Bool = false }
+
+fn Causes.plus(self, other: Causes) -> Causes {
+  Causes { has_timer: @has_timer or other.has_timer, has_forced: @has_forced or other.has_forced }
+}
+
 pub type Progress {
   pub readonly last_day: Int,  // When the last hold ended.
   pub readonly hot_minutes: Int,
   has_held: Bool = false,
-  is_hot_since_due: Bool = false,  // Whether the water has stayed hot since a due cycle ended.
-  is_late: Bool = false,           // Whether the last hold belongs to the day before's cycle.
+  is_late: Bool = false,            // Whether the last hold belongs to the day before's cycle.
+  hold_causes: Causes = Causes {},  // These leave out the minute in which the hold began.
+
+  // Whether the water has stayed hot since a due cycle ended, whose hold wasn't the timer's own.
+  is_hot_since_due: Bool = false,
 }
 
 // Nothing is known of the time before, so the first cycle is due on the first day.
@@ -78,24 +88,43 @@ pub spec fn Progress.follows(self, before: Progress, rule: Rule, now: Int, is_ho
 }
 
 // Notes whether the water is hot enough at the end of this minute.
-pub fn Progress.record(edit self, rule: Rule, now: Int, is_hot: Bool) {
+pub fn Progress.record(
+  edit self,
+  rule: Rule,
+  now: Int,
+  is_hot: Bool,
+  causes: Causes = Causes {},
+  bottom_hours: [Hours] = [],
+) {
   // Only an unbroken hold counts as a cycle. The first hot minute only starts the hold.
   claim if @last_day != old @last_day { is_hot and old @hot_minutes >= rule.hold_minutes }
   claim @last_day == old @last_day or @last_day * 1440 <= now
   claim @hot_minutes == 0 or is_hot and (@hot_minutes == 1 or @hot_minutes == old @hot_minutes + 1)
   claim @follows(old self, rule, now, is_hot)
 
-  // However late a due cycle ends, the next is due within `every_days` of that. None is due a
-  // whole day too soon, and only a hold moves the time.
   spec ends_hold = is_hot and old @hot_minutes >= rule.hold_minutes
-  claim if ends_hold and old @has_held and (old self).due_at(rule) <= now {
-    @due_at(rule) <= now + rule.every_days * 1440
+  spec was_due = old @has_held and (old self).due_at(rule) <= now
+  spec is_timers_own = (old @hold_causes.has_timer or causes.has_timer)
+    and not (old @hold_causes.has_forced or causes.has_forced)
+    and can_make_up(bottom_hours, (old self).due_at(rule), now)
+
+  // However late a due cycle ends, the next is due within `every_days` of that, and of any hold on
+  // its leftover heat. A timer's own hold counts for the day on which it ends, as all others do.
+  spec is_cycles_heat = if was_due { not is_timers_own } else { old @is_hot_since_due }
+  claim if ends_hold and is_cycles_heat { @due_at(rule) <= now + rule.every_days * 1440 }
+  claim if ends_hold and not is_cycles_heat {
+    @due_at(rule) == (now.floor_div(1440) + rule.every_days) * 1440 + rule.start.minute
   }
 
+  claim @is_hot_since_due
+    == if ends_hold { is_cycles_heat } else { is_hot and old @is_hot_since_due }
+
+  // None is due a whole day too soon, and only a hold moves the time.
   claim if ends_hold { @due_at(rule) > now + (rule.every_days - 1) * 1440 }
   claim ends_hold or @due_at(rule) == (old self).due_at(rule)
   claim @has_held == (old @has_held or ends_hold)
 
+  @hold_causes = @hold_causes.plus(causes)
   if not is_hot {
     @hot_minutes = 0
     @is_hot_since_due = false
@@ -104,10 +133,43 @@ pub fn Progress.record(edit self, rule: Rule, now: Int, is_hot: Bool) {
   } else {
     // The first cycle is only late because the tank starts cold. Making up for that could keep a
     // daily cycle ahead of a night timer for good, though the timer needs none.
-    if @has_held and @is_due(rule, now) { @is_hot_since_due = true }
+    if @has_held and @is_due(rule, now) {
+      @is_hot_since_due = not @is_timers_own(rule, now, bottom_hours)
+    }
+
     @has_held = true
     @is_late = @is_hot_since_due and schedule.minute_of(now) < rule.start.minute
     @last_day = schedule.day_of(now)
     @hot_minutes = 1  // The next hold starts as this one ends.
   }
+
+  // Whatever brought the water up to the temperature has no say in whose hold it is.
+  if @hot_minutes <= 1 { @hold_causes = Causes {} }
+}
+
+// Whether the timer kept up the due cycle's hold that ends with this minute, and has enough of its
+// hours left that it could have done the whole cycle by itself.
+fn Progress.is_timers_own(self, rule: Rule, now: Int, bottom_hours: [Hours]) -> Bool {
+  claim result
+    == (@hold_causes.has_timer
+      and not @hold_causes.has_forced
+      and can_make_up(bottom_hours, @due_at(rule), now))
+
+  if @hold_causes.has_forced or not @hold_causes.has_timer { return false }
+
+  // Each minute that was due outside the hours uses up one of those that are left.
+  var last_needed = now
+  for minute in rule.start.on(@due_day(rule))..now + 1 {
+    if schedule.is_within(bottom_hours, minute) { continue }
+    last_needed += 1
+    if not schedule.is_within(bottom_hours, last_needed) { return false }
+  }
+
+  true
+}
+
+// Whether the hours run on after `now` for as many minutes as a cycle has been due outside them.
+spec fn can_make_up(hours: [Hours], due_at: Int, now: Int) -> Bool {
+  outside = range_list(due_at, now + 1).count(minute => not schedule.covers(hours, minute))
+  every ahead in now + 1..now + 1 + outside { schedule.covers(hours, ahead) }
 }

@@ -137,7 +137,12 @@ pub fn Heater.run(
     burns.push(burn)
   }
 
-  @progress.record(@design.cycle, now, @is_hot_enough_for_cycle())
+  causes = cycle.Causes {
+    has_timer: burns.any(burn => burn.heating.reason is :timer and burn.heating.element is :bottom),
+    has_forced: burns.any(burn => burn.heating.reason is :cycle),
+  }
+
+  @progress.record(@design.cycle, now, @is_hot_enough_for_cycle(), causes, control.bottom_hours)
   burns
 }
 
@@ -243,11 +248,7 @@ spec fn fitted(design: Design, element: Position) -> Element? {
 }
 
 spec fn is_timed(control: Control, element: Position, now: Int) -> Bool {
-  minute = now.floor_mod(1440)
-  spans = if element is :bottom { control.bottom_hours } else { control.top_hours }
-
-  // The range always holds, but the prover needs it beside the call.
-  spans.any(hours => 0 <= minute < 1440 and hours.includes(minute))
+  schedule.covers(if element is :bottom { control.bottom_hours } else { control.top_hours }, now)
 }
 
 pub spec fn may_rest(

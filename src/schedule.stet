@@ -59,6 +59,19 @@ pub fn Hours.includes(self, minute: MinuteOfDay) -> Bool {
   if @start < @end { @start <= minute < @end } else { minute >= @start or minute < @end }
 }
 
+pub spec fn covers(spans: [Hours], now: Int) -> Bool {
+  minute = now.floor_mod(1440)
+
+  // The range always holds, but the prover needs it beside the call.
+  spans.any(hours => 0 <= minute < 1440 and hours.includes(minute))
+}
+
+pub fn is_within(spans: [Hours], now: Int) -> Bool {
+  claim result == covers(spans, now)
+
+  spans.any(hours => hours.includes(minute_of(now)))
+}
+
 // Each case is a run of weekdays, where Monday is 1.
 pub table Days | first: Int | last: Int {
   every_day    | 1          | 7
