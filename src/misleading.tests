@@ -234,3 +234,42 @@ test "a timer whose hours are too short for a daily cycle doesn't take it over" 
 
   expect run_on(home, clear_days("2026-07-06", 8)) == CommandResult { stdout }
 }
+
+const hazy_sun = [
+  0, 0, 0, 0, 0, 0, 480, 1320, 2040, 2640, 3000, 3240, 3240, 3000, 2640, 2040, 1320, 480, 0, 0, 0,
+  0, 0, 0,
+]
+
+test "a whole day of zeros is missing, and zeros on other days are real" with scenarios {
+  csv = hourly("solar_w,house_w", "2026-03-01", 12, (day, hour) => match (day, hour) {
+    (3, 3) => "-5,0"
+    (3, 5) => "0,"
+    (0, _) | (2, 12..=23) | (3, _) | (4, 0..=8) => "0,0"
+    else => "{hazy_sun[hour]},360"
+  })
+
+  stdout = """
+    Hot water from 2026-03-02 to 2026-03-12 (11 days)
+    Note: filled in 24 of 264 readings.
+
+                          Day timer  Diverter
+    Cost                      $8.96     $3.49
+    Comfortable showers          42        42
+    Too cool showers              0         0
+    Solar used (kWh)           65.6      87.2
+    Grid used (kWh)            20.5       0.0
+      by forced cycles          0.0       0.0
+    Days using the grid          11         0
+    Days forcing a cycle          0         0
+    Heat to taps (kWh)         71.9      71.9
+    Heat lost (kWh)            14.1      15.2
+
+    Upgrade   Instead of  Extra price  Saves a year  Cool showers a year  Pays back in
+    Diverter  Day timer       $950.00       $181.50                 same     5 yr 3 mo
+    Note: a year is scaled from 11 days, which don't cover the seasons evenly.
+    Note: 60-minute readings hide passing clouds and appliances, which flatters a daytime timer.
+
+    """
+
+  expect run_on(sunny_house(), csv) == CommandResult { stdout }
+}
