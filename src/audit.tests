@@ -3,6 +3,7 @@
 import time { Date }
 import ./control { Control }
 import ./cycle
+import ./gaps
 import ./heater { Burn, Design, Element }
 import ./house { House }
 import ./jobs { FewTrips, HouseParts, Recording, RecordingParts }
@@ -345,10 +346,18 @@ fn audited(house: House, control: Control, recording: Recording) -> Totals {
   sums
 }
 
+// A generated recording may be mostly days of zeros, and then it has to be refused.
+fn audit_or_refuse(house: House, recording: Recording) {
+  if recording.dates.is_empty() {
+    expect readings.parse(recording.csv) fails gaps.Refusal(_)
+  } else {
+    _ = audited(house, house.options[0], recording)
+  }
+}
+
 test "any house keeps the rules, and never boils" (parts: HouseParts, weather: RecordingParts) {
   set_time_limit(120s)
-  house = parts.house()
-  _ = audited(house, house.options[0], weather.recording())
+  audit_or_refuse(parts.house(), weather.recording())
 }
 
 test "any house keeps the rules through any trips" (
@@ -357,9 +366,8 @@ test "any house keeps the rules through any trips" (
   trips: FewTrips,
 ) {
   set_time_limit(120s)
-  recording = weather.recording()
-  house = House { ..parts.house(), away: trips.map(trip => trip.near(recording.dates[0])) }
-  _ = audited(house, house.options[0], recording)
+  house = House { ..parts.house(), away: trips.map(trip => trip.near(weather.first_date())) }
+  audit_or_refuse(house, weather.recording())
 }
 
 // Generated houses lean to the ends of their ranges, so the rest are like a real job. Their days

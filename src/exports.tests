@@ -3,7 +3,7 @@ import math { pi }
 import time { Date }
 import server/scenarios { CommandResult, run_command }
 import ./main
-import ./readings
+import ./readings { Readings }
 import ./samples { daylight_clock }
 import ./schedule { ClockTime, day_of, minute_of }
 
@@ -102,6 +102,63 @@ test "the same readings are read alike in any unit, date form or clock" {
   })
 
   expect readings.parse(text, has_daylight_saving) == readings.parse(in_kilowatts(starts))
+}
+
+// What a portal wrote for a day. Two kinds are all zeros but for one half hour.
+type HalfHour = Int where 0 <= it < 48
+
+type Logged =
+  | usual
+  | zeros
+  | noise
+  | only_heater
+  | one_blank_cell(HalfHour)
+  | one_watt(HalfHour, is_solar: Bool)
+
+fn Logged.cells(self, now: Int) -> Text {
+  half_hour = minute_of(now) / 30
+  match self {
+    :usual => "{solar(now)},{demand(now)},0"
+    :noise => "-100,0.4,0"
+    :only_heater => "0,2400,2450"
+    :one_blank_cell(at) if at == half_hour => "900,,0"
+    :one_watt(at, is_solar) if at == half_hour => if is_solar { "1,0,0" } else { "0,1,0" }
+    else => "0,0,0"
+  }
+}
+
+fn Logged.is_outage(self) -> Bool { self is not :usual | :one_watt(_, _) }
+
+type Parsed = accepted(Readings) | refused(Text)
+
+fn parsed(text: Str, has_daylight_saving: Bool = false) -> Parsed {
+  :accepted(readings.parse(text, has_daylight_saving) catch e { return :refused("{e}") })
+}
+
+test "a day of nothing but zeros reads as that day left blank, and no other day does" (
+  days: [Logged; 6],
+  is_april: Bool,
+  has_daylight_saving: Bool,
+) {
+  start = moment(if is_april { 4 } else { 10 }, 2)
+  [as_written, left_blank] = [false, true].map(blanks_outages => {
+    text = export("solar_w,house_w,heater_w", times(start, start + 6 * 1440), now => {
+      logged = days[day_of(now - start)]
+      shown = year_first(if has_daylight_saving { daylight_clock(now) } else { now })
+      if blanks_outages and logged.is_outage() {
+        "{shown},,,"
+      } else {
+        "{shown},{logged.cells(now)}"
+      }
+    })
+
+    parsed(text, has_daylight_saving)
+  }) else panic("there are two")
+
+  expect as_written == left_blank
+  :accepted(recorded) = as_written else return
+  tally = recorded.tally()
+  expect tally.total - tally.filled == 48 * days.count(logged => not logged.is_outage())
 }
 
 test "mixed units, a heater and an inverter that draws a little at night" with scenarios {

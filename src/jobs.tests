@@ -59,7 +59,8 @@ pub fn HouseParts.house(self) -> House {
   }
 }
 
-// `minutes` has the reading in force during each minute of the dates.
+// `minutes` has the reading in force during each minute of the dates. There are no dates if so many
+// days are all zeros that the file has to be refused.
 pub data Recording { dates: List<Date>, minutes: List<Reading>, csv: Text }
 
 // The roof makes up to each day's `sunshine` from 09:00 to 15:00, and the house uses up to
@@ -72,18 +73,32 @@ pub fn record(
   seed: Int,
 ) -> Recording {
   var rng = random.new(seed)
-  var made = Recording { dates: [], minutes: [], csv: "time,solar_kw,house_kw\n" }
+  var csv = "time,solar_kw,house_kw\n", logged = Map<Int, List<Reading>>()
   for index, peak in sunshine {
     date = first.plus_days(index) else panic("that's a date")
-    made.dates.push(date)
+    var minutes = List<Reading>()
     for row in 0..1440 / interval {
       (hour, minute) = (row * interval / 60, row * interval % 60)
       solar = if 9 <= hour < 15 { min(rng.below(2 * peak + 1), peak) } else { 0 }
       reading = Reading { solar, house: rng.below(demand + 1) }
-      made.minutes.grow_by(interval, reading)
-      made.csv.add("{date} {hour.zero_pad(2)}:{minute.zero_pad(2)},")
-      made.csv.add("{F64(reading.solar) / 1000.0},{F64(reading.house) / 1000.0}\n")
+      minutes.grow_by(interval, reading)
+      csv.add("{date} {hour.zero_pad(2)}:{minute.zero_pad(2)},")
+      csv.add("{F64(reading.solar) / 1000.0},{F64(reading.house) / 1000.0}\n")
     }
+
+    if minutes.any(reading => reading.solar + reading.house > 0) { logged[index] = minutes }
+  }
+
+  // A day of zeros is missing. It's left out at either end, and elsewhere copies another day.
+  var made = Recording { dates: [], minutes: [], csv }
+  real = logged.keys()
+  (some(start), some(last)) = (real.first(), real.last()) else return made
+  if 2 * real.size < last + 1 - start { return made }
+  for index in start..=last {
+    source = real.min_by(day => ((day - index) % 7 != 0, (day - index).abs(), day))
+      else panic("there's a real day")
+    made.dates.push(first.plus_days(index) else panic("that's a date"))
+    made.minutes.extend(logged[source])
   }
 
   made
@@ -105,9 +120,13 @@ pub data RecordingParts {
 }
 
 // The month ends halfway through the days.
-pub fn RecordingParts.recording(self) -> Recording {
+pub fn RecordingParts.first_date(self) -> Date {
   day = time.days_in_month(@year, @month) - (@sunshine.size - 1) / 2
-  record(Date { year: @year, month: @month, day }, intervals[@interval], @sunshine, @demand, @seed)
+  Date { year: @year, month: @month, day }
+}
+
+pub fn RecordingParts.recording(self) -> Recording {
+  record(@first_date(), intervals[@interval], @sunshine, @demand, @seed)
 }
 
 // Days from the first of a recording, which reach past the uncounted days at either end.
