@@ -19,6 +19,7 @@
 13. A house with no away day in its readings gets the same figures as one with no trips.
 14. No named column is ignored in silence by a report that has no heater column.
 15. After the warm-up's first, a due cycle only puts the next one back if its hold is the timer's own.
+16. A day of nothing but zeros gives the same report as that day left blank.
 
 ## Other rules
 - If several things call for heat, a forced cycle goes first, then the top element in its hours, the bottom element in its hours, the diverter on the top element, and last the diverter on the bottom one. One that stops partway through a minute leaves the rest of it to the next.
@@ -57,7 +58,8 @@
 - Every row is checked, even one that has a blank cell or is on a day that's left out, and every row counts toward the interval. A blank time is refused. A mistake in a time is reported before one in a power.
 - A date that's day first has a year of four digits. The house file and `--day` don't take that form, or an hour of one digit.
 - Without `--daylight-saving`, October's hour is "exactly" skipped when one row ends at 02:00 and the next starts at 03:00. A longer or shorter gap there, or blank rows, are filled as usual.
-- Only one day is left out at each end. A gap is measured within the remaining days, and runs across midnight.
+- A row with a blank power is no reading, so a power in its other cells doesn't keep a day of zeros real.
+- Days of zeros before the first real reading or after the last are left out, as blank ones are. After that, only one day is left out at each end. A gap is measured within the remaining days, and runs across midnight.
 - The notes under the heading come in this order: filled readings, away days, ignored columns and the export limit. `--day` has only the first.
 - A reading sits at the export limit if it's 50 W or less to either side, once its powers are rounded, raised to 0 and have the heater taken off. A limit of 0 is a limit too, and a house that imports over 50 W isn't at it.
 - Each line of `--day` shows all the heating in its half hour.

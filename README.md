@@ -79,8 +79,14 @@ interval, or while the heater in the `heater` column was running.
 
 ### Missing readings
 
-A reading is missing if its row is absent or has a blank power. The first day is left out if its real
-readings start after 01:00, and the last if they end before 23:00. In the days that remain:
+A reading is missing if its row is absent or has a blank power. So are all of a day's readings if solar
+and house are both 0 in every one, since that's how some portals write an outage. This goes by standard
+time, and by the powers once they're rounded, raised to 0 and have the heater taken off. **Zeros on any
+other day stay real,** so an outage of a few hours isn't noticed, and nor is the part of a day at either
+end of a longer one. Neither is one that zeros only `solar`. Make those cells blank yourself.
+
+The first day is left out if its real readings start after 01:00, and the last if they end before 23:00.
+In the days that remain:
 
 - A gap of up to an hour repeats the reading before it, or at the very start the one after it.
 - A longer gap copies the same time of day from the nearest day that has it and is whole weeks away,
@@ -207,6 +213,8 @@ These are proved for any house, option and readings, of every run that finishes.
 
 These are proved of any real readings that are in order, and on an interval that divides an hour:
 
+- **A reading is dropped as an outage just if its whole day has nothing but zeros.** That the report is
+  then the same as with that day left blank is only tested.
 - **Filling never changes a real reading** in the remaining days, or moves it to another time. Just
   the others are counted as filled.
 - **Each filled reading is a whole copy of a real one,** and is the one that the rules above choose.

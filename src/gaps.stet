@@ -30,6 +30,26 @@ pub spec fn is_in_step(real: [Real], interval: Interval) -> Bool {
     }
 }
 
+// Drops each day that has nothing but zeros, which is how some portals write an outage.
+pub fn drop_outages(edit rows: List<Real>) {
+  claim rows == (old rows).filter(row => has_power_on(old rows, row.start.floor_div(1440)))
+
+  var live_days = Set<Int>()
+  for index, row in rows {
+    invariant every day: Int { live_days.has(day) == has_power_on(rows[..index], day) }
+
+    if row.reading != Reading { solar: 0, house: 0 } { live_days.add(schedule.day_of(row.start)) }
+  }
+
+  rows.retain(row => live_days.has(schedule.day_of(row.start)))
+}
+
+spec fn has_power_on(rows: [Real], day: Int) -> Bool {
+  any row in rows {
+    row.start.floor_div(1440) == day and row.reading.solar + row.reading.house > 0
+  }
+}
+
 pub fn lay_out(real: [Real], interval: Interval) -> Grid {
   // The first real reading's day is left out just if it starts after 01:00, and the last one's
   // just if it ends before 23:00.

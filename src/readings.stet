@@ -51,6 +51,7 @@ pub fn parse(text: Str, has_daylight_saving: Bool = false) -> Readings {
     index += 1
   }
 
+  gaps.drop_outages(edit real)
   Readings.new(real, timeline.interval, layout.suspect_count(reader))
 }
 

@@ -70,7 +70,7 @@ test "a file with no day in it is refused" {
 }
 
 test "a mistyped year is refused without making room for its readings" {
-  expect problem(rows_at([0, 1, 2]) + "9999-12-31 23:59,0,0\n")
+  expect problem(rows_at([0, 1, 2]) + "9999-12-31 23:59,0,0.3\n")
     == "over half the readings are missing: 4,193,834,396 of 4,193,834,400"
 }
 
@@ -82,7 +82,7 @@ test "the calendar's first and last days can be read, on either clock" {
 
 // Rows at these minutes of one day.
 fn rows_at(minutes: [MinuteOfDay], date: Str = "2026-02-28") -> Text {
-  rows = minutes.map(minute => "{date} {schedule.ClockTime { minute }},0,0\n")
+  rows = minutes.map(minute => "{date} {schedule.ClockTime { minute }},0,0.3\n")
   "time,solar_kw,house_kw\n" + rows.join("")
 }
 
