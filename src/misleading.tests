@@ -2,6 +2,7 @@
 import time { Date }
 import server/scenarios { CommandResult }
 import ./commands { day_timer, diverter, house, off_peak, run_on, trip }
+import ./schedule { ClockTime }
 
 // The watts in each hour of a clear day.
 const sun = [
@@ -272,4 +273,58 @@ test "a whole day of zeros is missing, and zeros on other days are real" with sc
     """
 
   expect run_on(sunny_house(), csv) == CommandResult { stdout }
+}
+
+// The solar watt hours in each half hour from 06:00.
+const half_hours = [
+  120, 420, 720, 960, 1200, 1440, 1680, 1800, 1980, 2100, 2160, 2220, 2220, 2160, 2100, 1980, 1800,
+  1680, 1440, 1200, 960, 720, 420, 120,
+]
+
+// Two days of energy readings, of which the first lacks the rows at half past 6 to `last_hour`.
+// If they're merged, the row before has their energy too.
+fn thinned(last_hour: Int, is_merged: Bool) -> Text {
+  var text = "time,solar_wh,house_wh\n"
+  for day in 2..=3 {
+    for at in 0..48 {
+      is_thin = day == 2 and 6 <= at / 2 <= last_hour
+      if is_thin and at % 2 == 1 { continue }
+      count = if is_thin and is_merged { 2 } else { 1 }
+      solar = if 12 <= at < 36 { half_hours[at - 12..at - 12 + count].sum() } else { 0 }
+      text.add("2026-03-0{day} {ClockTime { minute: at * 30 }},{solar},{180 * count}\n")
+    }
+  }
+
+  text
+}
+
+test "twelve hourly steps among half hours of energy are refused" with scenarios {
+  stderr = "hotwater: power.csv: line 26: the interval changes from 30 to 60 minutes: "
+    + "give energy at one interval throughout, or give power in W or kW\n"
+  expect run_on(sunny_house(), thinned(last_hour: 17, is_merged: true))
+    == CommandResult { exit_code: 2, stderr }
+}
+
+test "eleven are filled" with scenarios {
+  stdout = """
+    Hot water from 2026-03-02 to 2026-03-03 (2 days)
+    Note: filled in 11 of 96 readings.
+
+                          Day timer  Diverter
+    Cost                      $0.64     $0.65
+    Comfortable showers           8         8
+    Too cool showers              0         0
+    Solar used (kWh)           15.9      16.3
+    Grid used (kWh)             0.0       0.0
+      by forced cycles          0.0       0.0
+    Days using the grid           0         0
+    Days forcing a cycle          0         0
+    Heat to taps (kWh)         13.4      13.4
+    Heat lost (kWh)             2.5       2.8
+
+    A payback needs at least 7 days of readings.
+
+    """
+
+  expect run_on(sunny_house(), thinned(last_hour: 16, is_merged: false)) == CommandResult { stdout }
 }
