@@ -161,6 +161,54 @@ test "a day of nothing but zeros reads as that day left blank, and no other day 
   expect tally.total - tally.filled == 48 * days.count(logged => not logged.is_outage())
 }
 
+// Some equal steps in a row, in a file whose interval is 5 minutes.
+type Intervals = Int where 1 <= it <= 3
+type StepCount = Int where 1 <= it <= 13
+data Stretch { intervals: Intervals, steps: StepCount }
+type Unit = w | kw | wh | kwh
+
+// 600 W, for 5 minutes.
+table steady_cell(unit: Unit) -> Str {
+  :w   => "600"
+  :kw  => "0.6"
+  :wh  => "50"
+  :kwh => "0.05"
+}
+
+test "energy is refused at the twelfth equal long step, and otherwise reads as power does" (
+  stretches: [Stretch; 4],
+  units: [Unit; 3],
+  is_april: Bool,
+  has_daylight_saving: Bool,
+) {
+  // The stretches begin an hour before the clocks change.
+  first = if is_april { moment(4, 4) } else { moment(10, 3) }
+  var starts = times(first, first + 25 * 60, 5)
+  for stretch in stretches {
+    for _ in 0..stretch.steps { starts.push(starts[starts.size - 1] + 5 * stretch.intervals) }
+  }
+
+  starts += times(starts[starts.size - 1] + 5, first + 2 * 1440, 5)
+  as_written = parsed(steady(units, starts, has_daylight_saving), has_daylight_saving)
+  for end in 12..starts.size {
+    steps = List.filled_by(12, back => starts[end - back] - starts[end - back - 1])
+    if units.any(unit => unit is :wh | :kwh) and steps.all(step => 5 < step == steps[0]) {
+      expect as_written is :refused(why) and why.starts_with("line {end + 2}: the interval changes")
+      return
+    }
+  }
+
+  expect as_written == :accepted(readings.parse(steady([:w, :w, :w], starts, false)))
+}
+
+// The rows that are on the hour are blank, since those make steps too.
+fn steady(units: [Unit], starts: [Int], has_daylight_saving: Bool) -> Text {
+  export("solar_{units[0].name},house_{units[1].name},heater_{units[2].name}", starts, now => {
+    shown = year_first(if has_daylight_saving { daylight_clock(now) } else { now })
+    if now % 60 == 0 { "{shown},,," } else { "{shown},{units.map(steady_cell).join(",")}" }
+  })
+}
+
 test "mixed units, a heater and an inverter that draws a little at night" with scenarios {
   text = export("solar_wh,house_w,heater_kwh", times(moment(6, 1), moment(6, 3)), now => {
     at_night = if minute_of(now) < 60 { -50 } else { -2 }
