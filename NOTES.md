@@ -13,7 +13,7 @@
 7. A cycle that ends within 12 hours of falling due never brings a warning or takes away a payback.
 8. Forgiving a late cycle never changes when an element runs or what an option costs.
 9. Filling never changes a real reading. Each filled one is a copy of a real one, and is counted in the note.
-10. The same readings give the same report, in any unit, date form or clock.
+10. The same readings give the same report, in any unit, date form or clock. The one exception is that energy readings are refused if their interval changes.
 11. No payback is shown if more than a tenth of the readings were filled.
 12. On an away day, no use of hot water starts, and no timer or diverter heats the tank.
 13. A house with no away day in its readings gets the same figures as one with no trips.
@@ -56,6 +56,7 @@
 - A column called just `heater` is refused, even beside one that has a unit.
 - A column whose name is empty or all spaces isn't counted as ignored.
 - Every row is checked, even one that has a blank cell or is on a day that's left out, and every row counts toward the interval. A blank time is refused. A mistake in a time is reported before one in a power.
+- A change of interval is judged by the steps between all rows, in standard time. Only the first is named, and it's reported before a row that's between intervals.
 - A date that's day first has a year of four digits. The house file and `--day` don't take that form, or an hour of one digit.
 - Without `--daylight-saving`, October's hour is "exactly" skipped when one row ends at 02:00 and the next starts at 03:00. A longer or shorter gap there, or blank rows, are filled as usual.
 - A row with a blank power is no reading, so a power in its other cells doesn't keep a day of zeros real.

@@ -61,6 +61,10 @@ gives the fairest payback.
 - **Times** may also be day first, as `31/01/2026 13:30` or `1/2/2026 9:30`. Each must be later than the
   one before. The interval is the commonest step between rows, or the shortest in a tie. It must divide
   an hour, and every row must be a whole number of intervals from midnight.
+- **Energy needs one interval throughout.** If `solar`, `house` or `heater` is in kWh or Wh, the file is
+  refused at the twelfth equal step in a row that's longer than the interval. Fewer such steps, uneven
+  ones, or ones with blank rows between them are taken for gaps, so **a row that really covers the
+  longer time then gives too much power.** A file that's all in W or kW is just filled.
 - **Daylight saving.** Add `--daylight-saving` if the readings' clock jumps from 02:00 to 03:00 on
   October's first Sunday, and back on April's. Without it, a file that shows either jump is refused,
   but one that lies within a summer is read an hour out. The house file, the report and `--day` are
@@ -225,8 +229,9 @@ These are only tested:
 
 - Getting those real readings from the file, and checking their order. That covers units, dates, the
   heater column, daylight saving and the interval, and that **the same readings give the same report in
-  any unit, date form or clock.**
-- Which files are refused, counting the away days and one day's filled readings, and printing the notes.
+  any unit, date form or clock,** unless they're energy and their interval changes.
+- Which files are refused, and printing the notes. So is counting the away days, one day's filled
+  readings, the ignored columns and the readings at the export limit.
 - That **a house with no away day in its readings gets the same figures** as one with no trips.
 - How much heat a draw takes, how heat spreads and leaks, and that a thermostat stays closed until its
   setting. They're tested against a plain model and sums done by hand, and haven't been compared with

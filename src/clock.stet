@@ -10,14 +10,28 @@ const october = 10
 
 const option_advice = "use --daylight-saving if the readings' clock changes"
 
+// This many equal steps in a row are a new interval, and not a run of gaps.
+const steps_in_change = 12
+
 // The standard time of each row, in order, and the minutes that each reading lasts.
 pub data Timeline { times: List<Int>, interval: Interval, has_daylight_saving: Bool }
 
 // How often rows are some number of minutes apart, and the line where they first are.
-data Step { minutes: Int, line: Int, count: Int = 0 }
+data Step {
+  minutes: Int,
+  line: Int,
+  count: Int = 0,
+  steady_line: Int? = none,  // Where `steps_in_change` of them in a row first end.
+}
 
-pub fn read_timeline(take reader: csv.Reader, column: Int, has_daylight_saving: Bool) -> Timeline {
+pub fn read_timeline(
+  take reader: csv.Reader,
+  column: Int,
+  has_daylight_saving: Bool,
+  has_energy: Bool,
+) -> Timeline {
   var times = List<Int>(), steps = Map<Int, Step>()
+  var last_minutes = 0, equal_steps = 0
   while reader.next() {
     line = reader.line
     shown = parse(reader.row[column].trim()) else fail Invalid {
@@ -38,13 +52,19 @@ pub fn read_timeline(take reader: csv.Reader, column: Int, has_daylight_saving: 
         fail Invalid { line, reason: out_of_order(shown, has_daylight_saving) }
       }
 
-      steps.get_or_insert(minutes, Step { minutes, line }).count += 1
+      equal_steps = if minutes == last_minutes { equal_steps + 1 } else { 1 }
+      last_minutes = minutes
+      edit step = steps.get_or_insert(minutes, Step { minutes, line })
+      step.count += 1
+      if equal_steps == steps_in_change and step.steady_line is none { step.steady_line = line }
     }
 
     times.push(now)
   }
 
-  Timeline { times, interval: interval_of(steps.values()), has_daylight_saving }
+  interval = interval_of(steps.values())
+  if has_energy { refuse_change(steps.values(), interval) }
+  Timeline { times, interval, has_daylight_saving }
 }
 
 fn out_of_order(shown: Int, has_daylight_saving: Bool) -> Text {
@@ -60,6 +80,19 @@ fn interval_of(steps: [Step]) -> Interval {
   fail Invalid {
     line: commonest.line,
     reason: "the interval between readings must divide an hour evenly, as 5 or 30 minutes does",
+  }
+}
+
+// A row's energy is spread over one interval, so one that covers more would give too much power.
+fn refuse_change(steps: [Step], interval: Interval) {
+  changes = steps
+    .filter(step => step.minutes > interval)
+    .filter_map(step => (try step.steady_line, step.minutes))
+  (line, minutes) = changes.min() else return
+  fail Invalid {
+    line,
+    reason: "the interval changes from {interval} to {minutes} minutes: "
+      + "give energy at one interval throughout, or give power in W or kW",
   }
 }
 

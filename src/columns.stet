@@ -59,6 +59,12 @@ fn find_heater(header: csv.Reader) -> Column? {
   find(header, "heater")
 }
 
+pub fn Columns.has_energy(self) -> Bool {
+  @solar.unit.is_energy
+    or @house.unit.is_energy
+    or @heater is some(column) and column.unit.is_energy
+}
+
 // How many named columns are ignored, if one of them could be the heater under another name.
 pub fn Columns.suspect_count(self, header: csv.Reader) -> Size {
   if @heater is not none { return 0 }

@@ -40,7 +40,7 @@ pub fn parse(text: Str, has_daylight_saving: Bool = false) -> Readings {
   layout = Columns.new(reader)
 
   // The times are read first, since it takes all of them to find the interval.
-  timeline = clock.read_timeline(open(text), layout.time, has_daylight_saving)
+  timeline = clock.read_timeline(open(text), layout.time, has_daylight_saving, layout.has_energy())
   var index = 0
   while reader.next() {
     if timeline.problem(index) is some(reason) { fail Invalid { line: reader.line, reason } }

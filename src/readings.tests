@@ -94,7 +94,8 @@ test "the interval is the commonest step, and the shortest in a tie" {
     ([0, 15, 30, 60, 90], 15),
   )
 
-  expect clock.read_timeline(open(rows_at(minutes)), 0, false).interval == interval
+  expect clock.read_timeline(open(rows_at(minutes)), 0, false, has_energy: false).interval
+    == interval
 }
 
 test "a row that's between intervals is refused" {
