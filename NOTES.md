@@ -1,7 +1,7 @@
 # Notes
 
 ## Open questions about the spec
-1. Should a high-temperature cycle still be forced while the household is away? The ticket says that the heater is switched off, but names only the timers and the diverter, and SPEC.md says that the cycle is never skipped to save money. So it runs, and is paid for. A customer who cuts all power to the heater would have no cycles until they came home.
+None.
 
 ## Rules that must always hold
 1. The diverter never sends the tank more power than the solar surplus.

@@ -48,7 +48,8 @@ A mistake in either file is named by its field or line, if one is at fault, and 
     2026-01-01 00:05,0.000,0.300
 
 Each row is one interval's average, from its time on. A year of readings, 5 minutes apart or less,
-gives the fairest payback.
+gives the fairest payback. **A few weeks of readings, or a trip within them, can put a payback far out.**
+Their weather, their cycles, their days away and any heat left from the warm-up are all scaled to a year.
 
 - **Columns.** `solar`, `house` and an optional `heater` each end in `_kw` or `_w`, or in `_kwh` or
   `_wh` for one interval's energy. **If `house` includes the present water heater, give `heater` too,**
