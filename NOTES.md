@@ -1,7 +1,7 @@
 # Notes
 
 ## Open questions about the spec
-None.
+1. Should a report warn when a night timer has a cycle forced on most days? The rule for a timer's own hold doesn't catch every such timer, and README.md has a house where one day away still adds $237 to the year. Today, only "Days forcing a cycle" shows it.
 
 ## Rules that must always hold
 1. The diverter never sends the tank more power than the solar surplus.

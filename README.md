@@ -192,8 +192,8 @@ These are proved for any house, option and readings, of every run that finishes.
 - **The cycle is never skipped, even while the household is away.** Each day has had a full hold within
   the last `every_days`, or its cycle ends within 12 hours of falling due, or it's counted as overdue.
   The water is judged at the end of each minute. When a due cycle ends, the next is due within
-  `every_days`, except after the warm-up's first or a hold that's the timer's own. Those count for the
-  day on which they end. Noting what heated the water during a hold is only tested.
+  `every_days`, except after the warm-up's first or a hold that's the timer's own, which counts for the
+  day on which it ends. Noting what heated the water during a hold is only tested.
 - **A day is only overdue if the heater did all it could.** No hold lay wholly within the last
   `every_days`, and from `start` to midnight the water was hot enough or the bottom element ran at full
   power. A day isn't overdue if its cycle runs past midnight and ends within 12 hours of falling due.
