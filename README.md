@@ -34,7 +34,7 @@ This prints:
     Diverter+boost  Day timer     $1,050.00       $301.50                 same     3 yr 6 mo
     Diverter+boost  Diverter        $100.00       -$86.88            119 fewer         never
 
-To see each month's cost and cool showers, or every layer's temperature through one day:
+To see each month's cost and cool showers, or the layers and all the heating in each half hour of a day:
 
     out/hotwater examples/house.json out/year.csv --months
     out/hotwater examples/house.json out/year.csv --day 2026-06-20
@@ -170,6 +170,9 @@ That hold, and any on its leftover heat, counts for the day on which it ends, as
 could have managed alone. Give the example a daily hold of 120 minutes at 22:00, a bottom thermostat at
 70 and Off-peak hours of 01:00-06:00. That forces no cycle and costs $705, but away on 10 January it
 forces 356 days and costs $942. So look at "Days forcing a cycle" before you trust a night timer's cost.
+
+**The report gives no warning of this,** since the count alone would raise false alarms. The same house,
+with `start` at 01:00 and no trip, forces a cycle on all 365 days and still costs $705.
 
 ## What's proved, and what's only tested
 
