@@ -2,7 +2,8 @@
 import math { pi }
 import time { Date }
 import server/scenarios { CommandResult }
-import ./commands { boosted, day_timer, diverter, house, off_peak, run_on, trip }
+import ./testing/commands { refusal, run_on }
+import ./testing/houses { boosted, day_timer, diverter, house, off_peak, trip }
 
 const late_shower = `"showers": [{"at": "23:55", "minutes": 10, "litres_per_minute": 9}]`
 
@@ -218,15 +219,15 @@ test "a trip that runs past the readings, and so into the warm-up" with scenario
 
 test "a trip that ends before it begins is refused" with scenarios {
   home = house([off_peak], [trip("2026-03-04", "2026-03-03")])
-  stderr = "hotwater: house.json: \"away[0]\": has `to` before `from`\n"
-  expect run_on(home, clear_days(3, 2, 4, peak_kw: 4.0)) == CommandResult { exit_code: 2, stderr }
+  message = "house.json: \"away[0]\": has `to` before `from`"
+  expect run_on(home, clear_days(3, 2, 4, peak_kw: 4.0)) == refusal(message)
 }
 
 test "a heater column with no unit is refused" with scenarios {
   csv = clear_days(3, 2, 2, peak_kw: 4.0)
     .replace("house_kw", "house_kw,{each("heater", " Heater ")}")
     .replace("0.4\n", "0.4,0\n")
-  stderr = "hotwater: power.csv: line 1: the heater column needs a unit: "
-    + "call it heater_kw, heater_w, heater_kwh or heater_wh\n"
-  expect run_on(house([off_peak], []), csv) == CommandResult { exit_code: 2, stderr }
+  message = "power.csv: line 1: the heater column needs a unit: "
+    + "call it heater_kw, heater_w, heater_kwh or heater_wh"
+  expect run_on(house([off_peak], []), csv) == refusal(message)
 }

@@ -1,8 +1,8 @@
 // The command's whole output, for readings as a monitoring portal exports them.
 import math { pi }
 import time { Date }
-import server/scenarios { CommandResult, run_command }
-import ./main
+import server/scenarios { CommandResult }
+import ./testing/commands { refusal, run_on }
 import ./readings { Readings }
 import ./samples { daylight_clock }
 import ./schedule { ClockTime, day_of, minute_of }
@@ -31,16 +31,6 @@ const house_json = `
     ]
   }
   `
-
-fn run_on(csv: Str, options: Str = "", house: Str = house_json) -> CommandResult {
-  var ran = CommandResult {}
-  files = [("house.json", house.bytes), ("power.csv", csv.bytes)]
-  scenarios.run(main.main, autostart: false, files: files, () => {
-    ran = run_command("house.json power.csv {options}")
-  })
-
-  ran
-}
 
 fn moment(month: time.Month, day: Int, hour: Int = 0) -> Int {
   Date { year: 2026, month, day }.day_number() * 1440 + hour * 60
@@ -237,7 +227,7 @@ test "mixed units, a heater and an inverter that draws a little at night" with s
 
     """
 
-  expect run_on(text) == CommandResult { stdout }
+  expect run_on(house_json, text) == CommandResult { stdout }
 }
 
 test "a heater that uses 101 W more than the house is refused" with scenarios {
@@ -245,8 +235,8 @@ test "a heater that uses 101 W more than the house is refused" with scenarios {
     "{year_first(now)},{solar(now)},{demand(now)},{if now == moment(6, 1, 22) { 601 } else { 0 }}"
   })
 
-  stderr = "hotwater: power.csv: line 24: the heater uses over 100 W more than the whole house\n"
-  expect run_on(text) == CommandResult { exit_code: 2, stderr }
+  message = "power.csv: line 24: the heater uses over 100 W more than the whole house"
+  expect run_on(house_json, text) == refusal(message)
 }
 
 test "three days in which the clocks go back" with scenarios {
@@ -270,7 +260,7 @@ test "three days in which the clocks go back" with scenarios {
 
     """
 
-  expect run_on(text, "--daylight-saving") == CommandResult { stdout }
+  expect run_on(house_json, text, "--daylight-saving") == CommandResult { stdout }
 }
 
 test "three days in which the clocks go forward, with the option and without" with scenarios {
@@ -295,10 +285,10 @@ test "three days in which the clocks go forward, with the option and without" wi
 
     """
 
-  expect run_on(text, "--daylight-saving") == CommandResult { stdout }
-  stderr = "hotwater: power.csv: line 54: the rows skip from 02:00 to 03:00: "
-    + "use --daylight-saving if the readings' clock changes\n"
-  expect run_on(text) == CommandResult { exit_code: 2, stderr }
+  expect run_on(house_json, text, "--daylight-saving") == CommandResult { stdout }
+  message = "power.csv: line 54: the rows skip from 02:00 to 03:00: "
+    + "use --daylight-saving if the readings' clock changes"
+  expect run_on(house_json, text) == refusal(message)
 }
 
 // Fifteen days that lack their first hour, ten hours of the 3rd, all of the 8th and one cell.
@@ -332,7 +322,7 @@ test "with just a tenth filled, there's still a payback" with scenarios {
 
     """
 
-  expect run_on(patchy_june()) == CommandResult { stdout }
+  expect run_on(house_json, patchy_june()) == CommandResult { stdout }
 }
 
 test "with one more filled, there isn't" with scenarios {
@@ -357,7 +347,7 @@ test "with one more filled, there isn't" with scenarios {
     """
 
   text = patchy_june().lines().filter(line => not line.contains("06-14 15:00")).join("\n")
-  expect run_on(text) == CommandResult { stdout }
+  expect run_on(house_json, text) == CommandResult { stdout }
 }
 
 test "--day on a day with a short gap and a long one" with scenarios {
@@ -421,6 +411,6 @@ test "--day on a day with a short gap and a long one" with scenarios {
 
     """
 
-  expect run_on(in_kilowatts(starts), "--day 2026-06-02", house_json.replace(timer, ""))
+  expect run_on(house_json.replace(timer, ""), in_kilowatts(starts), "--day 2026-06-02")
     == CommandResult { stdout }
 }

@@ -1,17 +1,9 @@
 // These tests run the real main on a simulated machine.
-import server/scenarios { CommandResult, run_command, write_file }
+import server/scenarios { CommandResult }
+import ./testing/commands { output_of, refusal, run_as_typed, run_on }
 import ./samples { house_json, readings_csv }
 
-// The machine starts with the example house, and a sunny day that's followed by a dull one.
-fn with_tool(scene: fn()) {
-  readings_text = readings_csv([4500, 900])
-  files = [("house.json", house_json.bytes), ("power.csv", readings_text.bytes)]
-  scenarios.run(main, autostart: false, files: files, scene)
-}
-
-fn refusal(message: Str) -> CommandResult {
-  CommandResult { exit_code: 2, stderr: "hotwater: {message}\n" }
-}
+const sunny_then_dull = readings_csv([4500, 900])
 
 test "the options are compared side by side" with scenarios {
   table_text = """
@@ -33,119 +25,102 @@ test "the options are compared side by side" with scenarios {
 
     """
 
-  with_tool(() => {
-    expect run_command("house.json power.csv") == CommandResult { stdout: table_text }
-  })
+  expect run_on(house_json, sunny_then_dull) == CommandResult { stdout: table_text }
 }
 
 test "a cycle that can't finish gets a warning" with scenarios {
-  with_tool(() => {
-    write_file("weak.json", house_json.replace("3600", "100"))
-    expect run_command("weak.json power.csv").stdout
-      .contains("Warning: with Diverter, the high-temperature cycle was overdue on 2 days.")
-  })
+  weak = house_json.replace("3600", "100")
+  expect run_on(weak, sunny_then_dull).stdout
+    .contains("Warning: with Diverter, the high-temperature cycle was overdue on 2 days.")
 }
 
 test "one overdue day takes the place of a payback, for that option alone" with scenarios {
-  with_tool(() => {
-    // In the dark, a diverter's cycle starts from a cold tank, and this one takes over 12 hours.
-    large = house_json.replace(`"litres": 315`, `"litres": 1200`)
-    write_file("late.json", large.replace(`"start": "12:00"`, `"start": "23:00"`))
-    write_file("power.csv", readings_csv(List.filled(8, 0)))
-    output = run_command("late.json power.csv").stdout
-    expect output.contains("with Diverter, the high-temperature cycle was overdue on 1 day.")
-    expect not output.contains("with Day timer")
-    for line in output.lines() {
-      expect line.ends_with("cycle overdue") == line.starts_with("Diverter")
-    }
+  // In the dark, a diverter's cycle starts from a cold tank, and this one takes over 12 hours.
+  large = house_json.replace(`"litres": 315`, `"litres": 1200`)
+  late = large.replace(`"start": "12:00"`, `"start": "23:00"`)
+  output = run_on(late, readings_csv(List.filled(8, 0))).stdout
+  expect output.contains("with Diverter, the high-temperature cycle was overdue on 1 day.")
+  expect not output.contains("with Day timer")
+  for line in output.lines() {
+    expect line.ends_with("cycle overdue") == line.starts_with("Diverter")
+  }
 
-    expect output.count("cycle overdue") == 5
-  })
+  expect output.count("cycle overdue") == 5
 }
 
 test "a bad input is refused with its file and the place" with scenarios {
-  with_tool(() => {
-    expect run_command("house.json x.csv") == refusal("x.csv: no such file or folder")
+  csv = sunny_then_dull
+  expect run_as_typed("house.json x.csv", house_json, csv)
+    == refusal("x.csv: no such file or folder")
+  expect run_on(house_json.replace("315", "-315"), csv)
+    == refusal(`house.json: "heater.tank.litres": must be 10 to 2000`)
+  expect run_on(house_json.replace("Day timer", `Day\u001btimer`), csv)
+    == refusal(`house.json: "options[1].name": can't have control characters`)
+  expect run_on(house_json, "time,solar_kw,house_kw\n2026-01-01 00:00,0,-1\n") == refusal(
+    "power.csv: line 2: house_kw must be 0 to 1000 kW on average, or at most 100 W below 0"
+  )
 
-    write_file("bad.json", house_json.replace("315", "-315"))
-    expect run_command("bad.json power.csv")
-      == refusal(`bad.json: "heater.tank.litres": must be 10 to 2000`)
+  expect run_as_typed("house.json", house_json, csv).exit_code == 2
+}
 
-    write_file("bad.json", house_json.replace("Day timer", `Day\u001btimer`))
-    expect run_command("bad.json power.csv")
-      == refusal(`bad.json: "options[1].name": can't have control characters`)
-
-    write_file("bad.csv", "time,solar_kw,house_kw\n2026-01-01 00:00,0,-1\n")
-    expect run_command("house.json bad.csv") == refusal(
-      "bad.csv: line 2: house_kw must be 0 to 1000 kW on average, or at most 100 W below 0"
-    )
-
-    expect run_command("house.json").exit_code == 2
-  })
+test "a refusal names a file as the command line does" with scenarios {
+  expect run_as_typed("power.csv power.csv", house_json, "").stderr
+    .starts_with("hotwater: power.csv: ")
+  expect run_as_typed("house.json house.json", house_json, "").stderr
+    .starts_with("hotwater: house.json: ")
 }
 
 test "--months splits the days at the end of a month" with scenarios {
-  with_tool(() => {
-    write_file("power.csv", readings_csv([4500, 900, 900]))
-    expect run_command("house.json power.csv --months").stdout.contains("""
-      Month    Off-peak  Day timer        Diverter  Diverter+boost
-      2026-06     $4.99      $3.59  (3 cool) $0.78           $3.45
-      2026-07     $2.42      $3.17  (4 cool) $0.10           $3.03
+  csv = readings_csv([4500, 900, 900])
+  expect run_on(house_json, csv, "--months").stdout.contains("""
+    Month    Off-peak  Day timer        Diverter  Diverter+boost
+    2026-06     $4.99      $3.59  (3 cool) $0.78           $3.45
+    2026-07     $2.42      $3.17  (4 cool) $0.10           $3.03
 
-      A payback
-      """)
-  })
+    A payback
+    """)
 }
 
 test "--day shows the layers and what happened in each half hour" with scenarios {
-  with_tool(() => {
-    write_file("power.csv", readings_csv([4500, 900, 900]))
-    lines =
-      run_command("house.json power.csv --day 2026-06-30").stdout.lines().map(line => copy line)
-    expect lines.size == 4 * 50 + 3
-    expect lines[102] == "Diverter on 2026-06-30: each layer's °C at the end of the half hour"
-    expect lines[122]
-      == "09:00  12 12 12 12 12 13 14 15 17 19 23 27 32 37 49 49 49 52 54 55  top diverter 0.20 kWh"
-    expect lines[146].starts_with("21:00") and lines[146].ends_with("90 L TOO COOL")
-  })
+  csv = readings_csv([4500, 900, 900])
+  lines = run_on(house_json, csv, "--day 2026-06-30").stdout.lines().map(line => copy line)
+  expect lines.size == 4 * 50 + 3
+  expect lines[102] == "Diverter on 2026-06-30: each layer's °C at the end of the half hour"
+  expect lines[122]
+    == "09:00  12 12 12 12 12 13 14 15 17 19 23 27 32 37 49 49 49 52 54 55  top diverter 0.20 kWh"
+  expect lines[146].starts_with("21:00") and lines[146].ends_with("90 L TOO COOL")
 }
 
 test "--day needs a day of the readings, and doesn't go with --months" with scenarios {
-  with_tool(() => {
-    for date in ["2026-06-28", "2026-07-01"] {
-      expect run_command("house.json power.csv --day {date}")
-        == refusal("the readings don't include {date}")
-    }
+  for date in ["2026-06-28", "2026-07-01"] {
+    expect run_on(house_json, sunny_then_dull, "--day {date}")
+      == refusal("the readings don't include {date}")
+  }
 
-    expect run_command("house.json power.csv --day 2026-06-29 --months").exit_code == 2
-  })
+  expect run_on(house_json, sunny_then_dull, "--day 2026-06-29 --months").exit_code == 2
 }
 
 test "filled readings are counted after the heading, and by --day for its own day" with scenarios {
-  with_tool(() => {
-    whole = readings_csv([4500, 900, 900])
-    write_file("power.csv", whole)
+  whole = readings_csv([4500, 900, 900])
 
-    // These are at night, when every reading is the same, so only the note should differ.
-    var patchy = copy whole
-    for at in ["06-29 23:00", "06-30 00:00", "06-30 23:00"] {
-      patchy = patchy.replace("{at},0,", "{at},,")
-    }
+  // These are at night, when every reading is the same, so only the note should differ.
+  var patchy = copy whole
+  for at in ["06-29 23:00", "06-30 00:00", "06-30 23:00"] {
+    patchy = patchy.replace("{at},0,", "{at},,")
+  }
 
-    write_file("patchy.csv", patchy)
-    expect run_command("house.json patchy.csv --months").stdout
-      == run_command("house.json power.csv --months").stdout
-        .replace("(3 days)\n", "(3 days)\nNote: filled in 3 of 72 readings.\n")
+  expect run_on(house_json, patchy, "--months").stdout
+    == run_on(house_json, whole, "--months").stdout
+      .replace("(3 days)\n", "(3 days)\nNote: filled in 3 of 72 readings.\n")
 
-    for (date, note) in [
-      ("2026-06-29", "Note: filled in 1 of 24 readings.\n\n"),
-      ("2026-06-30", "Note: filled in 2 of 24 readings.\n\n"),
-      ("2026-07-01", ""),
-    ] {
-      expect run_command("house.json patchy.csv --day {date}").stdout
-        == note + run_command("house.json power.csv --day {date}").stdout
-    }
-  })
+  for (date, note) in [
+    ("2026-06-29", "Note: filled in 1 of 24 readings.\n\n"),
+    ("2026-06-30", "Note: filled in 2 of 24 readings.\n\n"),
+    ("2026-07-01", ""),
+  ] {
+    expect run_on(house_json, patchy, "--day {date}").stdout
+      == note + run_on(house_json, whole, "--day {date}").stdout
+  }
 }
 
 test "away days are counted once each, in a note that an empty list doesn't get" with scenarios {
@@ -158,25 +133,13 @@ test "away days are counted once each, in a note that an empty list doesn't get"
     ),
   )
 
-  with_tool(() => {
-    write_file("house.json", house_json.replace(`"options"`, `"away": [` + away + `], "options"`))
-    expect run_command("house.json power.csv").stdout.lines()[1] == note
-  })
+  home = house_json.replace(`"options"`, `"away": [` + away + `], "options"`)
+  expect run_on(home, sunny_then_dull).stdout.lines()[1] == note
 }
 
-// What the command prints for a house, with hourly readings from Monday 1 June 2026.
-fn june_output(house_text: Str, solar_watts: [Int], options: Str = "") -> Text {
-  readings_text = readings_csv(solar_watts, first: "2026-06-01", house_kw: 0.3)
-  var output = ""
-  with_tool(() => {
-    write_file("house.json", house_text)
-    write_file("power.csv", readings_text)
-    ran = run_command("house.json power.csv {options}")
-    expect ran.exit_code == 0 and ran.stderr == ""
-    output = ran.stdout
-  })
-
-  output
+// Hourly readings from Monday 1 June 2026.
+fn june(solar_watts: [Int]) -> Text {
+  readings_csv(solar_watts, first: "2026-06-01", house_kw: 0.3)
 }
 
 test "cycles that start at 22:00 and end by morning leave the payback" with scenarios {
@@ -187,7 +150,7 @@ test "cycles that start at 22:00 and end by morning leave the payback" with scen
     .filter(line => not line.contains(`"Day timer"`) and not line.contains(`"Diverter"`))
     .join("\n")
 
-  expect june_output(evening, List.filled(14, 2000)) == """
+  expect output_of(run_on(evening, june(List.filled(14, 2000)))) == """
     Hot water from 2026-06-01 to 2026-06-14 (14 days)
 
                           Off-peak  Diverter+boost
@@ -252,8 +215,8 @@ test "a cycle that falls due at 22:00 is on time at 10:00, and isn't at 10:01" w
 
     """
 
-  expect june_output(small_house(681), [0, 0]) == on_time
-  expect june_output(small_house(682), [0, 0]) == on_time + """
+  expect output_of(run_on(small_house(681), june([0, 0]))) == on_time
+  expect output_of(run_on(small_house(682), june([0, 0]))) == on_time + """
 
     Warning: with Cycle only, the high-temperature cycle was overdue on 1 day.
       Start it earlier, or fit a stronger element.
@@ -268,7 +231,7 @@ test "an overdue day withholds a payback, though the other option is forgiven" w
       + `{"name": "Cycle only", "install_dollars": 100}`,
   )
 
-  expect june_output(pair, List.filled(7, 0)) == """
+  expect output_of(run_on(pair, june(List.filled(7, 0)))) == """
     Hot water from 2026-06-01 to 2026-06-07 (7 days)
 
                           Timer  Cycle only
@@ -296,7 +259,7 @@ test "an overdue day withholds a payback, though the other option is forgiven" w
 
 test "a cycle that takes over 12 hours isn't overdue if it ends on its own day" with scenarios {
   morning = small_house(1000).replace("22:00", "06:00").replace("12:00", "04:00")
-  expect june_output(morning, List.filled(7, 0)) == """
+  expect output_of(run_on(morning, june(List.filled(7, 0)))) == """
     Hot water from 2026-06-01 to 2026-06-07 (7 days)
 
                           Cycle only
@@ -316,7 +279,7 @@ test "a cycle that takes over 12 hours isn't overdue if it ends on its own day" 
 
 test "a cycle that takes over 12 hours is forgiven none of its overdue days" with scenarios {
   weak = small_house(600).replace("3600", "100").replace(`"at"`, `"days": "friday", "at"`)
-  expect june_output(weak, List.filled(7, 0)) == """
+  expect output_of(run_on(weak, june(List.filled(7, 0)))) == """
     Hot water from 2026-06-01 to 2026-06-07 (7 days)
 
                           Cycle only
@@ -344,7 +307,7 @@ test "a cycle that's on time doesn't excuse the day before's" with scenarios {
     .replace(`"every_days": 7, "start": "22:00"`, `"every_days": 1, "start": "13:00"`)
     .replace(`"at": "12:00"`, `"days": "friday", "at": "00:00"`)
 
-  expect june_output(daily, List.filled(7, 0)).contains("overdue on 1 day.")
+  expect output_of(run_on(daily, june(List.filled(7, 0)))).contains("overdue on 1 day.")
 }
 
 // The timer brings the water to 60 degrees in the last second before the shower.
@@ -371,7 +334,7 @@ test "a small shower doesn't reheat water that has just reached its setting" wit
     }
     `
 
-  expect june_output(knife_edge, [0]) == """
+  expect output_of(run_on(knife_edge, june([0]))) == """
     Hot water from 2026-06-01 to 2026-06-01 (1 day)
 
                           Timer
@@ -414,7 +377,7 @@ test "--day shows both elements when they share a minute" with scenarios {
     }
     `
 
-  expect june_output(two_elements, [0], "--day 2026-06-01") == """
+  expect output_of(run_on(two_elements, june([0]), "--day 2026-06-01")) == """
     Both on 2026-06-01: each layer's °C at the end of the half hour
     From   bottom                                                  top
     00:00  60 60 60 60 60 60 60 60 60 60 60 60 60 60 60 60 60 60 60 60

@@ -1,7 +1,8 @@
 // The command's output, for inputs that could give a wrong payback unnoticed.
 import time { Date }
 import server/scenarios { CommandResult }
-import ./commands { day_timer, diverter, house, off_peak, run_on, trip }
+import ./testing/commands { output_of, refusal, run_on }
+import ./testing/houses { day_timer, diverter, house, off_peak, trip }
 import ./schedule { ClockTime }
 
 // The watts in each hour of a clear day.
@@ -71,8 +72,7 @@ test "without a heater column, every named column that's ignored is counted, and
 fn steady_report(names: [Text]) -> List<Text> {
   cells = List.filled(names.size, "900").join(",")
   ran = run_on(sunny_house(), hourly(names.join(","), "2026-03-02", 1, (_, _) => cells))
-  expect ran.exit_code == 0
-  ran.stdout.lines().map(line => "{line}")
+  output_of(ran).lines().map(line => "{line}")
 }
 
 test "the notes come in order, and --day has neither of the last two" with scenarios {
@@ -299,10 +299,9 @@ fn thinned(last_hour: Int, is_merged: Bool) -> Text {
 }
 
 test "twelve hourly steps among half hours of energy are refused" with scenarios {
-  stderr = "hotwater: power.csv: line 26: the interval changes from 30 to 60 minutes: "
-    + "give energy at one interval throughout, or give power in W or kW\n"
-  expect run_on(sunny_house(), thinned(last_hour: 17, is_merged: true))
-    == CommandResult { exit_code: 2, stderr }
+  message = "power.csv: line 26: the interval changes from 30 to 60 minutes: "
+    + "give energy at one interval throughout, or give power in W or kW"
+  expect run_on(sunny_house(), thinned(last_hour: 17, is_merged: true)) == refusal(message)
 }
 
 test "eleven are filled" with scenarios {

@@ -1,6 +1,4 @@
-// House files like the example's, and a way to run the command on them.
-import server/scenarios { CommandResult, run_command }
-import ./main
+// House files like the example's.
 
 pub const off_peak =
   `{"name": "Off-peak", "bottom_hours": ["22:00-07:00"], "controlled_load_cents": 21}`
@@ -60,13 +58,3 @@ pub fn house(options: [Str], trips: [Text], draws: Str = family, loss_kwh: Str =
 }
 
 pub fn trip(from: Str, to: Str) -> Text { `{"from": "` + from + `", "to": "` + to + `"}` }
-
-pub fn run_on(home: Str, csv: Str, options: Str = "") -> CommandResult {
-  var ran = CommandResult {}
-  files = [("house.json", home.bytes), ("power.csv", csv.bytes)]
-  scenarios.run(main.main, autostart: false, files: files, () => {
-    ran = run_command("house.json power.csv {options}")
-  })
-
-  ran
-}
