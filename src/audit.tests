@@ -8,11 +8,12 @@ import ./heater { Burn, Design, Element }
 import ./house { House }
 import ./jobs { FewTrips, HouseParts, Recording, RecordingParts }
 import ./readings { Reading, Watts }
-import ./samples { example_house, trip }
 import ./schedule { ClockTime, Days, Hours }
 import ./showers { Count }
 import ./simulation { Day, Minute }
 import ./tank { Celsius, Tank }
+import ./testing/houses { example_house }
+import ./testing/literals { date_from, trip }
 import ./totals { Totals }
 
 const weekday_names: [Str; 7] = [
@@ -375,7 +376,7 @@ test "any house keeps the rules through any trips" (
 fn recorded(first: Str, day_count: Int, interval: Int) -> Recording {
   peaks: [Watts; 11] = [7000, 4500, 900, 0, 2000, 0, 1500, 600, 0, 1800, 3000]
   sunshine = List.filled_by(day_count, index => peaks[index % peaks.size])
-  jobs.record(Date.read(first) else panic("that's a date"), interval, sunshine, 1200, seed: 1)
+  jobs.record(date_from(first), interval, sunshine, 1200, seed: 1)
 }
 
 test "the example's options keep the rules over a new year and a leap day" {

@@ -1,11 +1,24 @@
 // The command's whole output, for households that go away.
+import json
 import math { pi }
 import time { Date }
 import server/scenarios { CommandResult }
-import ./testing/commands { refusal, run_on }
-import ./testing/houses { boosted, day_timer, diverter, house, off_peak, trip }
+import ./control { Control }
+import ./house { House }
+import ./showers { Draw }
+import ./testing/commands { refusal, run_as_typed, run_on }
+import ./testing/edits { edited }
+import ./testing/houses { boosted, day_timer, diverter, example_house, off_peak }
+import ./testing/literals { time_from, trip }
+import ./trips { Trip }
 
-const late_shower = `"showers": [{"at": "23:55", "minutes": 10, "litres_per_minute": 9}]`
+// The household's only use of hot water is a shower that runs past midnight.
+fn late_shower_house(options: [Control], away: [Trip]) -> House {
+  var home = example_house(options, away)
+  home.water.showers = [Draw { at: time_from("23:55"), minutes: 10, litres_per_minute: 9 }]
+  home.water.other_uses = []
+  home
+}
 
 // Hourly readings of days in 2026 that are all alike.
 fn clear_days(month: time.Month, first: time.Day, last: time.Day, peak_kw: F64) -> Text {
@@ -22,7 +35,7 @@ fn clear_days(month: time.Month, first: time.Day, last: time.Day, peak_kw: F64) 
 }
 
 test "a long weekend away" with scenarios {
-  home = house([off_peak, day_timer, boosted], [trip("2026-03-07", "2026-03-09")])
+  home = example_house([off_peak, day_timer, boosted], [trip("2026-03-07", "2026-03-09")])
   stdout = """
     Hot water from 2026-03-02 to 2026-03-12 (11 days)
     Note: away on 3 of 11 days.
@@ -53,7 +66,7 @@ test "a long weekend away" with scenarios {
 
 test "trips that overlap, are out of order and begin before the readings" with scenarios {
   trips = [trip("2026-03-03", "2026-03-04"), trip("2026-02-20", "2026-03-03")]
-  home = house([off_peak, day_timer], trips)
+  home = example_house([off_peak, day_timer], trips)
   stdout = """
     Hot water from 2026-03-02 to 2026-03-07 (6 days)
     Note: away on 3 of 6 days.
@@ -78,7 +91,7 @@ test "trips that overlap, are out of order and begin before the readings" with s
 }
 
 test "a trip in another year" with scenarios {
-  home = house([off_peak, day_timer], [trip("2025-03-02", "2025-03-04")])
+  home = example_house([off_peak, day_timer], [trip("2025-03-02", "2025-03-04")])
   stdout = """
     Hot water from 2026-03-02 to 2026-03-02 (1 day)
     Note: away on 0 of 1 day.
@@ -103,7 +116,8 @@ test "a trip in another year" with scenarios {
 }
 
 test "a shower that runs into an away day, and a filled reading" with scenarios {
-  home = house([day_timer, diverter], [trip("2026-03-04", "2026-03-04")], late_shower, "2.2")
+  var home = late_shower_house([day_timer, diverter], [trip("2026-03-04", "2026-03-04")])
+  home.heater.tank.loss_kwh_per_day = 2.2
   csv = clear_days(3, 2, 5, peak_kw: 4.0).replace("2026-03-03 03:00,0.0,0.4\n", "")
   stdout = """
     Hot water from 2026-03-02 to 2026-03-05 (4 days)
@@ -130,7 +144,7 @@ test "a shower that runs into an away day, and a filled reading" with scenarios 
 }
 
 test "--day on an away day" with scenarios {
-  home = house([diverter], [trip("2026-03-04", "2026-03-04")], late_shower)
+  home = late_shower_house([diverter], [trip("2026-03-04", "2026-03-04")])
   csv = clear_days(3, 2, 8, peak_kw: 4.0)
   stdout = """
     Diverter on 2026-03-04: each layer's °C at the end of the half hour
@@ -190,7 +204,8 @@ test "--day on an away day" with scenarios {
 }
 
 test "a trip that runs past the readings, and so into the warm-up" with scenarios {
-  home = house([off_peak, day_timer], [trip("2026-07-13", "2026-07-20")], loss_kwh: "2.5")
+  var home = example_house([off_peak, day_timer], [trip("2026-07-13", "2026-07-20")])
+  home.heater.tank.loss_kwh_per_day = 2.5
   stdout = """
     Hot water from 2026-07-06 to 2026-07-14 (9 days)
     Note: away on 2 of 9 days.
@@ -218,9 +233,11 @@ test "a trip that runs past the readings, and so into the warm-up" with scenario
 }
 
 test "a trip that ends before it begins is refused" with scenarios {
-  home = house([off_peak], [trip("2026-03-04", "2026-03-03")])
+  home = example_house([off_peak], [trip("2026-03-04", "2026-03-05")])
+  backward = edited(json.encode(home), "2026-03-05", "2026-03-03")
   message = "house.json: \"away[0]\": has `to` before `from`"
-  expect run_on(home, clear_days(3, 2, 4, peak_kw: 4.0)) == refusal(message)
+  expect run_as_typed("house.json power.csv", backward, clear_days(3, 2, 4, peak_kw: 4.0))
+    == refusal(message)
 }
 
 test "a heater column with no unit is refused" with scenarios {
@@ -229,5 +246,5 @@ test "a heater column with no unit is refused" with scenarios {
     .replace("0.4\n", "0.4,0\n")
   message = "power.csv: line 1: the heater column needs a unit: "
     + "call it heater_kw, heater_w, heater_kwh or heater_wh"
-  expect run_on(house([off_peak], []), csv) == refusal(message)
+  expect run_on(example_house([off_peak]), csv) == refusal(message)
 }

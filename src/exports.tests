@@ -2,35 +2,11 @@
 import math { pi }
 import time { Date }
 import server/scenarios { CommandResult }
-import ./testing/commands { refusal, run_on }
 import ./readings { Readings }
 import ./samples { daylight_clock }
 import ./schedule { ClockTime, day_of, minute_of }
-
-const timer = `{"name": "Timer", "bottom_hours": ["10:00-15:00"]},`
-
-const house_json = `
-  {
-    "heater": {
-      "tank": {"litres": 250, "height_mm": 1400, "loss_kwh_per_day": 2},
-      "bottom": {"watts": 2400, "height_mm": 100, "thermostat": {"height_mm": 200, "degrees": 70}},
-      "cycle": {"degrees": 60, "hold_minutes": 10, "every_days": 7, "start": "09:00"}
-    },
-    "water": {
-      "showers": [
-        {"at": "07:00", "minutes": 10, "litres_per_minute": 9},
-        {"at": "20:00", "minutes": 12, "litres_per_minute": 9}
-      ],
-      "mains_degrees": [15],
-      "air_degrees": [15]
-    },
-    "tariff": {"import_cents": 30, "feed_in_cents": 5},
-    "options": [
-      {"name": "Timer", "bottom_hours": ["10:00-15:00"]},
-      {"name": "Diverter", "install_dollars": 900, "diverts_solar": true}
-    ]
-  }
-  `
+import ./testing/commands { refusal, run_on }
+import ./testing/houses { plain_house }
 
 fn moment(month: time.Month, day: Int, hour: Int = 0) -> Int {
   Date { year: 2026, month, day }.day_number() * 1440 + hour * 60
@@ -227,7 +203,7 @@ test "mixed units, a heater and an inverter that draws a little at night" with s
 
     """
 
-  expect run_on(house_json, text) == CommandResult { stdout }
+  expect run_on(plain_house(), text) == CommandResult { stdout }
 }
 
 test "a heater that uses 101 W more than the house is refused" with scenarios {
@@ -236,7 +212,7 @@ test "a heater that uses 101 W more than the house is refused" with scenarios {
   })
 
   message = "power.csv: line 24: the heater uses over 100 W more than the whole house"
-  expect run_on(house_json, text) == refusal(message)
+  expect run_on(plain_house(), text) == refusal(message)
 }
 
 test "three days in which the clocks go back" with scenarios {
@@ -260,7 +236,7 @@ test "three days in which the clocks go back" with scenarios {
 
     """
 
-  expect run_on(house_json, text, "--daylight-saving") == CommandResult { stdout }
+  expect run_on(plain_house(), text, "--daylight-saving") == CommandResult { stdout }
 }
 
 test "three days in which the clocks go forward, with the option and without" with scenarios {
@@ -285,10 +261,10 @@ test "three days in which the clocks go forward, with the option and without" wi
 
     """
 
-  expect run_on(house_json, text, "--daylight-saving") == CommandResult { stdout }
+  expect run_on(plain_house(), text, "--daylight-saving") == CommandResult { stdout }
   message = "power.csv: line 54: the rows skip from 02:00 to 03:00: "
     + "use --daylight-saving if the readings' clock changes"
-  expect run_on(house_json, text) == refusal(message)
+  expect run_on(plain_house(), text) == refusal(message)
 }
 
 // Fifteen days that lack their first hour, ten hours of the 3rd, all of the 8th and one cell.
@@ -322,7 +298,7 @@ test "with just a tenth filled, there's still a payback" with scenarios {
 
     """
 
-  expect run_on(house_json, patchy_june()) == CommandResult { stdout }
+  expect run_on(plain_house(), patchy_june()) == CommandResult { stdout }
 }
 
 test "with one more filled, there isn't" with scenarios {
@@ -347,7 +323,7 @@ test "with one more filled, there isn't" with scenarios {
     """
 
   text = patchy_june().lines().filter(line => not line.contains("06-14 15:00")).join("\n")
-  expect run_on(house_json, text) == CommandResult { stdout }
+  expect run_on(plain_house(), text) == CommandResult { stdout }
 }
 
 test "--day on a day with a short gap and a long one" with scenarios {
@@ -411,6 +387,7 @@ test "--day on a day with a short gap and a long one" with scenarios {
 
     """
 
-  expect run_on(house_json.replace(timer, ""), in_kilowatts(starts), "--day 2026-06-02")
-    == CommandResult { stdout }
+  var home = plain_house()
+  home.options = home.options.filter(control => control.diverts_solar)
+  expect run_on(home, in_kilowatts(starts), "--day 2026-06-02") == CommandResult { stdout }
 }

@@ -1,16 +1,23 @@
-const example: Str = embed "../examples/house.json"
+import ./testing/edits { edited }
+import ./testing/houses { example_json }
 
 // Returns what's wrong with the example, once this part of it has been replaced.
 fn problem(part: Str, replacement: Str) -> Text {
-  _ = parse(example.replace(part, replacement)) catch e { return "{e}" }
+  _ = parse(edited(example_json, part, replacement)) catch e { return "{e}" }
   "none"
 }
 
 test "temperatures are given for each month, or once for the year" {
-  water = parse(example).water
+  water = parse(example_json).water
   expect water.mixer(7) == Mixer { mains: 11, target: 40, too_cool_below: 38 }
     and water.air(12) == 22
   expect Water { ..water, air_degrees: [18] }.air(12) == 18
+}
+
+test "a use may be on one day of the week, and an export limit may be 0 or null" {
+  expect parse(edited(example_json, "weekends", "friday")).water.showers[2].days == :friday
+  expect parse(edited(example_json, "5000", "0")).tariff.export_limit_watts == 0
+  expect parse(edited(example_json, "5000", "null")).tariff.export_limit_watts is none
 }
 
 test "heights that couldn't work are refused" {
@@ -37,7 +44,8 @@ test "fields that disagree are refused" {
 }
 
 test "wiring that would be ignored is refused" {
-  top_line = example.lines().first_where(line => line.contains(`"top":`)) else panic("it has one")
+  top_line =
+    example_json.lines().first_where(line => line.contains(`"top":`)) else panic("it has one")
   expect problem(top_line, "") == "has an option with top_hours, but no top element"
   expect problem(`"bottom_hours": ["22:00-07:00"], `, "")
     == `"options[0]": has a controlled load, but no bottom_hours in which it's on`

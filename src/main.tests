@@ -1,7 +1,13 @@
 // These tests run the real main on a simulated machine.
 import server/scenarios { CommandResult }
+import ./control { Control }
+import ./house { House }
+import ./samples { readings_csv }
 import ./testing/commands { output_of, refusal, run_as_typed, run_on }
-import ./samples { house_json, readings_csv }
+import ./testing/edits { edited }
+import ./testing/houses { boosted, example_house, example_json, off_peak }
+import ./testing/literals { hours_from, time_from, trip }
+import ./trips { Trip }
 
 const sunny_then_dull = readings_csv([4500, 900])
 
@@ -25,19 +31,23 @@ test "the options are compared side by side" with scenarios {
 
     """
 
-  expect run_on(house_json, sunny_then_dull) == CommandResult { stdout: table_text }
+  expect run_on(example_house(), sunny_then_dull) == CommandResult { stdout: table_text }
 }
 
 test "a cycle that can't finish gets a warning" with scenarios {
-  weak = house_json.replace("3600", "100")
+  var weak = example_house()
+  weak.heater.bottom.watts = 100
+  edit top = weak.heater.top else panic("the example has one")
+  top.watts = 100
   expect run_on(weak, sunny_then_dull).stdout
     .contains("Warning: with Diverter, the high-temperature cycle was overdue on 2 days.")
 }
 
 test "one overdue day takes the place of a payback, for that option alone" with scenarios {
   // In the dark, a diverter's cycle starts from a cold tank, and this one takes over 12 hours.
-  large = house_json.replace(`"litres": 315`, `"litres": 1200`)
-  late = large.replace(`"start": "12:00"`, `"start": "23:00"`)
+  var late = example_house()
+  late.heater.tank.litres = 1200
+  late.heater.cycle.start = time_from("23:00")
   output = run_on(late, readings_csv(List.filled(8, 0))).stdout
   expect output.contains("with Diverter, the high-temperature cycle was overdue on 1 day.")
   expect not output.contains("with Day timer")
@@ -49,30 +59,30 @@ test "one overdue day takes the place of a payback, for that option alone" with 
 }
 
 test "a bad input is refused with its file and the place" with scenarios {
-  csv = sunny_then_dull
-  expect run_as_typed("house.json x.csv", house_json, csv)
+  (both_files, csv) = ("house.json power.csv", sunny_then_dull)
+  expect run_as_typed("house.json x.csv", example_json, csv)
     == refusal("x.csv: no such file or folder")
-  expect run_on(house_json.replace("315", "-315"), csv)
+  expect run_as_typed(both_files, edited(example_json, "315", "-315"), csv)
     == refusal(`house.json: "heater.tank.litres": must be 10 to 2000`)
-  expect run_on(house_json.replace("Day timer", `Day\u001btimer`), csv)
+  expect run_as_typed(both_files, edited(example_json, "Day timer", `Day\u001btimer`), csv)
     == refusal(`house.json: "options[1].name": can't have control characters`)
-  expect run_on(house_json, "time,solar_kw,house_kw\n2026-01-01 00:00,0,-1\n") == refusal(
+  expect run_on(example_house(), "time,solar_kw,house_kw\n2026-01-01 00:00,0,-1\n") == refusal(
     "power.csv: line 2: house_kw must be 0 to 1000 kW on average, or at most 100 W below 0"
   )
 
-  expect run_as_typed("house.json", house_json, csv).exit_code == 2
+  expect run_as_typed("house.json", example_json, csv).exit_code == 2
 }
 
 test "a refusal names a file as the command line does" with scenarios {
-  expect run_as_typed("power.csv power.csv", house_json, "").stderr
+  expect run_as_typed("power.csv power.csv", example_json, "").stderr
     .starts_with("hotwater: power.csv: ")
-  expect run_as_typed("house.json house.json", house_json, "").stderr
+  expect run_as_typed("house.json house.json", example_json, "").stderr
     .starts_with("hotwater: house.json: ")
 }
 
 test "--months splits the days at the end of a month" with scenarios {
   csv = readings_csv([4500, 900, 900])
-  expect run_on(house_json, csv, "--months").stdout.contains("""
+  expect run_on(example_house(), csv, "--months").stdout.contains("""
     Month    Off-peak  Day timer        Diverter  Diverter+boost
     2026-06     $4.99      $3.59  (3 cool) $0.78           $3.45
     2026-07     $2.42      $3.17  (4 cool) $0.10           $3.03
@@ -83,7 +93,7 @@ test "--months splits the days at the end of a month" with scenarios {
 
 test "--day shows the layers and what happened in each half hour" with scenarios {
   csv = readings_csv([4500, 900, 900])
-  lines = run_on(house_json, csv, "--day 2026-06-30").stdout.lines().map(line => copy line)
+  lines = run_on(example_house(), csv, "--day 2026-06-30").stdout.lines().map(line => copy line)
   expect lines.size == 4 * 50 + 3
   expect lines[102] == "Diverter on 2026-06-30: each layer's °C at the end of the half hour"
   expect lines[122]
@@ -93,11 +103,11 @@ test "--day shows the layers and what happened in each half hour" with scenarios
 
 test "--day needs a day of the readings, and doesn't go with --months" with scenarios {
   for date in ["2026-06-28", "2026-07-01"] {
-    expect run_on(house_json, sunny_then_dull, "--day {date}")
+    expect run_on(example_house(), sunny_then_dull, "--day {date}")
       == refusal("the readings don't include {date}")
   }
 
-  expect run_on(house_json, sunny_then_dull, "--day 2026-06-29 --months").exit_code == 2
+  expect run_on(example_house(), sunny_then_dull, "--day 2026-06-29 --months").exit_code == 2
 }
 
 test "filled readings are counted after the heading, and by --day for its own day" with scenarios {
@@ -109,8 +119,8 @@ test "filled readings are counted after the heading, and by --day for its own da
     patchy = patchy.replace("{at},0,", "{at},,")
   }
 
-  expect run_on(house_json, patchy, "--months").stdout
-    == run_on(house_json, whole, "--months").stdout
+  expect run_on(example_house(), patchy, "--months").stdout
+    == run_on(example_house(), whole, "--months").stdout
       .replace("(3 days)\n", "(3 days)\nNote: filled in 3 of 72 readings.\n")
 
   for (date, note) in [
@@ -118,23 +128,22 @@ test "filled readings are counted after the heading, and by --day for its own da
     ("2026-06-30", "Note: filled in 2 of 24 readings.\n\n"),
     ("2026-07-01", ""),
   ] {
-    expect run_on(house_json, patchy, "--day {date}").stdout
-      == note + run_on(house_json, whole, "--day {date}").stdout
+    expect run_on(example_house(), patchy, "--day {date}").stdout
+      == note + run_on(example_house(), whole, "--day {date}").stdout
   }
 }
 
 test "away days are counted once each, in a note that an empty list doesn't get" with scenarios {
-  (away, note) = each(
-    ("", ""),
-    (`{"from": "2026-07-01", "to": "2026-07-01"}`, "Note: away on 0 of 2 days."),
+  (away, note): (List<Trip>, Str) = each(
+    ([], ""),
+    ([trip("2026-07-01", "2026-07-01")], "Note: away on 0 of 2 days."),
     (
-      `{"from": "2026-06-30", "to": "2026-07-09"}, {"from": "2026-06-30", "to": "2026-06-30"}`,
+      [trip("2026-06-30", "2026-07-09"), trip("2026-06-30", "2026-06-30")],
       "Note: away on 1 of 2 days.",
     ),
   )
 
-  home = house_json.replace(`"options"`, `"away": [` + away + `], "options"`)
-  expect run_on(home, sunny_then_dull).stdout.lines()[1] == note
+  expect run_on(example_house(away: away), sunny_then_dull).stdout.lines()[1] == note
 }
 
 // Hourly readings from Monday 1 June 2026.
@@ -143,12 +152,8 @@ fn june(solar_watts: [Int]) -> Text {
 }
 
 test "cycles that start at 22:00 and end by morning leave the payback" with scenarios {
-  evening = house_json
-    .replace(`"degrees": 62`, `"degrees": 57`)
-    .replace(`"start": "12:00"`, `"start": "22:00"`)
-    .lines()
-    .filter(line => not line.contains(`"Day timer"`) and not line.contains(`"Diverter"`))
-    .join("\n")
+  var evening = example_house([off_peak, boosted], thermostat: 57)
+  evening.heater.cycle.start = time_from("22:00")
 
   expect output_of(run_on(evening, june(List.filled(14, 2000)))) == """
     Hot water from 2026-06-01 to 2026-06-14 (14 days)
@@ -174,13 +179,13 @@ test "cycles that start at 22:00 and end by morning leave the payback" with scen
 }
 
 // A tank that loses no heat, and is emptied each noon. A cycle takes 39 minutes to heat it.
-fn small_house(hold_minutes: Int) -> Text {
-  template = `
+fn small_house(hold_minutes: Int) -> House {
+  text = `
     {
       "heater": {
         "tank": {"litres": 50, "height_mm": 1000, "loss_kwh_per_day": 0},
         "bottom": {"watts": 3600, "height_mm": 0, "thermostat": {"height_mm": 0, "degrees": 50}},
-        "cycle": {"degrees": 60, "hold_minutes": HOLD, "every_days": 7, "start": "22:00"}
+        "cycle": {"degrees": 60, "hold_minutes": 1, "every_days": 7, "start": "22:00"}
       },
       "water": {
         "showers": [],
@@ -193,7 +198,9 @@ fn small_house(hold_minutes: Int) -> Text {
     }
     `
 
-  template.replace("HOLD", "{hold_minutes}")
+  var home = house.parse(text)
+  home.heater.cycle.hold_minutes = hold_minutes
+  home
 }
 
 // The cycle falls due on the second day, so it ends after the readings do.
@@ -225,11 +232,11 @@ test "a cycle that falls due at 22:00 is on time at 10:00, and isn't at 10:01" w
 }
 
 test "an overdue day withholds a payback, though the other option is forgiven" with scenarios {
-  pair = small_house(700).replace(
-    `{"name": "Cycle only"}`,
-    `{"name": "Timer", "bottom_hours": ["13:00-14:00"]},`
-      + `{"name": "Cycle only", "install_dollars": 100}`,
-  )
+  var pair = small_house(700)
+  pair.options = [
+    Control { name: "Timer", bottom_hours: [hours_from("13:00-14:00")] },
+    Control { name: "Cycle only", install_dollars: 100 },
+  ]
 
   expect output_of(run_on(pair, june(List.filled(7, 0)))) == """
     Hot water from 2026-06-01 to 2026-06-07 (7 days)
@@ -258,7 +265,9 @@ test "an overdue day withholds a payback, though the other option is forgiven" w
 }
 
 test "a cycle that takes over 12 hours isn't overdue if it ends on its own day" with scenarios {
-  morning = small_house(1000).replace("22:00", "06:00").replace("12:00", "04:00")
+  var morning = small_house(1000)
+  morning.heater.cycle.start = time_from("06:00")
+  morning.water.other_uses[0].at = time_from("04:00")
   expect output_of(run_on(morning, june(List.filled(7, 0)))) == """
     Hot water from 2026-06-01 to 2026-06-07 (7 days)
 
@@ -278,7 +287,9 @@ test "a cycle that takes over 12 hours isn't overdue if it ends on its own day" 
 }
 
 test "a cycle that takes over 12 hours is forgiven none of its overdue days" with scenarios {
-  weak = small_house(600).replace("3600", "100").replace(`"at"`, `"days": "friday", "at"`)
+  var weak = small_house(600)
+  weak.heater.bottom.watts = 100
+  weak.water.other_uses[0].days = :friday
   expect output_of(run_on(weak, june(List.filled(7, 0)))) == """
     Hot water from 2026-06-01 to 2026-06-07 (7 days)
 
@@ -302,10 +313,12 @@ test "a cycle that takes over 12 hours is forgiven none of its overdue days" wit
 
 // Friday's cycle ends at about 03:00, and Saturday's within minutes, since the water is still hot.
 test "a cycle that's on time doesn't excuse the day before's" with scenarios {
-  daily = small_house(10)
-    .replace("3600", "170")
-    .replace(`"every_days": 7, "start": "22:00"`, `"every_days": 1, "start": "13:00"`)
-    .replace(`"at": "12:00"`, `"days": "friday", "at": "00:00"`)
+  var daily = small_house(10)
+  daily.heater.bottom.watts = 170
+  daily.heater.cycle.every_days = 1
+  daily.heater.cycle.start = time_from("13:00")
+  daily.water.other_uses[0].days = :friday
+  daily.water.other_uses[0].at = time_from("00:00")
 
   expect output_of(run_on(daily, june(List.filled(7, 0)))).contains("overdue on 1 day.")
 }
@@ -334,7 +347,7 @@ test "a small shower doesn't reheat water that has just reached its setting" wit
     }
     `
 
-  expect output_of(run_on(knife_edge, june([0]))) == """
+  expect output_of(run_on(house.parse(knife_edge), june([0]))) == """
     Hot water from 2026-06-01 to 2026-06-01 (1 day)
 
                           Timer
@@ -377,7 +390,7 @@ test "--day shows both elements when they share a minute" with scenarios {
     }
     `
 
-  expect output_of(run_on(two_elements, june([0]), "--day 2026-06-01")) == """
+  expect output_of(run_on(house.parse(two_elements), june([0]), "--day 2026-06-01")) == """
     Both on 2026-06-01: each layer's °C at the end of the half hour
     From   bottom                                                  top
     00:00  60 60 60 60 60 60 60 60 60 60 60 60 60 60 60 60 60 60 60 60

@@ -1,9 +1,14 @@
 // The command's output, for inputs that could give a wrong payback unnoticed.
 import time { Date }
 import server/scenarios { CommandResult }
-import ./testing/commands { output_of, refusal, run_on }
-import ./testing/houses { day_timer, diverter, house, off_peak, trip }
+import ./control { Control }
+import ./heater { Setting }
+import ./house { House }
 import ./schedule { ClockTime }
+import ./testing/commands { output_of, refusal, run_on }
+import ./testing/houses { example_house, off_peak, sunny_house }
+import ./testing/literals { hours_from, time_from, trip }
+import ./trips { Trip }
 
 // The watts in each hour of a clear day.
 const sun = [
@@ -22,14 +27,6 @@ fn hourly(names: Str, first: Str, day_count: Int, cells: fn(Int, Int) -> Text) -
   }
 
   text
-}
-
-fn with_settings(home: Str, thermostat: Int, export_limit: Str = "null") -> Text {
-  home.replace(`"degrees": 62`, `"degrees": ` + "{thermostat}").replace("5000", export_limit)
-}
-
-fn sunny_house(export_limit: Str = "null", trips: [Text] = []) -> Text {
-  with_settings(house([day_timer, diverter], trips), thermostat: 65, export_limit: export_limit)
 }
 
 test "a heater column that goes by another name gets a note" with scenarios {
@@ -76,7 +73,7 @@ fn steady_report(names: [Text]) -> List<Text> {
 }
 
 test "the notes come in order, and --day has neither of the last two" with scenarios {
-  home = sunny_house(export_limit: "1500", trips: [trip("2026-03-04", "2026-03-04")])
+  home = sunny_house(export_limit: 1500, away: [trip("2026-03-04", "2026-03-04")])
   csv = hourly("solar_w,house_w,Heater (kW),volts", "2026-03-02", 3, (_, hour) => {
     if hour is 10 | 11 { "{sun[hour]},3960,3.6,240" } else { "{min(sun[hour], 1860)},360,0.0,240" }
   }).replace("2026-03-03 02:00,0,360,0.0,240\n", "")
@@ -121,7 +118,7 @@ fn near_limit(day: Int, hour: Int, second_noon: Int) -> Int {
 
 test "a twentieth of the readings may sit at the export limit, and one more gets a note"
     with scenarios {
-  home = sunny_house(export_limit: "1500")
+  home = sunny_house(export_limit: 1500)
   seven = hourly("solar_w,house_w,HWS", "2026-03-02", 5, (day, hour) => {
     "{near_limit(day, hour, second_noon: 1810)},360,0"
   })
@@ -176,15 +173,17 @@ test "any inverter that holds solar back gets a note, in filled readings too" (
 
   count = 2 * solar.count(watts => watts > 0 and limit - 50 <= watts - demand <= limit + 50)
   note = "Note: {count} of 48 readings sit at the export limit, so solar may be understated."
-  expect run_on(sunny_house("{limit}"), csv).stdout.lines()[2] == if count > 2 { note } else { "" }
+  expect run_on(sunny_house(limit), csv).stdout.lines()[2] == if count > 2 { note } else { "" }
   expect run_on(sunny_house(), csv).stdout.lines()[2] == ""
 }
 
 // A night timer, and a daily cycle at 23:00.
-fn nightly_house(hours: Str, thermostat: Int, trips: [Text] = []) -> Text {
-  with_settings(house([off_peak], trips), thermostat)
-    .replace("22:00-07:00", hours)
-    .replace(`"every_days": 7, "start": "12:00"`, `"every_days": 1, "start": "23:00"`)
+fn nightly_house(hours: Str, thermostat: Setting, away: [Trip] = []) -> House {
+  timer = Control { ..off_peak, bottom_hours: [hours_from(hours)] }
+  var home = example_house([timer], away, thermostat)
+  home.heater.cycle.every_days = 1
+  home.heater.cycle.start = time_from("23:00")
+  home
 }
 
 fn clear_days(first: Str, day_count: Int) -> Text {
@@ -192,7 +191,7 @@ fn clear_days(first: Str, day_count: Int) -> Text {
 }
 
 test "after a day away, a night timer takes its daily cycle over again" with scenarios {
-  home = nightly_house("00:00-06:00", thermostat: 63, trips: [trip("2026-01-10", "2026-01-10")])
+  home = nightly_house("00:00-06:00", thermostat: 63, away: [trip("2026-01-10", "2026-01-10")])
   stdout = """
     Hot water from 2026-01-09 to 2026-01-21 (13 days)
     Note: away on 1 of 13 days.

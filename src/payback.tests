@@ -1,8 +1,9 @@
 import ./control { Control, Dollars }
-import ./samples { days_of, example_house, readings_csv }
+import ./samples { days_of, readings_csv }
 import ./showers { Count }
 import ./simulation { Day }
 import ./tariff
+import ./testing/houses { example_house }
 
 // A week in which every day is like this one.
 fn week(name: Str, install_dollars: Dollars, daily_cents: Int, take day: Day = Day {}) -> Outcome {

@@ -1,21 +1,6 @@
 // Inputs that several modules' tests share.
 import time
-import ./house { House }
 import ./readings { Readings }
-import ./trips { Trip }
-
-pub const house_json: Str = embed "../examples/house.json"
-
-pub fn example_house() -> House {
-  house.parse(house_json) catch _ { panic("the example is valid") }
-}
-
-pub fn trip(from: Str, to: Str) -> Trip {
-  Trip {
-    from: time.Date.read(from) else panic("that's a date"),
-    to: time.Date.read(to) else panic("that's a date"),
-  }
-}
 
 // Hourly readings, by default from Monday 29 June 2026. The house's demand is steady, and from
 // 09:00 to 15:00 on each day the roof makes that day's watts.

@@ -1,9 +1,9 @@
-fn hours(text: Str) -> Hours { Hours.read(text) else panic("those are hours") }
+import ./testing/literals { hours_from }
 
 fn minutes_in(text: Str) -> Int {
   var count = 0
   for minute in 0..minutes_per_day {
-    if hours(text).includes(minute) { count += 1 }
+    if hours_from(text).includes(minute) { count += 1 }
   }
 
   count
@@ -18,7 +18,7 @@ test minutes_in {
 }
 
 test "hours include their start and not their end" {
-  night = hours("22:00-07:00")
+  night = hours_from("22:00-07:00")
   expect night.includes(22 * 60) and not night.includes(22 * 60 - 1)
   expect night.includes(7 * 60 - 1) and not night.includes(7 * 60)
 }

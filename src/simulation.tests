@@ -1,19 +1,19 @@
 import ./cycle
-import ./heater { Design }
+import ./heater { Design, Setting }
 import ./house { Water }
-import ./samples { days_of, example_house, house_json, trip }
+import ./samples { days_of }
 import ./schedule { ClockTime }
 import ./showers { Draw }
-
-const diverter = Control { name: "Diverter", diverts_solar: true }
+import ./testing/houses { diverter, example_house }
+import ./testing/literals { trip }
 
 fn quietly(house: House, control: Control, readings: Readings) -> List<Day> {
   run(house, control, readings, (_, _) => {}).days
 }
 
 test "on sunny days a diverter needs no grid, and costs only the feed-in" {
-  (setting, is_topped_up) = each((62, false), (61, true))
-  home = house.parse(house_json.replace(`"degrees": 62`, `"degrees": ` + "{setting}"))
+  (thermostat, is_topped_up): (Setting, Bool) = each((62, false), (61, true))
+  home = example_house(thermostat: thermostat)
   for index, day in quietly(home, diverter, days_of([4500, 4500])) {
     expect day.grid == 0 and day.showers == Count { comfortable: 4 }
     expect day.cost == day.solar * 4 * 10_000
@@ -25,14 +25,16 @@ test "on sunny days a diverter needs no grid, and costs only the feed-in" {
 }
 
 test "no cycle is forced while the sun holds the water hot by itself" {
-  hotter = house.parse(house_json.replace(`"degrees": 62`, `"degrees": 65`))
+  hotter = example_house(thermostat: 65)
   for day in quietly(hotter, diverter, days_of(List.filled(8, 4500))) {
     expect day.grid == 0 and not day.is_cycle_forced and not day.is_cycle_overdue
   }
 }
 
 test "a top element that tops up in every minute doesn't keep the bottom one off" {
-  tight = house.parse(house_json.replace(`"degrees": 55`, `"degrees": 55, "deadband": 0`))
+  var tight = example_house()
+  edit top = tight.heater.top else panic("the example has one")
+  top.thermostat.deadband = 0
   for day in quietly(tight, tight.options[each(2, 3)], days_of(List.filled(7, 2500))) {
     expect day.showers.too_cool == 0 and day.grid < day.solar / 4
   }

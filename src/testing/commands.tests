@@ -1,9 +1,11 @@
 // Runs the real command on a simulated machine.
+import json
 import server/scenarios { CommandResult, run_command }
+import ../house { House }
 import ../main
 
-pub fn run_on(home: Str, csv: Str, options: Str = "") -> CommandResult {
-  run_as_typed("house.json power.csv {options}", home, csv)
+pub fn run_on(home: House, csv: Str, options: Str = "") -> CommandResult {
+  run_as_typed("house.json power.csv {options}", json.encode(home), csv)
 }
 
 // For a test whose command line is itself the mistake.
