@@ -1,7 +1,5 @@
 // The command's whole output, for households that go away.
 import json
-import math { pi }
-import time { Date }
 import server/scenarios { CommandResult }
 import ./control { Control }
 import ./house { House }
@@ -10,6 +8,8 @@ import ./testing/commands { refusal, run_as_typed, run_on }
 import ./testing/edits { edited }
 import ./testing/houses { boosted, day_timer, diverter, example_house, off_peak }
 import ./testing/literals { time_from, trip }
+import ./testing/portal { hourly }
+import ./testing/weather { arched_sun }
 import ./trips { Trip }
 
 // The household's only use of hot water is a shower that runs past midnight.
@@ -18,20 +18,6 @@ fn late_shower_house(options: [Control], away: [Trip]) -> House {
   home.water.showers = [Draw { at: time_from("23:55"), minutes: 10, litres_per_minute: 9 }]
   home.water.other_uses = []
   home
-}
-
-// Hourly readings of days in 2026 that are all alike.
-fn clear_days(month: time.Month, first: time.Day, last: time.Day, peak_kw: F64) -> Text {
-  var text = "time,solar_kw,house_kw\n"
-  for day in first..=last {
-    date = Date { year: 2026, month, day }
-    for hour in 0..24 {
-      solar = peak_kw * max(((F64(hour) - 5.5) / 12.0 * pi).sin(), 0.0)
-      text.add("{date} {hour.zero_pad(2)}:00,{solar.to_fixed(1)},0.4\n")
-    }
-  }
-
-  text
 }
 
 test "a long weekend away" with scenarios {
@@ -61,7 +47,8 @@ test "a long weekend away" with scenarios {
 
     """
 
-  expect run_on(home, clear_days(3, 2, 12, peak_kw: 5.0)) == CommandResult { stdout }
+  csv = hourly([arched_sun(5000); 11], "2026-03-02", house_watts: 400)
+  expect run_on(home, csv) == CommandResult { stdout }
 }
 
 test "trips that overlap, are out of order and begin before the readings" with scenarios {
@@ -87,7 +74,8 @@ test "trips that overlap, are out of order and begin before the readings" with s
 
     """
 
-  expect run_on(home, clear_days(3, 2, 7, peak_kw: 4.0)) == CommandResult { stdout }
+  csv = hourly([arched_sun(4000); 6], "2026-03-02", house_watts: 400)
+  expect run_on(home, csv) == CommandResult { stdout }
 }
 
 test "a trip in another year" with scenarios {
@@ -112,13 +100,15 @@ test "a trip in another year" with scenarios {
 
     """
 
-  expect run_on(home, clear_days(3, 2, 2, peak_kw: 4.0)) == CommandResult { stdout }
+  csv = hourly([arched_sun(4000)], "2026-03-02", house_watts: 400)
+  expect run_on(home, csv) == CommandResult { stdout }
 }
 
 test "a shower that runs into an away day, and a filled reading" with scenarios {
   var home = late_shower_house([day_timer, diverter], [trip("2026-03-04", "2026-03-04")])
   home.heater.tank.loss_kwh_per_day = 2.2
-  csv = clear_days(3, 2, 5, peak_kw: 4.0).replace("2026-03-03 03:00,0.0,0.4\n", "")
+  whole = hourly([arched_sun(4000); 4], "2026-03-02", house_watts: 400)
+  csv = edited(whole, "2026-03-03 03:00,0.000,0.400\n", "")
   stdout = """
     Hot water from 2026-03-02 to 2026-03-05 (4 days)
     Note: filled in 1 of 96 readings.
@@ -145,7 +135,7 @@ test "a shower that runs into an away day, and a filled reading" with scenarios 
 
 test "--day on an away day" with scenarios {
   home = late_shower_house([diverter], [trip("2026-03-04", "2026-03-04")])
-  csv = clear_days(3, 2, 8, peak_kw: 4.0)
+  csv = hourly([arched_sun(4000); 7], "2026-03-02", house_watts: 400)
   stdout = """
     Diverter on 2026-03-04: each layer's °C at the end of the half hour
     From   bottom                                                  top
@@ -229,21 +219,22 @@ test "a trip that runs past the readings, and so into the warm-up" with scenario
 
     """
 
-  expect run_on(home, clear_days(7, 6, 14, peak_kw: 3.0)) == CommandResult { stdout }
+  csv = hourly([arched_sun(3000); 9], "2026-07-06", house_watts: 400)
+  expect run_on(home, csv) == CommandResult { stdout }
 }
 
 test "a trip that ends before it begins is refused" with scenarios {
   home = example_house([off_peak], [trip("2026-03-04", "2026-03-05")])
   backward = edited(json.encode(home), "2026-03-05", "2026-03-03")
   message = "house.json: \"away[0]\": has `to` before `from`"
-  expect run_as_typed("house.json power.csv", backward, clear_days(3, 2, 4, peak_kw: 4.0))
-    == refusal(message)
+  csv = hourly([arched_sun(4000); 3], "2026-03-02", house_watts: 400)
+  expect run_as_typed("house.json power.csv", backward, csv) == refusal(message)
 }
 
 test "a heater column with no unit is refused" with scenarios {
-  csv = clear_days(3, 2, 2, peak_kw: 4.0)
-    .replace("house_kw", "house_kw,{each("heater", " Heater ")}")
-    .replace("0.4\n", "0.4,0\n")
+  plain = hourly([arched_sun(4000)], "2026-03-02", house_watts: 400)
+  named = edited(plain, "house_kw", "house_kw,{each("heater", " Heater ")}")
+  csv = edited(named, "0.400\n", "0.400,0\n")
   message = "power.csv: line 1: the heater column needs a unit: "
     + "call it heater_kw, heater_w, heater_kwh or heater_wh"
   expect run_on(example_house([off_peak]), csv) == refusal(message)

@@ -1,4 +1,4 @@
-import ./samples
+import ./testing/moments { daylight_clock }
 
 test "every way of writing a time reads the same" (date: Date, at: ClockTime) {
   year = date.year.zero_pad(4)
@@ -25,21 +25,21 @@ test "only the hour may have one digit" {
   expect parse("1/2/2026 {each("9:3", ":30", "009:30", "24:00", "9:30:01", "9:30 PM", "")}") is none
 }
 
-fn moment(text: Str) -> Int { parse(text) else panic("that's a time") }
+fn parsed_time(text: Str) -> Int { parse(text) else panic("that's a time") }
 
 // October 2023 and April 2029 begin on a Sunday, and October 2029 and April 2024 on a Monday.
 test "a clock with daylight saving is turned back into standard time all year" {
   year = each(1, 1969, 2023, 2024, 2026, 2029, 9998)
   step = each(1, 60)
-  start = moment("1/1/{year.zero_pad(4)} 0:00")
+  start = parsed_time("1/1/{year.zero_pad(4)} 0:00")
   for now in start..start + 366 * 1440 by step {
-    expect standard_time(samples.daylight_clock(now), now - step) == now
+    expect standard_time(daylight_clock(now), now - step) == now
   }
 }
 
 test "a time in the repeated hour is daylight time if that's after the row before" {
-  shown = moment("5/4/2026 2:30")
-  expect standard_time(shown, none) == moment("5/4/2026 1:30")
-  expect standard_time(shown, moment("5/4/2026 1:29")) == moment("5/4/2026 1:30")
-  expect standard_time(shown, moment("5/4/2026 1:30")) == shown
+  shown = parsed_time("5/4/2026 2:30")
+  expect standard_time(shown, none) == parsed_time("5/4/2026 1:30")
+  expect standard_time(shown, parsed_time("5/4/2026 1:29")) == parsed_time("5/4/2026 1:30")
+  expect standard_time(shown, parsed_time("5/4/2026 1:30")) == shown
 }

@@ -1,56 +1,14 @@
 // The command's whole output, for readings as a monitoring portal exports them.
-import math { pi }
-import time { Date }
+import time
 import server/scenarios { CommandResult }
 import ./readings { Readings }
-import ./samples { daylight_clock }
-import ./schedule { ClockTime, day_of, minute_of }
+import ./schedule { day_of, minute_of }
 import ./testing/commands { refusal, run_on }
+import ./testing/edits { edited }
 import ./testing/houses { plain_house }
-
-fn moment(month: time.Month, day: Int, hour: Int = 0) -> Int {
-  Date { year: 2026, month, day }.day_number() * 1440 + hour * 60
-}
-
-fn date_of(now: Int) -> Date { Date.from_day_number(day_of(now)) }
-
-fn year_first(now: Int) -> Text { "{date_of(now)} {ClockTime { minute: minute_of(now) }}" }
-
-fn day_first(now: Int) -> Text {
-  date = date_of(now)
-  "{date.day}/{date.month}/{date.year} {minute_of(now) / 60}:{(now % 60).zero_pad(2)}"
-}
-
-// The watts at noon on each day from 1 June, over and over.
-const peaks = [600, 2200, 1000, 1700, 1200, 2600, 700, 0, 900, 3000, 1500]
-
-fn solar(now: Int) -> Int {
-  peak = peaks[day_of(now - moment(6, 1)).floor_mod(peaks.size)]
-  height = (F64(minute_of(now) - 360) / 720.0 * pi).sin()
-  20 * (F64(peak) * height / 20.0).round().to_int_clamped(0, peak)
-}
-
-fn demand(now: Int) -> Int { 300 + 100 * ((date_of(now).day + minute_of(now) / 60) % 3) }
-
-fn times(start: Int, end: Int, interval: Int = 30) -> List<Int> {
-  List.filled_by((end - start) / interval, index => start + index * interval)
-}
-
-fn export(names: Str, starts: [Int], row: fn(Int) -> Text) -> Text {
-  "time,{names}\n{starts.map(row).join("\n")}\n"
-}
-
-fn on_daylight_clock(starts: [Int]) -> Text {
-  export("solar_w,house_w", starts, now => {
-    "{year_first(daylight_clock(now))},{solar(now)},{demand(now)}"
-  })
-}
-
-fn in_kilowatts(starts: [Int]) -> Text {
-  export("solar_kw,house_kw", starts, now => {
-    "{year_first(now)},{F64(solar(now)) / 1000.0},{F64(demand(now)) / 1000.0}"
-  })
-}
+import ./testing/moments { date_of, day_first, daylight_clock, moment, times, year_first }
+import ./testing/portal { export, in_kilowatts, on_daylight_clock }
+import ./testing/weather { demand, solar }
 
 test "the same readings are read alike in any unit, date form or clock" {
   month: time.Month = each(4, 10)
@@ -271,7 +229,7 @@ test "three days in which the clocks go forward, with the option and without" wi
 fn patchy_june() -> Text {
   starts = times(moment(6, 1, 1), moment(6, 16), 60)
     .filter(now => not (moment(6, 3, 8) <= now < moment(6, 3, 18)) and date_of(now).day != 8)
-  on_daylight_clock(starts).replace("06-12 09:00,420,300", "06-12 09:00,420,")
+  edited(on_daylight_clock(starts), "06-12 09:00,420,300", "06-12 09:00,420,")
 }
 
 test "with just a tenth filled, there's still a payback" with scenarios {

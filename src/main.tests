@@ -2,14 +2,15 @@
 import server/scenarios { CommandResult }
 import ./control { Control }
 import ./house { House }
-import ./samples { readings_csv }
 import ./testing/commands { output_of, refusal, run_as_typed, run_on }
 import ./testing/edits { edited }
 import ./testing/houses { boosted, example_house, example_json, off_peak }
 import ./testing/literals { hours_from, time_from, trip }
+import ./testing/portal { hourly }
+import ./testing/weather { flat_sun }
 import ./trips { Trip }
 
-const sunny_then_dull = readings_csv([4500, 900])
+const sunny_then_dull = hourly([4500, 900].map(flat_sun))
 
 test "the options are compared side by side" with scenarios {
   table_text = """
@@ -48,7 +49,7 @@ test "one overdue day takes the place of a payback, for that option alone" with 
   var late = example_house()
   late.heater.tank.litres = 1200
   late.heater.cycle.start = time_from("23:00")
-  output = run_on(late, readings_csv(List.filled(8, 0))).stdout
+  output = run_on(late, hourly([flat_sun(0); 8])).stdout
   expect output.contains("with Diverter, the high-temperature cycle was overdue on 1 day.")
   expect not output.contains("with Day timer")
   for line in output.lines() {
@@ -81,7 +82,7 @@ test "a refusal names a file as the command line does" with scenarios {
 }
 
 test "--months splits the days at the end of a month" with scenarios {
-  csv = readings_csv([4500, 900, 900])
+  csv = hourly([4500, 900, 900].map(flat_sun))
   expect run_on(example_house(), csv, "--months").stdout.contains("""
     Month    Off-peak  Day timer        Diverter  Diverter+boost
     2026-06     $4.99      $3.59  (3 cool) $0.78           $3.45
@@ -92,7 +93,7 @@ test "--months splits the days at the end of a month" with scenarios {
 }
 
 test "--day shows the layers and what happened in each half hour" with scenarios {
-  csv = readings_csv([4500, 900, 900])
+  csv = hourly([4500, 900, 900].map(flat_sun))
   lines = run_on(example_house(), csv, "--day 2026-06-30").stdout.lines().map(line => copy line)
   expect lines.size == 4 * 50 + 3
   expect lines[102] == "Diverter on 2026-06-30: each layer's °C at the end of the half hour"
@@ -111,17 +112,17 @@ test "--day needs a day of the readings, and doesn't go with --months" with scen
 }
 
 test "filled readings are counted after the heading, and by --day for its own day" with scenarios {
-  whole = readings_csv([4500, 900, 900])
+  whole = hourly([4500, 900, 900].map(flat_sun))
 
   // These are at night, when every reading is the same, so only the note should differ.
   var patchy = copy whole
   for at in ["06-29 23:00", "06-30 00:00", "06-30 23:00"] {
-    patchy = patchy.replace("{at},0,", "{at},,")
+    patchy = edited(patchy, "{at},0.000,", "{at},,")
   }
 
+  plain = output_of(run_on(example_house(), whole, "--months"))
   expect run_on(example_house(), patchy, "--months").stdout
-    == run_on(example_house(), whole, "--months").stdout
-      .replace("(3 days)\n", "(3 days)\nNote: filled in 3 of 72 readings.\n")
+    == edited(plain, "(3 days)\n", "(3 days)\nNote: filled in 3 of 72 readings.\n")
 
   for (date, note) in [
     ("2026-06-29", "Note: filled in 1 of 24 readings.\n\n"),
@@ -146,16 +147,16 @@ test "away days are counted once each, in a note that an empty list doesn't get"
   expect run_on(example_house(away: away), sunny_then_dull).stdout.lines()[1] == note
 }
 
-// Hourly readings from Monday 1 June 2026.
-fn june(solar_watts: [Int]) -> Text {
-  readings_csv(solar_watts, first: "2026-06-01", house_kw: 0.3)
+// Days that are all alike, from Monday 1 June 2026.
+fn june(day_count: Size, solar_watts: Int = 0) -> Text {
+  hourly(List.filled(day_count, flat_sun(solar_watts)), "2026-06-01", house_watts: 300)
 }
 
 test "cycles that start at 22:00 and end by morning leave the payback" with scenarios {
   var evening = example_house([off_peak, boosted], thermostat: 57)
   evening.heater.cycle.start = time_from("22:00")
 
-  expect output_of(run_on(evening, june(List.filled(14, 2000)))) == """
+  expect output_of(run_on(evening, june(14, solar_watts: 2000))) == """
     Hot water from 2026-06-01 to 2026-06-14 (14 days)
 
                           Off-peak  Diverter+boost
@@ -222,8 +223,8 @@ test "a cycle that falls due at 22:00 is on time at 10:00, and isn't at 10:01" w
 
     """
 
-  expect output_of(run_on(small_house(681), june([0, 0]))) == on_time
-  expect output_of(run_on(small_house(682), june([0, 0]))) == on_time + """
+  expect output_of(run_on(small_house(681), june(2))) == on_time
+  expect output_of(run_on(small_house(682), june(2))) == on_time + """
 
     Warning: with Cycle only, the high-temperature cycle was overdue on 1 day.
       Start it earlier, or fit a stronger element.
@@ -238,7 +239,7 @@ test "an overdue day withholds a payback, though the other option is forgiven" w
     Control { name: "Cycle only", install_dollars: 100 },
   ]
 
-  expect output_of(run_on(pair, june(List.filled(7, 0)))) == """
+  expect output_of(run_on(pair, june(7))) == """
     Hot water from 2026-06-01 to 2026-06-07 (7 days)
 
                           Timer  Cycle only
@@ -268,7 +269,7 @@ test "a cycle that takes over 12 hours isn't overdue if it ends on its own day" 
   var morning = small_house(1000)
   morning.heater.cycle.start = time_from("06:00")
   morning.water.other_uses[0].at = time_from("04:00")
-  expect output_of(run_on(morning, june(List.filled(7, 0)))) == """
+  expect output_of(run_on(morning, june(7))) == """
     Hot water from 2026-06-01 to 2026-06-07 (7 days)
 
                           Cycle only
@@ -290,7 +291,7 @@ test "a cycle that takes over 12 hours is forgiven none of its overdue days" wit
   var weak = small_house(600)
   weak.heater.bottom.watts = 100
   weak.water.other_uses[0].days = :friday
-  expect output_of(run_on(weak, june(List.filled(7, 0)))) == """
+  expect output_of(run_on(weak, june(7))) == """
     Hot water from 2026-06-01 to 2026-06-07 (7 days)
 
                           Cycle only
@@ -320,7 +321,7 @@ test "a cycle that's on time doesn't excuse the day before's" with scenarios {
   daily.water.other_uses[0].days = :friday
   daily.water.other_uses[0].at = time_from("00:00")
 
-  expect output_of(run_on(daily, june(List.filled(7, 0)))).contains("overdue on 1 day.")
+  expect output_of(run_on(daily, june(7))).contains("overdue on 1 day.")
 }
 
 // The timer brings the water to 60 degrees in the last second before the shower.
@@ -347,7 +348,8 @@ test "a small shower doesn't reheat water that has just reached its setting" wit
     }
     `
 
-  expect output_of(run_on(house.parse(knife_edge), june([0]))) == """
+  csv = hourly([flat_sun(0)], "2026-06-01", house_watts: 300)
+  expect output_of(run_on(house.parse(knife_edge), csv)) == """
     Hot water from 2026-06-01 to 2026-06-01 (1 day)
 
                           Timer
@@ -390,7 +392,8 @@ test "--day shows both elements when they share a minute" with scenarios {
     }
     `
 
-  expect output_of(run_on(house.parse(two_elements), june([0]), "--day 2026-06-01")) == """
+  csv = hourly([flat_sun(0)], "2026-06-01", house_watts: 300)
+  expect output_of(run_on(house.parse(two_elements), csv, "--day 2026-06-01")) == """
     Both on 2026-06-01: each layer's °C at the end of the half hour
     From   bottom                                                  top
     00:00  60 60 60 60 60 60 60 60 60 60 60 60 60 60 60 60 60 60 60 60

@@ -1,5 +1,4 @@
 // The command's output, for inputs that could give a wrong payback unnoticed.
-import time { Date }
 import server/scenarios { CommandResult }
 import ./control { Control }
 import ./heater { Setting }
@@ -8,30 +7,15 @@ import ./schedule { ClockTime }
 import ./testing/commands { output_of, refusal, run_on }
 import ./testing/houses { example_house, off_peak, sunny_house }
 import ./testing/literals { hours_from, time_from, trip }
+import ./testing/moments { date_of, hour_of, moment, times, year_first }
+import ./testing/portal { export, hourly }
+import ./testing/weather { Sun, clear_sun }
 import ./trips { Trip }
 
-// The watts in each hour of a clear day.
-const sun = [
-  0, 0, 0, 0, 0, 0, 600, 1680, 2640, 3480, 4080, 4320, 4320, 4080, 3480, 2640, 1680, 600, 0, 0, 0,
-  0, 0, 0,
-]
-
-// `cells` is given the index of the day, and the hour.
-fn hourly(names: Str, first: Str, day_count: Int, cells: fn(Int, Int) -> Text) -> Text {
-  var text = "time,{names}\n"
-  for day in 0..day_count {
-    date = Date.read(first)?.plus_days(day) else panic("that's a date")
-    for hour in 0..24 {
-      text.add("{date} {hour.zero_pad(2)}:00,{cells(day, hour)}\n")
-    }
-  }
-
-  text
-}
-
 test "a heater column that goes by another name gets a note" with scenarios {
-  csv = hourly("solar_w,house_w,Heater (kW)", "2026-03-02", 1, (_, hour) => {
-    if hour is 10 | 11 { "{sun[hour]},3960,3.6" } else { "{sun[hour]},360,0.0" }
+  csv = export("solar_w,house_w,Heater (kW)", times(moment(3, 2), moment(3, 3), 60), now => {
+    house_and_heater = if hour_of(now) is 10 | 11 { "3960,3.6" } else { "360,0.0" }
+    "{year_first(now)},{clear_sun[hour_of(now)]},{house_and_heater}"
   })
 
   expect run_on(sunny_house(), csv).stdout.lines()[1]
@@ -68,15 +52,19 @@ test "without a heater column, every named column that's ignored is counted, and
 // The report's lines, for a day in which each of these columns has 900 throughout.
 fn steady_report(names: [Text]) -> List<Text> {
   cells = List.filled(names.size, "900").join(",")
-  ran = run_on(sunny_house(), hourly(names.join(","), "2026-03-02", 1, (_, _) => cells))
-  output_of(ran).lines().map(line => "{line}")
+  starts = times(moment(3, 2), moment(3, 3), 60)
+  csv = export(names.join(","), starts, now => "{year_first(now)},{cells}")
+  output_of(run_on(sunny_house(), csv)).lines().map(line => "{line}")
 }
 
 test "the notes come in order, and --day has neither of the last two" with scenarios {
   home = sunny_house(export_limit: 1500, away: [trip("2026-03-04", "2026-03-04")])
-  csv = hourly("solar_w,house_w,Heater (kW),volts", "2026-03-02", 3, (_, hour) => {
-    if hour is 10 | 11 { "{sun[hour]},3960,3.6,240" } else { "{min(sun[hour], 1860)},360,0.0,240" }
-  }).replace("2026-03-03 02:00,0,360,0.0,240\n", "")
+  starts = times(moment(3, 2), moment(3, 5), 60).filter(now => now != moment(3, 3, 2))
+  csv = export("solar_w,house_w,Heater (kW),volts", starts, now => {
+    watts = clear_sun[hour_of(now)]
+    if hour_of(now) is 10 | 11 { return "{year_first(now)},{watts},3960,3.6,240" }
+    "{year_first(now)},{min(watts, 1860)},360,0.0,240"
+  })
 
   stdout = """
     Hot water from 2026-03-02 to 2026-03-04 (3 days)
@@ -106,21 +94,22 @@ test "the notes come in order, and --day has neither of the last two" with scena
   expect day.exit_code == 0 and not day.stdout.contains("Note")
 }
 
-// With a house of 360 W, six hours of the first day are within 50 W of exporting 1,500 W.
-fn near_limit(day: Int, hour: Int, second_noon: Int) -> Int {
-  match (day, hour) {
-    (0, 9..=14) => [1860, 1910, 1810, 1860, 1870, 1860][hour - 9]
-    (1, 11) => 1911
-    (1, 12) => second_noon
-    else => sun[hour]
+// With a house of 360 W, six hours of 2 March are within 50 W of exporting 1,500 W.
+fn near_limit(now: Int, second_noon: Int) -> Int {
+  hour = hour_of(now)
+  match (date_of(now).day, hour) {
+    (2, 9..=14) => [1860, 1910, 1810, 1860, 1870, 1860][hour - 9]
+    (3, 11) => 1911
+    (3, 12) => second_noon
+    else => clear_sun[hour]
   }
 }
 
 test "a twentieth of the readings may sit at the export limit, and one more gets a note"
     with scenarios {
   home = sunny_house(export_limit: 1500)
-  seven = hourly("solar_w,house_w,HWS", "2026-03-02", 5, (day, hour) => {
-    "{near_limit(day, hour, second_noon: 1810)},360,0"
+  seven = export("solar_w,house_w,HWS", times(moment(3, 2), moment(3, 7), 60), now => {
+    "{year_first(now)},{near_limit(now, second_noon: 1810)},360,0"
   })
 
   stdout = """
@@ -146,8 +135,8 @@ test "a twentieth of the readings may sit at the export limit, and one more gets
 
   expect run_on(home, seven) == CommandResult { stdout }
 
-  six = hourly("solar_w,house_w,heater_w,volts", "2026-03-02", 5, (day, hour) => {
-    "{near_limit(day, hour, second_noon: 1809)},360,0,240"
+  six = export("solar_w,house_w,heater_w,volts", times(moment(3, 2), moment(3, 7), 60), now => {
+    "{year_first(now)},{near_limit(now, second_noon: 1809)},360,0,240"
   })
 
   without_notes = stdout.split('\n').filter(line => not line.starts_with("Note")).join("\n")
@@ -163,12 +152,13 @@ test "any inverter that holds solar back gets a note, in filled readings too" (
   meter_error: MeterError,
   heater: Power,
 ) with scenarios {
-  solar = sun.map(watts => min(watts, max(demand + limit + meter_error, 0)))
+  solar = clear_sun.map(watts => min(watts, max(demand + limit + meter_error, 0)))
 
   // The second day's long gap is filled from the first, which is just like it.
-  csv = hourly("solar_w,house_w,heater_w", "2026-03-02", 2, (day, hour) => {
-    load = if hour == 20 { 2000 } else { demand }
-    if day == 1 and 8 <= hour < 13 { ",," } else { "{solar[hour]},{load + heater},{heater}" }
+  csv = export("solar_w,house_w,heater_w", times(moment(3, 2), moment(3, 4), 60), now => {
+    if moment(3, 3, 8) <= now < moment(3, 3, 13) { return "{year_first(now)},,," }
+    load = if hour_of(now) == 20 { 2000 } else { demand }
+    "{year_first(now)},{solar[hour_of(now)]},{load + heater},{heater}"
   })
 
   count = 2 * solar.count(watts => watts > 0 and limit - 50 <= watts - demand <= limit + 50)
@@ -184,10 +174,6 @@ fn nightly_house(hours: Str, thermostat: Setting, away: [Trip] = []) -> House {
   home.heater.cycle.every_days = 1
   home.heater.cycle.start = time_from("23:00")
   home
-}
-
-fn clear_days(first: Str, day_count: Int) -> Text {
-  hourly("solar_w,house_w", first, day_count, (_, hour) => "{sun[hour]},360")
 }
 
 test "after a day away, a night timer takes its daily cycle over again" with scenarios {
@@ -210,7 +196,8 @@ test "after a day away, a night timer takes its daily cycle over again" with sce
 
     """
 
-  expect run_on(home, clear_days("2026-01-09", 13)) == CommandResult { stdout }
+  csv = hourly([clear_sun; 13], "2026-01-09", house_watts: 360)
+  expect run_on(home, csv) == CommandResult { stdout }
 }
 
 test "a timer whose hours are too short for a daily cycle doesn't take it over" with scenarios {
@@ -232,20 +219,25 @@ test "a timer whose hours are too short for a daily cycle doesn't take it over" 
 
     """
 
-  expect run_on(home, clear_days("2026-07-06", 8)) == CommandResult { stdout }
+  csv = hourly([clear_sun; 8], "2026-07-06", house_watts: 360)
+  expect run_on(home, csv) == CommandResult { stdout }
 }
 
-const hazy_sun = [
-  0, 0, 0, 0, 0, 0, 480, 1320, 2040, 2640, 3000, 3240, 3240, 3000, 2640, 2040, 1320, 480, 0, 0, 0,
-  0, 0, 0,
-]
-
 test "a whole day of zeros is missing, and zeros on other days are real" with scenarios {
-  csv = hourly("solar_w,house_w", "2026-03-01", 12, (day, hour) => match (day, hour) {
-    (3, 3) => "-5,0"
-    (3, 5) => "0,"
-    (0, _) | (2, 12..=23) | (3, _) | (4, 0..=8) => "0,0"
-    else => "{hazy_sun[hour]},360"
+  hazy_sun: Sun = [
+    0, 0, 0, 0, 0, 0, 480, 1320, 2040, 2640, 3000, 3240, 3240, 3000, 2640, 2040, 1320, 480, 0, 0, 0,
+    0, 0, 0,
+  ]
+
+  csv = export("solar_w,house_w", times(moment(3, 1), moment(3, 13), 60), now => {
+    cells: Text = match (date_of(now).day, hour_of(now)) {
+      (4, 3) => "-5,0"
+      (4, 5) => "0,"
+      (1, _) | (3, 12..=23) | (4, _) | (5, 0..=8) => "0,0"
+      else => "{hazy_sun[hour_of(now)]},360"
+    }
+
+    "{year_first(now)},{cells}"
   })
 
   stdout = """

@@ -1,9 +1,10 @@
 import ./control { Control, Dollars }
-import ./samples { days_of, readings_csv }
 import ./showers { Count }
 import ./simulation { Day }
 import ./tariff
 import ./testing/houses { example_house }
+import ./testing/portal { days_of, hourly }
+import ./testing/weather { flat_sun }
 
 // A week in which every day is like this one.
 fn week(name: Str, install_dollars: Dollars, daily_cents: Int, take day: Day = Day {}) -> Outcome {
@@ -55,7 +56,7 @@ test "readings that are shorter than a cycle give no payback" {
 
 // Hourly readings, in which this many from 01:00 on the first day are missing.
 fn days_lacking(day_count: Size, missing: Size) -> Readings {
-  whole = readings_csv(List.filled(day_count, 0))
+  whole = hourly(List.filled(day_count, flat_sun(0)))
   lines = whole.lines()
   readings.parse((lines[..2] + lines[2 + missing..]).join("\n"))
 }

@@ -1,13 +1,7 @@
-// Two days of hourly readings, whose solar output in watts is the row's index.
-fn two_days() -> Text {
-  var text = "time,solar_kw,house_kw\n"
-  for index in 0..48 {
-    date = if index < 24 { "2026-02-28" } else { "2026-03-01" }
-    text.add("{date} {(index % 24).zero_pad(2)}:00,0.{index.zero_pad(3)},0.01\n")
-  }
-
-  text
-}
+import ./testing/edits { edited }
+import ./testing/literals { date_from }
+import ./testing/moments { year_first }
+import ./testing/portal { export, numbered_rows }
 
 fn problem(text: Str, has_daylight_saving: Bool = false) -> Text {
   _ = parse(text, has_daylight_saving) catch e { return "{e}" }
@@ -15,7 +9,7 @@ fn problem(text: Str, has_daylight_saving: Bool = false) -> Text {
 }
 
 test "a reading holds from its time until the next" {
-  readings = parse(two_days())
+  readings = parse(numbered_rows())
   first = readings.first_day
   expect "{time.Date.from_day_number(first)}" == "2026-02-28" and readings.day_count() == 2
   expect readings.at(first, 59) == Reading { solar: 0, house: 10 }
@@ -23,45 +17,46 @@ test "a reading holds from its time until the next" {
 }
 
 test "the readings repeat before and after their days" {
-  readings = parse(two_days())
+  readings = parse(numbered_rows())
   expect readings.at(readings.first_day - 1, 0).solar == 24
   expect readings.at(readings.end_day(), 0).solar == 0
 }
 
 test "a spreadsheet's way of writing the file reads the same" {
-  text = two_days().replace(" ", "T").replace(":00,", ":00:00, ").replace("\n", ",note\r\n")
-  expect parse("\u{feff}" + text.replace("time,", "Time, "))
-    == Readings { ..parse(two_days()), suspect_columns: 1 }
+  spaced = edited(edited(numbered_rows(), " ", "T"), ":00,", ":00:00, ")
+  text = edited(edited(spaced, "\n", ",note\r\n"), "time,", "Time, ")
+  expect parse("\u{feff}" + text) == Readings { ..parse(numbered_rows()), suspect_columns: 1 }
 }
 
 test "a repeat or a row out of order is refused" {
   wrong = each("2026-02-28 01:00", "2025-02-28 02:00")
-  expect problem(two_days().replace("2026-02-28 02:00", wrong))
+  expect problem(edited(numbered_rows(), "2026-02-28 02:00", wrong))
     == "line 4: the time must be later than the one before"
-  expect problem(two_days().replace("28 02:00", "28 03:00"))
+  expect problem(edited(numbered_rows(), "28 02:00", "28 03:00"))
     .starts_with("line 5: the time must be later")
-  expect problem(two_days().replace("28 01:00", "28 00:00"))
+  expect problem(edited(numbered_rows(), "28 01:00", "28 00:00"))
     .starts_with("line 3: the time must be later")
-  expect problem(two_days().replace("28 01:00", "28 02:00"))
+  expect problem(edited(numbered_rows(), "28 01:00", "28 02:00"))
     .starts_with("line 4: the time must be later")
 }
 
 test "an absent row and a blank cell are filled alike" {
-  absent = parse(two_days().replace("2026-02-28 02:00,0.002,0.01\n", ""))
+  absent = parse(edited(numbered_rows(), "2026-02-28 02:00,0.002,0.010\n", ""))
   expect absent.at(absent.first_day, 120) == Reading { solar: 1, house: 10 }
-  expect parse(two_days().replace("0.002,0.01", each(",0.5", "0.5,"))) == absent
+  expect parse(edited(numbered_rows(), "0.002,0.010", each(",0.5", "0.5,"))) == absent
 }
 
 test "a power that's out of range is refused" {
   wrong = each("-0.5", "4500", "1e300")
-  expect problem(two_days().replace("0.002", wrong))
+  expect problem(edited(numbered_rows(), "0.002", wrong))
     == "line 4: solar_kw must be 0 to 1000 kW on average, or at most 100 W below 0"
 }
 
 test "part of a day is left out, even if it has blank rows" {
-  expect parse(two_days() + "2026-03-02 00:00,0,0\n2026-03-02 23:00,,\n") == parse(two_days())
-  expect parse(two_days().replace("2026-02-28 00:00,0.000,0.01\n", "")).day_count() == 2
-  expect parse(two_days().replace("0.000,", ",").replace("0.001,", ",")).day_count() == 1
+  expect parse(numbered_rows() + "2026-03-02 00:00,0,0\n2026-03-02 23:00,,\n")
+    == parse(numbered_rows())
+  expect parse(edited(numbered_rows(), "2026-02-28 00:00,0.000,0.010\n", "")).day_count() == 2
+  expect parse(edited(edited(numbered_rows(), "0.000,", ","), "0.001,", ",")).day_count() == 1
 }
 
 test "a file with no day in it is refused" {
@@ -76,14 +71,14 @@ test "a mistyped year is refused without making room for its readings" {
 
 test "the calendar's first and last days can be read, on either clock" {
   (first, second) = each(("0000-01-01", "0000-01-02"), ("9999-12-30", "9999-12-31"))
-  text = two_days().replace("2026-02-28", first).replace("2026-03-01", second)
+  text = edited(edited(numbered_rows(), "2026-02-28", first), "2026-03-01", second)
   expect parse(text, each(false, true)).day_count() == 2
 }
 
 // Rows at these minutes of one day.
 fn rows_at(minutes: [MinuteOfDay], date: Str = "2026-02-28") -> Text {
-  rows = minutes.map(minute => "{date} {schedule.ClockTime { minute }},0,0.3\n")
-  "time,solar_kw,house_kw\n" + rows.join("")
+  starts = minutes.map(minute => date_from(date).day_number() * 1440 + minute)
+  export("solar_kw,house_kw", starts, now => "{year_first(now)},0,0.3")
 }
 
 test "the interval is the commonest step, and the shortest in a tie" {
@@ -100,15 +95,15 @@ test "the interval is the commonest step, and the shortest in a tie" {
 
 test "a row that's between intervals is refused" {
   reason = "the time must be a whole number of 60-minute intervals from midnight"
-  expect problem(two_days().replace("28 01:00", "28 00:07")) == "line 3: {reason}"
-  expect problem(two_days().replace(":00,", ":30,")) == "line 2: {reason}"
+  expect problem(edited(numbered_rows(), "28 01:00", "28 00:07")) == "line 3: {reason}"
+  expect problem(edited(numbered_rows(), ":00,", ":30,")) == "line 2: {reason}"
 }
 
 test "an odd interval or time is refused" {
   step = each(7, 45, 120)
   expect problem(rows_at([0, step, 2 * step, 2 * step + 1])).starts_with("line 3: the interval")
-  expect problem(two_days() + ",,\n").starts_with("line 50: the time must look")
-  expect problem(two_days().replace("02-28 01", "02-30 01"))
+  expect problem(numbered_rows() + ",,\n").starts_with("line 50: the time must look")
+  expect problem(edited(numbered_rows(), "02-28 01", "02-30 01"))
     .starts_with("line 3: the time must look")
 }
 

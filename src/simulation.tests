@@ -1,11 +1,11 @@
 import ./cycle
 import ./heater { Design, Setting }
 import ./house { Water }
-import ./samples { days_of }
 import ./schedule { ClockTime }
 import ./showers { Draw }
 import ./testing/houses { diverter, example_house }
 import ./testing/literals { trip }
+import ./testing/portal { days_of }
 
 fn quietly(house: House, control: Control, readings: Readings) -> List<Day> {
   run(house, control, readings, (_, _) => {}).days

@@ -1,5 +1,5 @@
-import ./samples { days_of }
 import ./testing/literals { trip }
+import ./testing/portal { days_of }
 
 // Marks the away days of readings from 29 June to 3 July, and of the uncounted days around them.
 fn calendar(trips: [Trip]) -> Text {
