@@ -1,4 +1,7 @@
+import ./testing/edits { edited }
 import ./testing/moments { daylight_clock }
+import ./testing/parsing { problem }
+import ./testing/portal { numbered_rows }
 
 test "every way of writing a time reads the same" (date: Date, at: ClockTime) {
   year = date.year.zero_pad(4)
@@ -23,6 +26,12 @@ test "a date that's month first, short or impossible isn't read" {
 
 test "only the hour may have one digit" {
   expect parse("1/2/2026 {each("9:3", ":30", "009:30", "24:00", "9:30:01", "9:30 PM", "")}") is none
+}
+
+test "a time that's blank or impossible is refused" {
+  expect problem(numbered_rows() + ",,\n").starts_with("line 50: the time must look")
+  expect problem(edited(numbered_rows(), "02-28 01", "02-30 01"))
+    .starts_with("line 3: the time must look")
 }
 
 fn parsed_time(text: Str) -> Int { parse(text) else panic("that's a time") }

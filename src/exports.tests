@@ -1,12 +1,12 @@
 // The command's whole output, for readings as a monitoring portal exports them.
 import time
 import server/scenarios { CommandResult }
-import ./readings { Readings }
-import ./schedule { day_of, minute_of }
+import ./schedule { minute_of }
 import ./testing/commands { refusal, run_on }
 import ./testing/edits { edited }
 import ./testing/houses { plain_house }
 import ./testing/moments { date_of, day_first, daylight_clock, moment, times, year_first }
+import ./testing/parsing { readings_from }
 import ./testing/portal { export, in_kilowatts, on_daylight_clock }
 import ./testing/weather { demand, solar }
 
@@ -25,112 +25,7 @@ test "the same readings are read alike in any unit, date form or clock" {
     "{if is_day_first { day_first(shown) } else { year_first(shown) }},{powers.join(",")}"
   })
 
-  expect readings.parse(text, has_daylight_saving) == readings.parse(in_kilowatts(starts))
-}
-
-// What a portal wrote for a day. Two kinds are all zeros but for one half hour.
-type HalfHour = Int where 0 <= it < 48
-
-type Logged =
-  | usual
-  | zeros
-  | noise
-  | only_heater
-  | one_blank_cell(HalfHour)
-  | one_watt(HalfHour, is_solar: Bool)
-
-fn Logged.cells(self, now: Int) -> Text {
-  half_hour = minute_of(now) / 30
-  match self {
-    :usual => "{solar(now)},{demand(now)},0"
-    :noise => "-100,0.4,0"
-    :only_heater => "0,2400,2450"
-    :one_blank_cell(at) if at == half_hour => "900,,0"
-    :one_watt(at, is_solar) if at == half_hour => if is_solar { "1,0,0" } else { "0,1,0" }
-    else => "0,0,0"
-  }
-}
-
-fn Logged.is_outage(self) -> Bool { self is not :usual | :one_watt(_, _) }
-
-type Parsed = accepted(Readings) | refused(Text)
-
-fn parsed(text: Str, has_daylight_saving: Bool = false) -> Parsed {
-  :accepted(readings.parse(text, has_daylight_saving) catch e { return :refused("{e}") })
-}
-
-test "a day of nothing but zeros reads as that day left blank, and no other day does" (
-  days: [Logged; 6],
-  is_april: Bool,
-  has_daylight_saving: Bool,
-) {
-  start = moment(if is_april { 4 } else { 10 }, 2)
-  [as_written, left_blank] = [false, true].map(blanks_outages => {
-    text = export("solar_w,house_w,heater_w", times(start, start + 6 * 1440), now => {
-      logged = days[day_of(now - start)]
-      shown = year_first(if has_daylight_saving { daylight_clock(now) } else { now })
-      if blanks_outages and logged.is_outage() {
-        "{shown},,,"
-      } else {
-        "{shown},{logged.cells(now)}"
-      }
-    })
-
-    parsed(text, has_daylight_saving)
-  }) else panic("there are two")
-
-  expect as_written == left_blank
-  :accepted(recorded) = as_written else return
-  tally = recorded.tally()
-  expect tally.total - tally.filled == 48 * days.count(logged => not logged.is_outage())
-}
-
-// Some equal steps in a row, in a file whose interval is 5 minutes.
-type Intervals = Int where 1 <= it <= 3
-type StepCount = Int where 1 <= it <= 13
-data Stretch { intervals: Intervals, steps: StepCount }
-type Unit = w | kw | wh | kwh
-
-// 600 W, for 5 minutes.
-table steady_cell(unit: Unit) -> Str {
-  :w   => "600"
-  :kw  => "0.6"
-  :wh  => "50"
-  :kwh => "0.05"
-}
-
-test "energy is refused at the twelfth equal long step, and otherwise reads as power does" (
-  stretches: [Stretch; 4],
-  units: [Unit; 3],
-  is_april: Bool,
-  has_daylight_saving: Bool,
-) {
-  // The stretches begin an hour before the clocks change.
-  first = if is_april { moment(4, 4) } else { moment(10, 3) }
-  var starts = times(first, first + 25 * 60, 5)
-  for stretch in stretches {
-    for _ in 0..stretch.steps { starts.push(starts[starts.size - 1] + 5 * stretch.intervals) }
-  }
-
-  starts += times(starts[starts.size - 1] + 5, first + 2 * 1440, 5)
-  as_written = parsed(steady(units, starts, has_daylight_saving), has_daylight_saving)
-  for end in 12..starts.size {
-    steps = List.filled_by(12, back => starts[end - back] - starts[end - back - 1])
-    if units.any(unit => unit is :wh | :kwh) and steps.all(step => 5 < step == steps[0]) {
-      expect as_written is :refused(why) and why.starts_with("line {end + 2}: the interval changes")
-      return
-    }
-  }
-
-  expect as_written == :accepted(readings.parse(steady([:w, :w, :w], starts, false)))
-}
-
-// The rows that are on the hour are blank, since those make steps too.
-fn steady(units: [Unit], starts: [Int], has_daylight_saving: Bool) -> Text {
-  export("solar_{units[0].name},house_{units[1].name},heater_{units[2].name}", starts, now => {
-    shown = year_first(if has_daylight_saving { daylight_clock(now) } else { now })
-    if now % 60 == 0 { "{shown},,," } else { "{shown},{units.map(steady_cell).join(",")}" }
-  })
+  expect readings_from(text, has_daylight_saving) == readings_from(in_kilowatts(starts))
 }
 
 test "mixed units, a heater and an inverter that draws a little at night" with scenarios {

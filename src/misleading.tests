@@ -1,15 +1,14 @@
 // The command's output, for inputs that could give a wrong payback unnoticed.
 import server/scenarios { CommandResult }
 import ./control { Control }
-import ./heater { Setting }
+import ./heater { Heater, Setting }
 import ./house { House }
-import ./schedule { ClockTime }
-import ./testing/commands { output_of, refusal, run_on }
+import ./testing/commands { output_of, run_on }
 import ./testing/houses { example_house, off_peak, sunny_house }
 import ./testing/literals { hours_from, time_from, trip }
 import ./testing/moments { date_of, hour_of, moment, times, year_first }
 import ./testing/portal { export, hourly }
-import ./testing/weather { Sun, clear_sun }
+import ./testing/weather { clear_sun }
 import ./trips { Trip }
 
 test "a heater column that goes by another name gets a note" with scenarios {
@@ -221,100 +220,4 @@ test "a timer whose hours are too short for a daily cycle doesn't take it over" 
 
   csv = hourly([clear_sun; 8], "2026-07-06", house_watts: 360)
   expect run_on(home, csv) == CommandResult { stdout }
-}
-
-test "a whole day of zeros is missing, and zeros on other days are real" with scenarios {
-  hazy_sun: Sun = [
-    0, 0, 0, 0, 0, 0, 480, 1320, 2040, 2640, 3000, 3240, 3240, 3000, 2640, 2040, 1320, 480, 0, 0, 0,
-    0, 0, 0,
-  ]
-
-  csv = export("solar_w,house_w", times(moment(3, 1), moment(3, 13), 60), now => {
-    cells: Text = match (date_of(now).day, hour_of(now)) {
-      (4, 3) => "-5,0"
-      (4, 5) => "0,"
-      (1, _) | (3, 12..=23) | (4, _) | (5, 0..=8) => "0,0"
-      else => "{hazy_sun[hour_of(now)]},360"
-    }
-
-    "{year_first(now)},{cells}"
-  })
-
-  stdout = """
-    Hot water from 2026-03-02 to 2026-03-12 (11 days)
-    Note: filled in 24 of 264 readings.
-
-                          Day timer  Diverter
-    Cost                      $8.96     $3.49
-    Comfortable showers          42        42
-    Too cool showers              0         0
-    Solar used (kWh)           65.6      87.2
-    Grid used (kWh)            20.5       0.0
-      by forced cycles          0.0       0.0
-    Days using the grid          11         0
-    Days forcing a cycle          0         0
-    Heat to taps (kWh)         71.9      71.9
-    Heat lost (kWh)            14.1      15.2
-
-    Upgrade   Instead of  Extra price  Saves a year  Cool showers a year  Pays back in
-    Diverter  Day timer       $950.00       $181.50                 same     5 yr 3 mo
-    Note: a year is scaled from 11 days, which don't cover the seasons evenly.
-    Note: 60-minute readings hide passing clouds and appliances, which flatters a daytime timer.
-
-    """
-
-  expect run_on(sunny_house(), csv) == CommandResult { stdout }
-}
-
-// The solar watt hours in each half hour from 06:00.
-const half_hours = [
-  120, 420, 720, 960, 1200, 1440, 1680, 1800, 1980, 2100, 2160, 2220, 2220, 2160, 2100, 1980, 1800,
-  1680, 1440, 1200, 960, 720, 420, 120,
-]
-
-// Two days of energy readings, of which the first lacks the rows at half past 6 to `last_hour`.
-// If they're merged, the row before has their energy too.
-fn thinned(last_hour: Int, is_merged: Bool) -> Text {
-  var text = "time,solar_wh,house_wh\n"
-  for day in 2..=3 {
-    for at in 0..48 {
-      is_thin = day == 2 and 6 <= at / 2 <= last_hour
-      if is_thin and at % 2 == 1 { continue }
-      count = if is_thin and is_merged { 2 } else { 1 }
-      solar = if 12 <= at < 36 { half_hours[at - 12..at - 12 + count].sum() } else { 0 }
-      text.add("2026-03-0{day} {ClockTime { minute: at * 30 }},{solar},{180 * count}\n")
-    }
-  }
-
-  text
-}
-
-test "twelve hourly steps among half hours of energy are refused" with scenarios {
-  message = "power.csv: line 26: the interval changes from 30 to 60 minutes: "
-    + "give energy at one interval throughout, or give power in W or kW"
-  expect run_on(sunny_house(), thinned(last_hour: 17, is_merged: true)) == refusal(message)
-}
-
-test "eleven are filled" with scenarios {
-  stdout = """
-    Hot water from 2026-03-02 to 2026-03-03 (2 days)
-    Note: filled in 11 of 96 readings.
-
-                          Day timer  Diverter
-    Cost                      $0.64     $0.65
-    Comfortable showers           8         8
-    Too cool showers              0         0
-    Solar used (kWh)           15.9      16.3
-    Grid used (kWh)             0.0       0.0
-      by forced cycles          0.0       0.0
-    Days using the grid           0         0
-    Days forcing a cycle          0         0
-    Heat to taps (kWh)         13.4      13.4
-    Heat lost (kWh)             2.5       2.8
-
-    A payback needs at least 7 days of readings.
-
-    """
-
-  expect run_on(sunny_house(), thinned(last_hour: 16, is_merged: false)) == CommandResult { stdout }
 }

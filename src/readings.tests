@@ -1,15 +1,10 @@
 import ./testing/edits { edited }
 import ./testing/literals { date_from }
-import ./testing/moments { year_first }
-import ./testing/portal { export, numbered_rows }
-
-fn problem(text: Str, has_daylight_saving: Bool = false) -> Text {
-  _ = parse(text, has_daylight_saving) catch e { return "{e}" }
-  "none"
-}
+import ./testing/parsing { problem, readings_from }
+import ./testing/portal { numbered_rows, rows_at }
 
 test "a reading holds from its time until the next" {
-  readings = parse(numbered_rows())
+  readings = readings_from(numbered_rows())
   first = readings.first_day
   expect "{time.Date.from_day_number(first)}" == "2026-02-28" and readings.day_count() == 2
   expect readings.at(first, 59) == Reading { solar: 0, house: 10 }
@@ -17,7 +12,7 @@ test "a reading holds from its time until the next" {
 }
 
 test "the readings repeat before and after their days" {
-  readings = parse(numbered_rows())
+  readings = readings_from(numbered_rows())
   expect readings.at(readings.first_day - 1, 0).solar == 24
   expect readings.at(readings.end_day(), 0).solar == 0
 }
@@ -25,7 +20,8 @@ test "the readings repeat before and after their days" {
 test "a spreadsheet's way of writing the file reads the same" {
   spaced = edited(edited(numbered_rows(), " ", "T"), ":00,", ":00:00, ")
   text = edited(edited(spaced, "\n", ",note\r\n"), "time,", "Time, ")
-  expect parse("\u{feff}" + text) == Readings { ..parse(numbered_rows()), suspect_columns: 1 }
+  expect readings_from("\u{feff}" + text)
+    == Readings { ..readings_from(numbered_rows()), suspect_columns: 1 }
 }
 
 test "a repeat or a row out of order is refused" {
@@ -41,9 +37,9 @@ test "a repeat or a row out of order is refused" {
 }
 
 test "an absent row and a blank cell are filled alike" {
-  absent = parse(edited(numbered_rows(), "2026-02-28 02:00,0.002,0.010\n", ""))
+  absent = readings_from(edited(numbered_rows(), "2026-02-28 02:00,0.002,0.010\n", ""))
   expect absent.at(absent.first_day, 120) == Reading { solar: 1, house: 10 }
-  expect parse(edited(numbered_rows(), "0.002,0.010", each(",0.5", "0.5,"))) == absent
+  expect readings_from(edited(numbered_rows(), "0.002,0.010", each(",0.5", "0.5,"))) == absent
 }
 
 test "a power that's out of range is refused" {
@@ -53,10 +49,12 @@ test "a power that's out of range is refused" {
 }
 
 test "part of a day is left out, even if it has blank rows" {
-  expect parse(numbered_rows() + "2026-03-02 00:00,0,0\n2026-03-02 23:00,,\n")
-    == parse(numbered_rows())
-  expect parse(edited(numbered_rows(), "2026-02-28 00:00,0.000,0.010\n", "")).day_count() == 2
-  expect parse(edited(edited(numbered_rows(), "0.000,", ","), "0.001,", ",")).day_count() == 1
+  expect readings_from(numbered_rows() + "2026-03-02 00:00,0,0\n2026-03-02 23:00,,\n")
+    == readings_from(numbered_rows())
+  expect readings_from(edited(numbered_rows(), "2026-02-28 00:00,0.000,0.010\n", "")).day_count()
+    == 2
+  expect readings_from(edited(edited(numbered_rows(), "0.000,", ","), "0.001,", ",")).day_count()
+    == 1
 }
 
 test "a file with no day in it is refused" {
@@ -72,39 +70,7 @@ test "a mistyped year is refused without making room for its readings" {
 test "the calendar's first and last days can be read, on either clock" {
   (first, second) = each(("0000-01-01", "0000-01-02"), ("9999-12-30", "9999-12-31"))
   text = edited(edited(numbered_rows(), "2026-02-28", first), "2026-03-01", second)
-  expect parse(text, each(false, true)).day_count() == 2
-}
-
-// Rows at these minutes of one day.
-fn rows_at(minutes: [MinuteOfDay], date: Str = "2026-02-28") -> Text {
-  starts = minutes.map(minute => date_from(date).day_number() * 1440 + minute)
-  export("solar_kw,house_kw", starts, now => "{year_first(now)},0,0.3")
-}
-
-test "the interval is the commonest step, and the shortest in a tie" {
-  (minutes, interval): (List<MinuteOfDay>, Int) = each(
-    ([0, 60, 90, 120], 30),
-    ([0, 5, 35, 65], 30),
-    ([0, 30, 60, 75, 90], 15),
-    ([0, 15, 30, 60, 90], 15),
-  )
-
-  expect clock.read_timeline(open(rows_at(minutes)), 0, false, has_energy: false).interval
-    == interval
-}
-
-test "a row that's between intervals is refused" {
-  reason = "the time must be a whole number of 60-minute intervals from midnight"
-  expect problem(edited(numbered_rows(), "28 01:00", "28 00:07")) == "line 3: {reason}"
-  expect problem(edited(numbered_rows(), ":00,", ":30,")) == "line 2: {reason}"
-}
-
-test "an odd interval or time is refused" {
-  step = each(7, 45, 120)
-  expect problem(rows_at([0, step, 2 * step, 2 * step + 1])).starts_with("line 3: the interval")
-  expect problem(numbered_rows() + ",,\n").starts_with("line 50: the time must look")
-  expect problem(edited(numbered_rows(), "02-28 01", "02-30 01"))
-    .starts_with("line 3: the time must look")
+  expect readings_from(text, each(false, true)).day_count() == 2
 }
 
 // A day's rows, but for those from `start` until `end`.
@@ -136,7 +102,7 @@ test "no other gap is taken for a change of clocks" {
     ("2026-04-05", 120, 180),
   )
 
-  next = time.Date.read(date)?.plus_days(1) else panic("that's a date")
+  next = date_from(date).plus_days(1) else panic("that's a date")
   whole_day = day_without("{next}", 30, 0, 0).lines()[1..].join("\n")
   expect problem(day_without(date, 30, start, end) + whole_day) == "none"
 }

@@ -1,8 +1,10 @@
 // Writes readings as a monitoring portal would. Use `hourly` unless the test needs its own columns,
 // times or cells, and then use `export`.
 import ../readings { Readings }
+import ../schedule { MinuteOfDay }
 import ./literals { date_from }
 import ./moments { daylight_clock, times, year_first }
+import ./parsing { readings_from }
 import ./weather { Sun, demand, flat_sun, solar }
 
 // A file with a row for each of `starts`. `names` are the columns after the time.
@@ -22,7 +24,7 @@ pub fn hourly(days: [Sun], first: Str = "2026-06-29", house_watts: Int = 500) ->
 fn kilowatts(watts: Int) -> Text { (F64(watts) / 1000.0).to_fixed(3) }
 
 // For a test that needs no file. Each day has a flat sun of that day's watts.
-pub fn days_of(solar_watts: [Int]) -> Readings { readings.parse(hourly(solar_watts.map(flat_sun))) }
+pub fn days_of(solar_watts: [Int]) -> Readings { readings_from(hourly(solar_watts.map(flat_sun))) }
 
 // This and `on_daylight_clock` write the same changeable weather, in two ways.
 pub fn in_kilowatts(starts: [Int]) -> Text {
@@ -42,4 +44,10 @@ pub fn numbered_rows() -> Text {
   var days = [[0; 24]; 2]
   for index in 0..48 { days[index / 24][index % 24] = index }
   hourly(days, "2026-02-28", house_watts: 10)
+}
+
+// Rows at these minutes of one day.
+pub fn rows_at(minutes: [MinuteOfDay], date: Str = "2026-02-28") -> Text {
+  starts = minutes.map(minute => date_from(date).day_number() * 1440 + minute)
+  export("solar_kw,house_kw", starts, now => "{year_first(now)},0,0.3")
 }
