@@ -230,12 +230,3 @@ test "a trip that ends before it begins is refused" with scenarios {
   csv = hourly([arched_sun(4000); 3], "2026-03-02", house_watts: 400)
   expect run_as_typed("house.json power.csv", backward, csv) == refusal(message)
 }
-
-test "a heater column with no unit is refused" with scenarios {
-  plain = hourly([arched_sun(4000)], "2026-03-02", house_watts: 400)
-  named = edited(plain, "house_kw", "house_kw,{each("heater", " Heater ")}")
-  csv = edited(named, "0.400\n", "0.400,0\n")
-  message = "power.csv: line 1: the heater column needs a unit: "
-    + "call it heater_kw, heater_w, heater_kwh or heater_wh"
-  expect run_on(example_house([off_peak]), csv) == refusal(message)
-}

@@ -1,3 +1,12 @@
+import server/scenarios { CommandResult }
+import ./schedule { minute_of }
+import ./testing/commands { output_of, refusal, run_on }
+import ./testing/edits { edited }
+import ./testing/houses { example_house, off_peak, plain_house, sunny_house }
+import ./testing/moments { day_first, hour_of, moment, times, year_first }
+import ./testing/portal { export, hourly }
+import ./testing/weather { arched_sun, clear_sun, demand, solar }
+
 // What one row's powers are read as, in watts, or why they're refused.
 fn outcome(names: Str, cells: Str, interval: Interval = 30) -> Text {
   first_reading("time,{names}\n,{cells}\n", interval) catch e { "{e}" }
@@ -71,7 +80,7 @@ test "a heater with no unit is refused, even beside one that has a unit" {
 }
 
 // These are multiples of 1.5 W, so that their energy can be written exactly at every interval.
-test "half a watt rounds the same way in every unit, as it always has in kW" {
+test "half a watt rounds the same way in every unit, as it does in kW" {
   interval: Interval = each(1, 2, 3, 4, 5, 6, 10, 12, 15, 20, 30, 60)
   for tenths in 15..50_000 by 30 {
     kilowatts = "{tenths}e-4".to_float() else panic("that's a number")
@@ -84,4 +93,98 @@ test "half a watt rounds the same way in every unit, as it always has in kW" {
       interval,
     ) == "{watts} {watts}"
   }
+}
+
+test "a file may mix units, and have a heater and an inverter that draws at night" with scenarios {
+  text = export("solar_wh,house_w,heater_kwh", times(moment(6, 1), moment(6, 3)), now => {
+    at_night = if minute_of(now) < 60 { -50 } else { -2 }
+    heater = if 600 <= minute_of(now) < 780 { 2400 } else { 0 }
+    house = if now == moment(6, 1, 12) { 2300 } else { demand(now) + heater }
+    watt_hours = if solar(now) == 0 { at_night } else { solar(now) / 2 }
+    "{day_first(now)},{watt_hours},{house},{F64(heater) / 2000.0}"
+  })
+
+  stdout = """
+    Hot water from 2026-06-01 to 2026-06-02 (2 days)
+
+                          Timer  Diverter
+    Cost                  $2.89     $0.67
+    Comfortable showers       4         4
+    Too cool showers          0         0
+    Solar used (kWh)        5.9      13.5
+    Grid used (kWh)         8.6       0.0
+      by forced cycles      0.0       0.0
+    Days using the grid       2         0
+    Days forcing a cycle      0         0
+    Heat to taps (kWh)     11.5      11.5
+    Heat lost (kWh)         3.0       2.2
+
+    A payback needs at least 7 days of readings.
+
+    """
+
+  expect run_on(plain_house(), text) == CommandResult { stdout }
+}
+
+test "a heater that uses 101 W more than the house is refused" with scenarios {
+  text = export("solar_w,house_w,heater_w", times(moment(6, 1), moment(6, 2), 60), now => {
+    "{year_first(now)},{solar(now)},{demand(now)},{if now == moment(6, 1, 22) { 601 } else { 0 }}"
+  })
+
+  message = "power.csv: line 24: the heater uses over 100 W more than the whole house"
+  expect run_on(plain_house(), text) == refusal(message)
+}
+
+test "the command refuses a heater with no unit, whatever its case or spacing" with scenarios {
+  plain = hourly([arched_sun(4000)], "2026-03-02", house_watts: 400)
+  named = edited(plain, "house_kw", "house_kw,{each("heater", " Heater ")}")
+  csv = edited(named, "0.400\n", "0.400,0\n")
+  message = "power.csv: line 1: the heater column needs a unit: "
+    + "call it heater_kw, heater_w, heater_kwh or heater_wh"
+  expect run_on(example_house([off_peak]), csv) == refusal(message)
+}
+
+test "a heater column that goes by another name gets a note" with scenarios {
+  csv = export("solar_w,house_w,Heater (kW)", times(moment(3, 2), moment(3, 3), 60), now => {
+    house_and_heater = if hour_of(now) is 10 | 11 { "3960,3.6" } else { "360,0.0" }
+    "{year_first(now)},{clear_sun[hour_of(now)]},{house_and_heater}"
+  })
+
+  expect run_on(sunny_house(), csv).stdout.lines()[1]
+    == "Note: ignored 1 column, and found no heater column such as heater_kw."
+}
+
+data OtherColumn { name: Text, place: u8 }
+type OtherColumns = List<OtherColumn> where it.size <= 4
+
+test "without a heater column, every named column that's ignored is counted, and no figure changes" (
+  others: OtherColumns,
+  has_heater: Bool,
+) with scenarios {
+  var names: List<Text> = ["solar_w", "house_w"]
+  if has_heater { names.push("heater_wh") }
+  var expected = steady_report(names)
+
+  var named = 0
+  for index, other in others {
+    // The index keeps the names apart from each other, and from those that are read.
+    name = if other.name.is_blank() { other.name } else { "{other.name}{index}" }
+    if not name.is_blank() { named += 1 }
+    names.insert(other.place % (names.size + 1), `"` + name.replace(`"`, `""`) + `"`)
+  }
+
+  if named > 0 and not has_heater {
+    columns = if named == 1 { "1 column" } else { "{named} columns" }
+    expected.insert(1, "Note: ignored {columns}, and found no heater column such as heater_kw.")
+  }
+
+  expect steady_report(names) == expected
+}
+
+// The report's lines, for a day in which each of these columns has 900 throughout.
+fn steady_report(names: [Text]) -> List<Text> {
+  cells = List.filled(names.size, "900").join(",")
+  starts = times(moment(3, 2), moment(3, 3), 60)
+  csv = export(names.join(","), starts, now => "{year_first(now)},{cells}")
+  output_of(run_on(sunny_house(), csv)).lines().map(line => "{line}")
 }

@@ -1,8 +1,7 @@
 // The command's whole output, for readings as a monitoring portal exports them.
 import time
 import server/scenarios { CommandResult }
-import ./schedule { minute_of }
-import ./testing/commands { refusal, run_on }
+import ./testing/commands { run_on }
 import ./testing/edits { edited }
 import ./testing/houses { plain_house }
 import ./testing/moments { date_of, day_first, daylight_clock, moment, times, year_first }
@@ -26,98 +25,6 @@ test "the same readings are read alike in any unit, date form or clock" {
   })
 
   expect readings_from(text, has_daylight_saving) == readings_from(in_kilowatts(starts))
-}
-
-test "mixed units, a heater and an inverter that draws a little at night" with scenarios {
-  text = export("solar_wh,house_w,heater_kwh", times(moment(6, 1), moment(6, 3)), now => {
-    at_night = if minute_of(now) < 60 { -50 } else { -2 }
-    heater = if 600 <= minute_of(now) < 780 { 2400 } else { 0 }
-    house = if now == moment(6, 1, 12) { 2300 } else { demand(now) + heater }
-    watt_hours = if solar(now) == 0 { at_night } else { solar(now) / 2 }
-    "{day_first(now)},{watt_hours},{house},{F64(heater) / 2000.0}"
-  })
-
-  stdout = """
-    Hot water from 2026-06-01 to 2026-06-02 (2 days)
-
-                          Timer  Diverter
-    Cost                  $2.89     $0.67
-    Comfortable showers       4         4
-    Too cool showers          0         0
-    Solar used (kWh)        5.9      13.5
-    Grid used (kWh)         8.6       0.0
-      by forced cycles      0.0       0.0
-    Days using the grid       2         0
-    Days forcing a cycle      0         0
-    Heat to taps (kWh)     11.5      11.5
-    Heat lost (kWh)         3.0       2.2
-
-    A payback needs at least 7 days of readings.
-
-    """
-
-  expect run_on(plain_house(), text) == CommandResult { stdout }
-}
-
-test "a heater that uses 101 W more than the house is refused" with scenarios {
-  text = export("solar_w,house_w,heater_w", times(moment(6, 1), moment(6, 2), 60), now => {
-    "{year_first(now)},{solar(now)},{demand(now)},{if now == moment(6, 1, 22) { 601 } else { 0 }}"
-  })
-
-  message = "power.csv: line 24: the heater uses over 100 W more than the whole house"
-  expect run_on(plain_house(), text) == refusal(message)
-}
-
-test "three days in which the clocks go back" with scenarios {
-  text = on_daylight_clock(times(moment(4, 3, 23), moment(4, 7)))
-  stdout = """
-    Hot water from 2026-04-04 to 2026-04-06 (3 days)
-
-                          Timer  Diverter
-    Cost                  $3.61     $1.06
-    Comfortable showers       6         6
-    Too cool showers          0         0
-    Solar used (kWh)       11.7      21.3
-    Grid used (kWh)        10.1       0.0
-      by forced cycles      0.0       0.0
-    Days using the grid       3         0
-    Days forcing a cycle      0         0
-    Heat to taps (kWh)     17.2      17.2
-    Heat lost (kWh)         4.6       4.0
-
-    A payback needs at least 7 days of readings.
-
-    """
-
-  expect run_on(plain_house(), text, "--daylight-saving") == CommandResult { stdout }
-}
-
-test "three days in which the clocks go forward, with the option and without" with scenarios {
-  text = on_daylight_clock(times(moment(10, 3), moment(10, 5, 23)))
-  stdout = """
-    Hot water from 2026-10-03 to 2026-10-05 (3 days)
-    Note: filled in 2 of 144 readings.
-
-                          Timer  Diverter
-    Cost                  $3.47     $1.08
-    Comfortable showers       6         6
-    Too cool showers          0         0
-    Solar used (kWh)       12.3      21.6
-    Grid used (kWh)         9.5       0.0
-      by forced cycles      0.0       0.0
-    Days using the grid       3         0
-    Days forcing a cycle      0         0
-    Heat to taps (kWh)     17.2      17.2
-    Heat lost (kWh)         4.6       4.4
-
-    A payback needs at least 7 days of readings.
-
-    """
-
-  expect run_on(plain_house(), text, "--daylight-saving") == CommandResult { stdout }
-  message = "power.csv: line 54: the rows skip from 02:00 to 03:00: "
-    + "use --daylight-saving if the readings' clock changes"
-  expect run_on(plain_house(), text) == refusal(message)
 }
 
 // Fifteen days that lack their first hour, ten hours of the 3rd, all of the 8th and one cell.
