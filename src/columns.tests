@@ -4,7 +4,8 @@ import ./testing/commands { output_of, refusal, run_on }
 import ./testing/edits { edited }
 import ./testing/houses { example_house, off_peak, plain_house, sunny_house }
 import ./testing/moments { day_first, hour_of, moment, times, year_first }
-import ./testing/portal { export, hourly }
+import ./testing/parsing { problem }
+import ./testing/portal { export, hourly, numbered_rows }
 import ./testing/weather { arched_sun, clear_sun, demand, solar }
 
 // What one row's powers are read as, in watts, or why they're refused.
@@ -187,4 +188,10 @@ fn steady_report(names: [Text]) -> List<Text> {
   starts = times(moment(3, 2), moment(3, 3), 60)
   csv = export(names.join(","), starts, now => "{year_first(now)},{cells}")
   output_of(run_on(sunny_house(), csv)).lines().map(line => "{line}")
+}
+
+test "a power that's out of range is refused" {
+  wrong = each("-0.5", "4500", "1e300")
+  expect problem(edited(numbered_rows(), "0.002", wrong))
+    == "line 4: solar_kw must be 0 to 1000 kW on average, or at most 100 W below 0"
 }

@@ -4,7 +4,7 @@ import ./control { Control }
 import ./house { House }
 import ./testing/commands { output_of, refusal, run_as_typed, run_on }
 import ./testing/edits { edited }
-import ./testing/houses { boosted, example_house, example_json, off_peak }
+import ./testing/houses { boosted, diverter, example_house, example_json, off_peak }
 import ./testing/literals { hours_from, time_from, trip }
 import ./testing/portal { hourly }
 import ./testing/weather { flat_sun }
@@ -109,29 +109,6 @@ test "--day needs a day of the readings, and doesn't go with --months" with scen
   }
 
   expect run_on(example_house(), sunny_then_dull, "--day 2026-06-29 --months").exit_code == 2
-}
-
-test "filled readings are counted after the heading, and by --day for its own day" with scenarios {
-  whole = hourly([4500, 900, 900].map(flat_sun))
-
-  // These are at night, when every reading is the same, so only the note should differ.
-  var patchy = copy whole
-  for at in ["06-29 23:00", "06-30 00:00", "06-30 23:00"] {
-    patchy = edited(patchy, "{at},0.000,", "{at},,")
-  }
-
-  plain = output_of(run_on(example_house(), whole, "--months"))
-  expect run_on(example_house(), patchy, "--months").stdout
-    == edited(plain, "(3 days)\n", "(3 days)\nNote: filled in 3 of 72 readings.\n")
-
-  for (date, note) in [
-    ("2026-06-29", "Note: filled in 1 of 24 readings.\n\n"),
-    ("2026-06-30", "Note: filled in 2 of 24 readings.\n\n"),
-    ("2026-07-01", ""),
-  ] {
-    expect run_on(example_house(), patchy, "--day {date}").stdout
-      == note + run_on(example_house(), whole, "--day {date}").stdout
-  }
 }
 
 test "away days are counted once each, in a note that an empty list doesn't get" with scenarios {

@@ -1,9 +1,13 @@
+import server/scenarios { CommandResult }
 import ./control { Control, Dollars }
 import ./showers { Count }
 import ./simulation { Day }
 import ./tariff
-import ./testing/houses { example_house }
-import ./testing/portal { days_of, hourly }
+import ./testing/commands { run_on }
+import ./testing/edits { edited }
+import ./testing/houses { example_house, plain_house }
+import ./testing/moments { date_of, moment, times }
+import ./testing/portal { days_of, hourly, on_daylight_clock }
 import ./testing/weather { flat_sun }
 
 // A week in which every day is like this one.
@@ -71,4 +75,63 @@ test "a tenth of the readings may be filled, and no more" {
   expect section(outcomes, days_lacking(6, 25), rule)
     == "A payback needs at least 7 days of readings.\n"
   expect section(outcomes[..1], days_lacking(10, 25), rule) == ""
+}
+
+// Fifteen days that lack their first hour, ten hours of the 3rd, all of the 8th and one cell.
+fn patchy_june() -> Text {
+  starts = times(moment(6, 1, 1), moment(6, 16), 60)
+    .filter(now => not (moment(6, 3, 8) <= now < moment(6, 3, 18)) and date_of(now).day != 8)
+  edited(on_daylight_clock(starts), "06-12 09:00,420,300", "06-12 09:00,420,")
+}
+
+test "the report has a payback when just a tenth of the readings were filled" with scenarios {
+  stdout = """
+    Hot water from 2026-06-01 to 2026-06-15 (15 days)
+    Note: filled in 36 of 360 readings.
+
+                           Timer  Diverter
+    Cost                  $20.66     $4.82
+    Comfortable showers       30        25
+    Too cool showers           0         5
+    Solar used (kWh)        48.2      96.4
+    Grid used (kWh)         60.8       0.0
+      by forced cycles       0.0       0.0
+    Days using the grid       15         0
+    Days forcing a cycle       0         0
+    Heat to taps (kWh)      86.2      80.1
+    Heat lost (kWh)         22.8      16.4
+
+    Upgrade   Instead of  Extra price  Saves a year  Cool showers a year  Pays back in
+    Diverter  Timer           $900.00       $385.44             122 more     2 yr 5 mo
+    Note: a year is scaled from 15 days, which don't cover the seasons evenly.
+    Note: 60-minute readings hide passing clouds and appliances, which flatters a daytime timer.
+
+    """
+
+  expect run_on(plain_house(), patchy_june()) == CommandResult { stdout }
+}
+
+test "the report has no payback when one reading over a tenth was filled" with scenarios {
+  stdout = """
+    Hot water from 2026-06-01 to 2026-06-15 (15 days)
+    Note: filled in 37 of 360 readings.
+
+                           Timer  Diverter
+    Cost                  $20.66     $4.83
+    Comfortable showers       30        25
+    Too cool showers           0         5
+    Solar used (kWh)        48.2      96.6
+    Grid used (kWh)         60.8       0.0
+      by forced cycles       0.0       0.0
+    Days using the grid       15         0
+    Days forcing a cycle       0         0
+    Heat to taps (kWh)      86.2      80.2
+    Heat lost (kWh)         22.8      16.4
+
+    A payback needs at least 90% of the readings.
+
+    """
+
+  text = patchy_june().lines().filter(line => not line.contains("06-14 15:00")).join("\n")
+  expect run_on(plain_house(), text) == CommandResult { stdout }
 }

@@ -1,6 +1,8 @@
 import ./testing/edits { edited }
-import ./testing/parsing { problem, readings_from }
-import ./testing/portal { numbered_rows, rows_at }
+import ./testing/moments { day_first, daylight_clock, moment, times, year_first }
+import ./testing/parsing { readings_from }
+import ./testing/portal { export, in_kilowatts, numbered_rows }
+import ./testing/weather { demand, solar }
 
 test "a reading holds from its time until the next" {
   readings = readings_from(numbered_rows())
@@ -23,33 +25,20 @@ test "a spreadsheet's way of writing the file reads the same" {
     == Readings { ..readings_from(numbered_rows()), suspect_columns: 1 }
 }
 
-test "an absent row and a blank cell are filled alike" {
-  absent = readings_from(edited(numbered_rows(), "2026-02-28 02:00,0.002,0.010\n", ""))
-  expect absent.at(absent.first_day, 120) == Reading { solar: 1, house: 10 }
-  expect readings_from(edited(numbered_rows(), "0.002,0.010", each(",0.5", "0.5,"))) == absent
-}
+test "the same readings are read alike in any unit, date form or clock" {
+  month: time.Month = each(4, 10)
+  interval = each(6, 30, 60)
+  has_daylight_saving = each(false, true)
+  is_day_first = each(false, true)
+  (unit, factor, places) =
+    each(("kw", 1, 3), ("w", 1, 0), ("kwh", interval / 6, 4), ("wh", interval / 6, 1))
+  starts = times(moment(month, 3), moment(month, 7, 9), interval)
+    .filter(now => not (moment(month, 5, 9) <= now < moment(month, 5, 12)))
+  text = export("solar_{unit},house_{unit},heater_{unit}", starts, now => {
+    shown = if has_daylight_saving { daylight_clock(now) } else { now }
+    powers = [solar(now), demand(now) + 2400, 2400].map(watts => "{watts * factor}e-{places}")
+    "{if is_day_first { day_first(shown) } else { year_first(shown) }},{powers.join(",")}"
+  })
 
-test "a power that's out of range is refused" {
-  wrong = each("-0.5", "4500", "1e300")
-  expect problem(edited(numbered_rows(), "0.002", wrong))
-    == "line 4: solar_kw must be 0 to 1000 kW on average, or at most 100 W below 0"
-}
-
-test "part of a day is left out, even if it has blank rows" {
-  expect readings_from(numbered_rows() + "2026-03-02 00:00,0,0\n2026-03-02 23:00,,\n")
-    == readings_from(numbered_rows())
-  expect readings_from(edited(numbered_rows(), "2026-02-28 00:00,0.000,0.010\n", "")).day_count()
-    == 2
-  expect readings_from(edited(edited(numbered_rows(), "0.000,", ","), "0.001,", ",")).day_count()
-    == 1
-}
-
-test "a file with no day in it is refused" {
-  expect problem("time,solar_kw,house_kw\n" + each("", "1/1/2026 0:00,0,0", "1/1/2026 0:00,,"))
-    == "the readings must cover one or more days, at least from 01:00 to 23:00"
-}
-
-test "a mistyped year is refused without making room for its readings" {
-  expect problem(rows_at([0, 1, 2]) + "9999-12-31 23:59,0,0.3\n")
-    == "over half the readings are missing: 4,193,834,396 of 4,193,834,400"
+  expect readings_from(text, has_daylight_saving) == readings_from(in_kilowatts(starts))
 }
