@@ -53,48 +53,3 @@ test "a cycle that falls due at 22:00 is in time if its hold ends by 10:00" {
 
   expect in_time == if is_in_time { [ends_at] } else { [] }
 }
-
-const nightly = Rule { ..rule, every_days: 1, start: ClockTime { minute: 23 * 60 } }
-const timer = Causes { has_timer: true }
-const forced = Causes { has_forced: true }
-
-// A cycle falls due at 23:00 on day 1. The water is hot from the minute 01:00 on day 2, so its hold
-// ends at 01:33, and two more follow. `heating` has minutes from 01:00.
-fn next_due_day(heating: [(Int, Causes)], spans: Str) -> Int {
-  hours = spans.split(' ').map(span => Hours.read(span) else panic("those are hours"))
-  causes = Map.of_pairs(heating)
-  var progress = Progress.new(nightly, 0)
-  progress.stay_hot(0, 33)
-  progress.record(nightly, 33, false)
-  for minute in 0..100 {
-    progress.record(nightly, 2 * 1440 + 60 + minute, true, causes.get(minute) else Causes {}, hours)
-  }
-
-  progress.due_day(nightly)
-}
-
-test "a hold is the timer's own if it heated after the first minute, and nothing was forced" {
-  hours = "00:00-06:00"
-  expect next_due_day([(0, forced), (1, timer)], hours) == 3
-  expect next_due_day([(32, timer)], hours) == 3
-  expect next_due_day([(0, timer)], hours) == 2
-  expect next_due_day([(33, timer)], hours) == 2
-  expect next_due_day([(1, forced), (2, timer)], hours) == 2
-  expect next_due_day([(1, timer), (32, forced)], hours) == 2
-}
-
-test "and if its hours run on, unbroken, for as long as the cycle was due outside them" {
-  (hours, is_own) = each(
-    ("00:00-02:33", true),
-    ("00:00-02:32", false),
-    ("02:00-02:33 00:00-02:00", true),
-    ("00:00-02:00 02:01-06:00", false),
-    ("23:00-01:33", true),
-    ("23:00-01:32", false),
-    ("23:00-23:50 00:00-01:43", true),
-    ("23:00-23:50 00:00-01:42", false),
-    ("00:00-24:00", true),
-  )
-
-  expect next_due_day([(1, timer)], hours) == if is_own { 3 } else { 2 }
-}

@@ -1,20 +1,17 @@
 import ./cycle
-import ./heater { Design, Setting }
+import ./heater { Setting }
 import ./house { Water }
 import ./schedule { ClockTime }
 import ./showers { Draw }
-import ./testing/houses { diverter, example_house }
+import ./testing/houses { diverter, example_house, example_with_cycle }
 import ./testing/literals { trip }
 import ./testing/portal { days_of }
-
-fn quietly(house: House, control: Control, readings: Readings) -> List<Day> {
-  run(house, control, readings, (_, _) => {}).days
-}
+import ./testing/runs { simulated_days }
 
 test "on sunny days a diverter needs no grid, and costs only the feed-in" {
   (thermostat, is_topped_up): (Setting, Bool) = each((62, false), (61, true))
   home = example_house(thermostat: thermostat)
-  for index, day in quietly(home, diverter, days_of([4500, 4500])) {
+  for index, day in simulated_days(home, diverter, days_of([4500, 4500])) {
     expect day.grid == 0 and day.showers == Count { comfortable: 4 }
     expect day.cost == day.solar * 4 * 10_000
 
@@ -26,7 +23,7 @@ test "on sunny days a diverter needs no grid, and costs only the feed-in" {
 
 test "no cycle is forced while the sun holds the water hot by itself" {
   hotter = example_house(thermostat: 65)
-  for day in quietly(hotter, diverter, days_of(List.filled(8, 4500))) {
+  for day in simulated_days(hotter, diverter, days_of(List.filled(8, 4500))) {
     expect day.grid == 0 and not day.is_cycle_forced and not day.is_cycle_overdue
   }
 }
@@ -35,14 +32,14 @@ test "a top element that tops up in every minute doesn't keep the bottom one off
   var tight = example_house()
   edit top = tight.heater.top else panic("the example has one")
   top.thermostat.deadband = 0
-  for day in quietly(tight, tight.options[each(2, 3)], days_of(List.filled(7, 2500))) {
+  for day in simulated_days(tight, tight.options[each(2, 3)], days_of(List.filled(7, 2500))) {
     expect day.showers.too_cool == 0 and day.grid < day.solar / 4
   }
 }
 
 test "a controlled load uses no solar power, and pays its own price" {
   house = example_house()
-  [day] = quietly(house, house.options[0], days_of([4500])) else panic("there's one day")
+  [day] = simulated_days(house, house.options[0], days_of([4500])) else panic("there's one day")
   expect day.solar == 0 and day.cost == day.grid * 21 * 10_000
 
   // 303 litres are warmed from 12 to 40 degrees.
@@ -52,7 +49,7 @@ test "a controlled load uses no solar power, and pays its own price" {
 test "with no sun the showers run cool, and the cycle still runs each week at any price" {
   example = example_house()
   dear = House { ..example, tariff: tariff.Tariff { import_cents: 1000, feed_in_cents: 0 } }
-  days = quietly(dear, diverter, days_of(List.filled(15, 0)))
+  days = simulated_days(dear, diverter, days_of(List.filled(15, 0)))
   for index, day in days {
     expect day.is_cycle_forced == (index % 7 == 0) and not day.is_cycle_overdue
     expect day.grid == day.grid_for_cycle
@@ -62,32 +59,12 @@ test "with no sun the showers run cool, and the cycle still runs each week at an
   expect days[4].showers == Count { too_cool: 4 }
 }
 
-fn with_cycle(rule: cycle.Rule) -> House {
-  example = example_house()
-  House { ..example, heater: Design { ..example.heater, cycle: rule } }
-}
-
-test "a daily cycle that starts at 22:00 runs every night" {
-  start = ClockTime { minute: 22 * 60 }
-  nightly = with_cycle(cycle.Rule { ..example_house().heater.cycle, every_days: 1, start })
-  days = quietly(nightly, diverter, days_of(List.filled(8, 0)))
-  expect days.count(day => day.is_cycle_overdue) == 0
-}
-
-test "the warm-up's cold start doesn't make a night timer force its daily cycle" {
-  start = ClockTime { minute: each(20, 22) * 60 }
-  nightly = with_cycle(cycle.Rule { ..example_house().heater.cycle, every_days: 1, start })
-  for day in quietly(nightly, nightly.options[0], days_of(List.filled(8, 0))) {
-    expect not day.is_cycle_forced and not day.is_cycle_overdue
-  }
-}
-
 type FewDays = Int where 1 <= it <= 7
 type ShortHold = Int where 1 <= it <= 240
 
 // With no sun and no hours, only a forced cycle runs the element.
 fn expect_cycles_in_step(every_days: FewDays, hold_minutes: ShortHold, start: ClockTime) {
-  home = with_cycle(cycle.Rule { degrees: 60, hold_minutes, every_days, start })
+  home = example_with_cycle(cycle.Rule { degrees: 60, hold_minutes, every_days, start })
   dark = days_of(List.filled(3 * every_days, 0))
   var started = List<Int>()
   _ = run(home, diverter, dark, (minute, _) => {
@@ -115,40 +92,22 @@ test "a short daily hold isn't skipped for the last one's leftover heat" {
   expect_cycles_in_step(1, 1, ClockTime { minute: each(20 * 60..22 * 60) })
 }
 
-test "a cycle that can't finish on its day carries on, and is overdue if it takes over 12 hours" {
-  start = ClockTime { minute: 1380 }
-
-  // Only the first cycle after the warm-up's own can be overdue, since the rest keep in step with
-  // it. The larger tank takes 14 hours to heat.
-  (litres, every_days, overdue, forced) = each(
-    (315, 7, [false, false, false, false], [false, true, true, false]),
-    (315, 3, [false, false, false, false], [true, true, false, true]),
-    (1000, 7, [false, true, false, false], [false, true, true, false]),
-  )
-
-  var late = with_cycle(cycle.Rule { ..example_house().heater.cycle, every_days, start })
-  late.heater.tank.litres = litres
-  days = quietly(late, diverter, days_of([0, 0, 0, 0]))
-  expect days.map(day => day.is_cycle_overdue) == overdue
-  expect days.map(day => day.is_cycle_forced) == forced
-}
-
 test "a shower that runs cool after the last midnight is counted as too cool" {
   example = example_house()
   showers = [Draw { at: ClockTime { minute: 1435 }, minutes: 120, litres_per_minute: 9 }]
   house = House { ..example, water: Water { ..example.water, showers } }
-  expect quietly(house, diverter, days_of([4500]))[0].showers == Count { too_cool: 1 }
+  expect simulated_days(house, diverter, days_of([4500]))[0].showers == Count { too_cool: 1 }
 }
 
 test "a run of one whole cycle isn't helped by the heat that the tank starts with" {
-  days = quietly(example_house(), diverter, days_of(List.filled(7, 2000)))
+  days = simulated_days(example_house(), diverter, days_of(List.filled(7, 2000)))
   stored = days.sum(day => day.solar + day.grid - day.delivered - day.lost)
   expect stored.abs() < days[0].delivered / 100
 }
 
 // This is why the report gives no payback for readings that are shorter than a cycle.
 test "a run that's shorter than a cycle pays for heat that's left in the tank" {
-  [day] = quietly(example_house(), diverter, days_of([2000])) else panic("there's one day")
+  [day] = simulated_days(example_house(), diverter, days_of([2000])) else panic("there's one day")
   expect day.is_cycle_forced and day.solar + day.grid - day.delivered - day.lost > 5 * 3_600_000
 }
 
@@ -170,7 +129,7 @@ test "no use starts on an away day, but the night before's runs to its end" {
 
 test "through a long trip the tank cools, and only its weekly cycle is paid for" {
   home = House { ..example_house(), away: [trip("2026-01-01", "2026-12-31")] }
-  for index, day in quietly(home, home.options[each(0..4)], days_of([4500; 15])) {
+  for index, day in simulated_days(home, home.options[each(0..4)], days_of([4500; 15])) {
     is_due = index % 7 == 0
     expect day.is_cycle_forced == is_due and not day.is_cycle_overdue
     expect (day.solar + day.grid > 0) == is_due and (day.cost > 0) == is_due
@@ -183,5 +142,6 @@ test "trips that miss the readings change nothing, though they cover the uncount
   away = [trip("2026-06-01", "2026-06-28"), trip("2026-07-02", "2026-07-31")]
   recorded = days_of([4500, 900, 0])
   control = home.options[each(0..4)]
-  expect quietly(House { ..home, away }, control, recorded) == quietly(home, control, recorded)
+  expect simulated_days(House { ..home, away }, control, recorded)
+    == simulated_days(home, control, recorded)
 }

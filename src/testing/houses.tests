@@ -1,5 +1,6 @@
 // The houses that tests share. To vary one, set its fields.
 import ../control { Control }
+import ../cycle
 import ../heater { Setting }
 import ../house { House }
 import ../readings { Watts }
@@ -26,6 +27,12 @@ pub fn example_house(
 ) -> House {
   var home = House { ..example, options, away }
   home.heater.bottom.thermostat.degrees = thermostat
+  home
+}
+
+pub fn example_with_cycle(rule: cycle.Rule) -> House {
+  var home = example_house()
+  home.heater.cycle = rule
   home
 }
 
