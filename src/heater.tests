@@ -1,4 +1,9 @@
+import server/scenarios
+import ./house
 import ./schedule { ClockTime, Hours }
+import ./testing/commands { output_of, run_on }
+import ./testing/portal { hourly }
+import ./testing/weather { flat_sun }
 
 const design = Design {
   tank: Shape { litres: 300, height_mm: 1500, loss_kwh_per_day: 2.2 },
@@ -151,4 +156,47 @@ test "a due cycle runs while the household is away, on its usual supply" {
   var heater = Heater.new(design, 15, first_day: 0)
   heating = Heating { element: :bottom, watts: 3600, supply: :controlled_load(20), reason: :cycle }
   expect heater.run(off_peak, 0, dark, is_away: true) == [Burn { heating, seconds: 60 }]
+}
+
+// The timer brings the water to 60 degrees in the last second before the shower.
+test "a small shower doesn't reheat water that has just reached its setting" with scenarios {
+  knife_edge = `
+    {
+      "heater": {
+        "tank": {"litres": 300, "height_mm": 1000, "loss_kwh_per_day": 0},
+        "bottom": {
+          "watts": 4180,
+          "height_mm": 0,
+          "thermostat": {"height_mm": 0, "degrees": 60, "deadband": 20}
+        },
+        "cycle": {"degrees": 45, "hold_minutes": 10, "every_days": 7, "start": "12:00"}
+      },
+      "water": {
+        "showers": [{"at": "11:20", "minutes": 1, "litres_per_minute": 10}],
+        "other_uses": [{"at": "06:00", "minutes": 60, "litres_per_minute": 30}],
+        "mains_degrees": [20],
+        "air_degrees": [20]
+      },
+      "tariff": {"import_cents": 30, "feed_in_cents": 5},
+      "options": [{"name": "Timer", "bottom_hours": ["08:00-15:00"]}]
+    }
+    `
+
+  csv = hourly([flat_sun(0)], "2026-06-01", house_watts: 300)
+  expect output_of(run_on(house.parse(knife_edge), csv)) == """
+    Hot water from 2026-06-01 to 2026-06-01 (1 day)
+
+                          Timer
+    Cost                  $4.18
+    Comfortable showers       1
+    Too cool showers          0
+    Solar used (kWh)        0.0
+    Grid used (kWh)        13.9
+      by forced cycles      0.0
+    Days using the grid       1
+    Days forcing a cycle      0
+    Heat to taps (kWh)     13.9
+    Heat lost (kWh)         0.0
+
+    """
 }

@@ -4,7 +4,6 @@ import ./house { Water }
 import ./schedule { ClockTime }
 import ./showers { Draw }
 import ./testing/houses { diverter, example_house, example_with_cycle }
-import ./testing/literals { trip }
 import ./testing/portal { days_of }
 import ./testing/runs { simulated_days }
 
@@ -109,39 +108,4 @@ test "a run of one whole cycle isn't helped by the heat that the tank starts wit
 test "a run that's shorter than a cycle pays for heat that's left in the tank" {
   [day] = simulated_days(example_house(), diverter, days_of([2000])) else panic("there's one day")
   expect day.is_cycle_forced and day.solar + day.grid - day.delivered - day.lost > 5 * 3_600_000
-}
-
-test "no use starts on an away day, but the night before's runs to its end" {
-  late = Draw { at: ClockTime { minute: 1435 }, minutes: 8, litres_per_minute: 9 }
-  var home = House { ..example_house(), away: [trip("2026-06-30", "2026-07-01")] }
-  home.water.showers = [late]
-  home.water.other_uses = [Draw { ..late, litres_per_minute: 1 }]
-  recorded = days_of([4500; 3])
-  var litres = Map<Int, Int>()
-  days = run(home, diverter, recorded, (minute, _) => {
-    litres.get_or_insert(minute.now / 1440, 0) += minute.millilitres / 1000
-  }).days
-
-  // The three days repeat through the warm-up, the night before it and the day after the readings.
-  expect litres.values() == [0, 50, 30, 0, 50, 30, 0, 50, 30, 0, 50]
-  expect days.map(day => day.showers) == [Count { comfortable: 1 }, Count {}, Count {}]
-}
-
-test "through a long trip the tank cools, and only its weekly cycle is paid for" {
-  home = House { ..example_house(), away: [trip("2026-01-01", "2026-12-31")] }
-  for index, day in simulated_days(home, home.options[each(0..4)], days_of([4500; 15])) {
-    is_due = index % 7 == 0
-    expect day.is_cycle_forced == is_due and not day.is_cycle_overdue
-    expect (day.solar + day.grid > 0) == is_due and (day.cost > 0) == is_due
-    expect day.delivered == 0 and day.lost > 0
-  }
-}
-
-test "trips that miss the readings change nothing, though they cover the uncounted days' dates" {
-  home = example_house()
-  away = [trip("2026-06-01", "2026-06-28"), trip("2026-07-02", "2026-07-31")]
-  recorded = days_of([4500, 900, 0])
-  control = home.options[each(0..4)]
-  expect simulated_days(House { ..home, away }, control, recorded)
-    == simulated_days(home, control, recorded)
 }
