@@ -1,12 +1,12 @@
 import random
 import server/scenarios { CommandResult }
-import ./testing/commands { output_of, run_on }
+import ./testing/commands { output_of, refusal, run_on }
 import ./testing/edits { edited }
-import ./testing/houses { example_house, plain_house }
+import ./testing/houses { example_house, plain_house, sunny_house }
 import ./testing/moments { moment, times }
 import ./testing/parsing { problem, readings_from }
 import ./testing/portal { hourly, in_kilowatts, numbered_rows, rows_at }
-import ./testing/weather { flat_sun }
+import ./testing/weather { arched_sun, flat_sun }
 
 // Real readings from `start` until `end`. Each one's solar power is its minute.
 fn span(start: Int, end: Int, interval: Int = 30) -> List<Real> {
@@ -222,4 +222,11 @@ test "--day runs on the readings that fill a short gap and a long one" with scen
   var home = plain_house()
   home.options = home.options.filter(control => control.diverts_solar)
   expect run_on(home, in_kilowatts(starts), "--day 2026-06-02") == CommandResult { stdout }
+}
+
+test "--day refuses a last day that was left out for ending early" with scenarios {
+  whole = hourly([arched_sun(4000); 2], "2026-03-02", house_watts: 400)
+  csv = edited(whole, "2026-03-03 22:00,0.000,0.400\n2026-03-03 23:00,0.000,0.400\n", "")
+  expect run_on(sunny_house(export_limit: 5000), csv, "--day 2026-03-03")
+    == refusal("the readings don't include 2026-03-03")
 }

@@ -1,5 +1,9 @@
+import server/scenarios
+import ./testing/commands { refusal, run_as_typed }
 import ./testing/edits { edited }
 import ./testing/houses { example_json }
+import ./testing/portal { hourly }
+import ./testing/weather { arched_sun }
 
 // Returns what's wrong with the example, once this part of it has been replaced.
 fn problem(part: Str, replacement: Str) -> Text {
@@ -65,4 +69,13 @@ test "a trip needs two real dates, in order" {
     expect trip_problem(`{"to": "2026-12-31", "from": ` + date + `}`)
       .starts_with(`"away[0].from": must be`)
   }
+}
+
+test "the command refuses a thermostat that's a millimetre below its element" with scenarios {
+  hotter = edited(example_json, `"degrees": 62`, `"degrees": 65`)
+  too_low = edited(hotter, `"height_mm": 250`, `"height_mm": 149`)
+  csv = hourly([arched_sun(4000)], "2026-03-02", house_watts: 400)
+  expect run_as_typed("house.json power.csv", too_low, csv) == refusal(
+    `house.json: "heater.bottom": has its thermostat below it, where its heat never goes`
+  )
 }

@@ -1,10 +1,11 @@
 // The command's arguments, its main report, and how it refuses bad input.
 import server/scenarios { CommandResult }
+import ./control { Control }
 import ./testing/commands { refusal, run_as_typed, run_on }
 import ./testing/edits { edited }
-import ./testing/houses { example_house, example_json }
+import ./testing/houses { boosted, day_timer, diverter, example_house, example_json, off_peak }
 import ./testing/portal { hourly }
-import ./testing/weather { flat_sun }
+import ./testing/weather { arched_sun, flat_sun }
 
 const sunny_then_dull = hourly([4500, 900].map(flat_sun))
 
@@ -71,4 +72,44 @@ test "--day needs a day of the readings, and doesn't go with --months" with scen
   }
 
   expect run_on(example_house(), sunny_then_dull, "--day 2026-06-29 --months").exit_code == 2
+}
+
+test "--months runs over a new year, and only the paybacks are put in order of price"
+    with scenarios {
+  free_timer = Control { ..day_timer, install_dollars: 0 }
+  home = example_house([boosted, off_peak, free_timer, diverter], thermostat: 65)
+  peaks = [5000, 5000, 4000, 5000, 1000, 600, 800, 4000, 5000]
+  csv = hourly(peaks.map(arched_sun), "2026-12-28", house_watts: 400)
+  stdout = """
+    Hot water from 2026-12-28 to 2027-01-05 (9 days)
+
+                          Diverter+boost  Off-peak  Day timer  Diverter
+    Cost                           $4.99    $14.13      $7.77     $2.38
+    Comfortable showers               34        34         34        29
+    Too cool showers                   0         0          0         5
+    Solar used (kWh)                55.6       0.0       46.4      59.4
+    Grid used (kWh)                  8.9      67.3       19.1       0.0
+      by forced cycles               0.0       0.0        0.0       0.0
+    Days using the grid                4         9          5         0
+    Days forcing a cycle               0         0          0         0
+    Heat to taps (kWh)              53.8      53.8       53.8      49.5
+    Heat lost (kWh)                 10.6      13.5       11.6       9.8
+
+    Month    Diverter+boost  Off-peak  Day timer        Diverter
+    2026-12           $1.24     $6.59      $1.29           $1.24
+    2027-01           $3.75     $7.54      $6.48  (5 cool) $1.14
+
+    Upgrade         Instead of  Extra price  Saves a year  Cool showers a year  Pays back in
+    Day timer       Off-peak          $0.00       $257.93                 same       at once
+    Diverter        Off-peak      $1,200.00       $476.53             203 more     2 yr 7 mo
+    Diverter        Day timer     $1,200.00       $218.59             203 more     5 yr 6 mo
+    Diverter+boost  Off-peak      $1,300.00       $370.68                 same     3 yr 7 mo
+    Diverter+boost  Day timer     $1,300.00       $112.74                 same    11 yr 7 mo
+    Diverter+boost  Diverter        $100.00      -$105.85            203 fewer         never
+    Note: a year is scaled from 9 days, which don't cover the seasons evenly.
+    Note: 60-minute readings hide passing clouds and appliances, which flatters a daytime timer.
+
+    """
+
+  expect run_on(home, csv, "--months") == CommandResult { stdout }
 }

@@ -11,7 +11,7 @@ import ./testing/houses { example_house, example_with_cycle, off_peak }
 import ./testing/literals { hours_from, time_from, trip }
 import ./testing/portal { days_of, hourly }
 import ./testing/runs { simulated_days }
-import ./testing/weather { clear_sun }
+import ./testing/weather { arched_sun, clear_sun }
 import ./trips { Trip }
 
 // A night timer, and a daily cycle at 23:00.
@@ -120,4 +120,37 @@ test "a hold is the timer's own if its hours run on for as long as the cycle was
   )
 
   expect next_due_day([(1, timer)], hours) == if is_own { 3 } else { 2 }
+}
+
+test "hours that meet let a timer take its cycle back, and a minute's break doesn't"
+    with scenarios {
+  var home = nightly_house("00:00-06:00", thermostat: 63, away: [trip("2026-01-10", "2026-01-10")])
+  early = hours_from("00:00-02:00")
+  home.options = [
+    Control { ..off_peak, name: "Joined", bottom_hours: [hours_from("02:00-06:00"), early] },
+    Control { ..off_peak, name: "Broken", bottom_hours: [hours_from("02:01-06:00"), early] },
+  ]
+
+  csv = hourly([arched_sun(4000); 6], "2026-01-09", house_watts: 400)
+  stdout = """
+    Hot water from 2026-01-09 to 2026-01-14 (6 days)
+    Note: away on 1 of 6 days.
+
+                          Joined  Broken
+    Cost                   $7.92   $7.90
+    Comfortable showers       19      19
+    Too cool showers           0       0
+    Solar used (kWh)         0.0     0.0
+    Grid used (kWh)         36.0    33.3
+      by forced cycles       6.9    16.1
+    Days using the grid        6       6
+    Days forcing a cycle       2       4
+    Heat to taps (kWh)      29.2    29.2
+    Heat lost (kWh)          6.8     7.6
+
+    A payback needs at least 7 days of readings.
+
+    """
+
+  expect run_on(home, csv) == CommandResult { stdout }
 }

@@ -1,12 +1,12 @@
 // A day of nothing but zeros is an outage, and counts as missing.
 import server/scenarios { CommandResult }
 import ./schedule { day_of, minute_of }
-import ./testing/commands { run_on }
+import ./testing/commands { refusal, run_on }
 import ./testing/houses { sunny_house }
 import ./testing/moments { date_of, daylight_clock, hour_of, moment, times, year_first }
 import ./testing/parsing { parsed }
 import ./testing/portal { export }
-import ./testing/weather { Sun, demand, solar }
+import ./testing/weather { Sun, arched_sun, demand, solar }
 
 test "a whole day of zeros is missing, and zeros on other days are real" with scenarios {
   hazy_sun: Sun = [
@@ -100,4 +100,14 @@ test "a day of nothing but zeros reads as that day left blank, and no other day 
   :accepted(recorded) = as_written else return
   tally = recorded.tally()
   expect tally.total - tally.filled == 48 * days.count(logged => not logged.is_outage())
+}
+
+test "three days of zeros in five are refused as mostly missing" with scenarios {
+  csv = export("solar_kw,house_kw", times(moment(3, 2), moment(3, 7), 60), now => {
+    if date_of(now).day is 3..=5 { return "{year_first(now)},0,0" }
+    "{year_first(now)},{F64(arched_sun(4000)[hour_of(now)]) / 1000.0},0.4"
+  })
+
+  expect run_on(sunny_house(export_limit: 5000), csv)
+    == refusal("power.csv: over half the readings are missing: 72 of 120")
 }

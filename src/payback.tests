@@ -5,10 +5,10 @@ import ./simulation { Day }
 import ./tariff
 import ./testing/commands { run_on }
 import ./testing/edits { edited }
-import ./testing/houses { example_house, plain_house }
+import ./testing/houses { example_house, plain_house, sunny_house }
 import ./testing/moments { date_of, moment, times }
 import ./testing/portal { days_of, hourly, on_daylight_clock }
-import ./testing/weather { flat_sun }
+import ./testing/weather { arched_sun, flat_sun }
 
 // A week in which every day is like this one.
 fn week(name: Str, install_dollars: Dollars, daily_cents: Int, take day: Day = Day {}) -> Outcome {
@@ -134,4 +134,31 @@ test "the report has no payback when one reading over a tenth was filled" with s
 
   text = patchy_june().lines().filter(line => not line.contains("06-14 15:00")).join("\n")
   expect run_on(plain_house(), text) == CommandResult { stdout }
+}
+
+test "the report has no payback for eight days of a fortnightly cycle" with scenarios {
+  var home = sunny_house(export_limit: 5000)
+  home.heater.cycle.every_days = 14
+  peaks = [4000, 3000, 4000, 2000, 4000, 4000, 3000, 4000]
+  csv = hourly(peaks.map(arched_sun), "2026-09-07", house_watts: 400)
+  stdout = """
+    Hot water from 2026-09-07 to 2026-09-14 (8 days)
+
+                          Day timer  Diverter
+    Cost                      $6.73     $3.22
+    Comfortable showers          30        30
+    Too cool showers              0         0
+    Solar used (kWh)           66.4      80.5
+    Grid used (kWh)            13.1       0.0
+      by forced cycles          0.0       0.0
+    Days using the grid           8         0
+    Days forcing a cycle          0         0
+    Heat to taps (kWh)         68.3      68.3
+    Heat lost (kWh)            11.2      12.1
+
+    A payback needs at least 14 days of readings.
+
+    """
+
+  expect run_on(home, csv) == CommandResult { stdout }
 }

@@ -314,3 +314,116 @@ test "a trip that ends before it begins is refused" with scenarios {
   csv = hourly([arched_sun(4000); 3], "2026-03-02", house_watts: 400)
   expect run_as_typed("house.json power.csv", backward, csv) == refusal(message)
 }
+
+test "--day shows a cycle forced on an away day, for just the option whose cycle is due"
+    with scenarios {
+  var home = example_house([off_peak, diverter], [trip("2026-03-03", "2026-03-04")], thermostat: 65)
+  home.heater.cycle.every_days = 2
+  csv = hourly([arched_sun(5000); 5], "2026-03-02", house_watts: 400)
+  stdout = """
+    Off-peak on 2026-03-04: each layer's °C at the end of the half hour
+    From   bottom                                                  top
+    00:00  41 43 47 51 54 57 58 59 60 60 60 60 60 60 60 60 60 60 60 60
+    00:30  41 43 47 50 54 56 58 59 60 60 60 60 60 60 60 60 60 60 60 60
+    01:00  41 43 47 50 54 56 58 59 59 60 60 60 60 60 60 60 60 60 60 60
+    01:30  41 43 46 50 54 56 58 59 59 60 60 60 60 60 60 60 60 60 60 60
+    02:00  41 43 46 50 53 56 58 59 59 59 60 60 60 60 60 60 60 60 60 60
+    02:30  41 43 46 50 53 56 58 59 59 59 59 60 60 60 60 60 60 60 60 60
+    03:00  41 43 46 50 53 56 57 58 59 59 59 59 59 59 59 59 59 59 59 59
+    03:30  42 43 46 50 53 56 57 58 59 59 59 59 59 59 59 59 59 59 59 59
+    04:00  42 43 46 50 53 55 57 58 59 59 59 59 59 59 59 59 59 59 59 59
+    04:30  42 43 46 50 53 55 57 58 59 59 59 59 59 59 59 59 59 59 59 59
+    05:00  42 43 46 50 53 55 57 58 59 59 59 59 59 59 59 59 59 59 59 59
+    05:30  42 44 46 50 53 55 57 58 58 59 59 59 59 59 59 59 59 59 59 59
+    06:00  42 44 46 49 52 55 57 58 58 59 59 59 59 59 59 59 59 59 59 59
+    06:30  42 44 46 49 52 55 56 58 58 59 59 59 59 59 59 59 59 59 59 59
+    07:00  42 44 46 49 52 55 56 57 58 58 59 59 59 59 59 59 59 59 59 59
+    07:30  42 44 46 49 52 54 56 57 58 58 59 59 59 59 59 59 59 59 59 59
+    08:00  42 44 46 49 52 54 56 57 58 58 58 58 59 59 59 59 59 59 59 59
+    08:30  42 44 46 49 52 54 56 57 58 58 58 58 58 58 58 58 58 58 58 58
+    09:00  42 44 46 49 52 54 56 57 58 58 58 58 58 58 58 58 58 58 58 58
+    09:30  42 44 46 49 52 54 56 57 58 58 58 58 58 58 58 58 58 58 58 58
+    10:00  42 44 46 49 52 54 56 57 57 58 58 58 58 58 58 58 58 58 58 58
+    10:30  42 44 46 49 51 54 55 57 57 58 58 58 58 58 58 58 58 58 58 58
+    11:00  43 44 46 49 51 54 55 56 57 58 58 58 58 58 58 58 58 58 58 58
+    11:30  43 44 46 49 51 53 55 56 57 58 58 58 58 58 58 58 58 58 58 58
+    12:00  43 44 46 49 51 53 55 56 57 57 58 58 58 58 58 58 58 58 58 58
+    12:30  43 44 46 48 51 53 55 56 57 57 58 58 58 58 58 58 58 58 58 58
+    13:00  43 44 46 48 51 53 55 56 57 57 57 58 58 58 58 58 58 58 58 58
+    13:30  43 44 46 48 51 53 55 56 57 57 57 57 58 58 58 58 58 58 58 58
+    14:00  43 44 46 48 51 53 55 56 57 57 57 57 57 57 57 57 57 57 57 57
+    14:30  43 44 46 48 51 53 54 56 56 57 57 57 57 57 57 57 57 57 57 57
+    15:00  43 44 46 48 51 53 54 56 56 57 57 57 57 57 57 57 57 57 57 57
+    15:30  43 44 46 48 50 53 54 55 56 57 57 57 57 57 57 57 57 57 57 57
+    16:00  43 44 46 48 50 52 54 55 56 57 57 57 57 57 57 57 57 57 57 57
+    16:30  43 44 46 48 50 52 54 55 56 56 57 57 57 57 57 57 57 57 57 57
+    17:00  43 44 46 48 50 52 54 55 56 56 57 57 57 57 57 57 57 57 57 57
+    17:30  43 44 46 48 50 52 54 55 56 56 57 57 57 57 57 57 57 57 57 57
+    18:00  43 44 46 48 50 52 54 55 56 56 56 57 57 57 57 57 57 57 57 57
+    18:30  43 44 46 48 50 52 54 55 56 56 56 57 57 57 57 57 57 57 57 57
+    19:00  43 44 46 48 50 52 53 55 55 56 56 56 57 57 57 57 57 57 57 57
+    19:30  43 44 46 48 50 52 53 55 55 56 56 56 56 56 57 57 57 57 57 57
+    20:00  43 44 46 48 50 52 53 54 55 56 56 56 56 56 56 56 56 56 56 56
+    20:30  43 44 46 48 50 52 53 54 55 56 56 56 56 56 56 56 56 56 56 56
+    21:00  43 44 46 47 50 51 53 54 55 56 56 56 56 56 56 56 56 56 56 56
+    21:30  43 44 45 47 49 51 53 54 55 55 56 56 56 56 56 56 56 56 56 56
+    22:00  43 44 45 47 49 51 53 54 55 55 56 56 56 56 56 56 56 56 56 56
+    22:30  43 44 45 47 49 51 53 54 55 55 56 56 56 56 56 56 56 56 56 56
+    23:00  43 44 45 47 49 51 53 54 55 55 56 56 56 56 56 56 56 56 56 56
+    23:30  43 44 45 47 49 51 52 54 55 55 55 56 56 56 56 56 56 56 56 56
+
+    Diverter on 2026-03-04: each layer's °C at the end of the half hour
+    From   bottom                                                  top
+    00:00  25 25 27 30 33 37 41 44 48 51 53 55 57 57 58 58 58 58 58 58
+    00:30  25 25 27 30 33 37 41 44 48 51 53 55 56 57 58 58 58 58 58 58
+    01:00  25 26 27 30 33 37 41 44 48 51 53 55 56 57 58 58 58 58 58 58
+    01:30  25 26 27 30 33 37 40 44 48 51 53 55 56 57 58 58 58 58 58 58
+    02:00  25 26 27 30 33 37 40 44 48 51 53 55 56 57 57 58 58 58 58 58
+    02:30  25 26 27 30 33 37 40 44 48 50 53 55 56 57 57 58 58 58 58 58
+    03:00  25 26 27 30 33 37 40 44 47 50 53 55 56 57 57 58 58 58 58 58
+    03:30  25 26 27 30 33 37 40 44 47 50 53 54 56 57 57 57 58 58 58 58
+    04:00  25 26 28 30 33 37 40 44 47 50 53 54 56 56 57 57 58 58 58 58
+    04:30  25 26 28 30 33 36 40 44 47 50 52 54 56 56 57 57 57 58 58 58
+    05:00  25 26 28 30 33 36 40 44 47 50 52 54 55 56 57 57 57 58 58 58
+    05:30  25 26 28 30 33 36 40 44 47 50 52 54 55 56 57 57 57 57 57 57
+    06:00  25 26 28 30 33 36 40 44 47 50 52 54 55 56 57 57 57 57 57 57
+    06:30  25 26 28 30 33 36 40 43 47 50 52 54 55 56 57 57 57 57 57 57
+    07:00  25 26 28 30 33 36 40 43 47 49 52 54 55 56 56 57 57 57 57 57
+    07:30  25 26 28 30 33 36 40 43 47 49 52 54 55 56 56 57 57 57 57 57
+    08:00  25 26 28 30 33 36 40 43 46 49 52 53 55 56 56 57 57 57 57 57
+    08:30  26 26 28 30 33 36 40 43 46 49 51 53 55 56 56 57 57 57 57 57
+    09:00  26 26 28 30 33 36 40 43 46 49 51 53 54 55 56 56 57 57 57 57
+    09:30  26 26 28 30 33 36 40 43 46 49 51 53 54 55 56 56 57 57 57 57
+    10:00  26 26 28 30 33 36 40 43 46 49 51 53 54 55 56 56 56 57 57 57
+    10:30  26 27 28 30 33 36 40 43 46 49 51 53 54 55 56 56 56 57 57 57
+    11:00  26 27 28 30 33 36 40 43 46 49 51 53 54 55 56 56 56 56 56 57
+    11:30  26 27 28 30 33 36 40 43 46 49 51 53 54 55 56 56 56 56 56 56
+    12:00  26 28 50 50 50 50 50 50 50 50 51 52 54 55 55 56 56 56 56 56  bottom cycle 1.80 kWh
+    12:30  26 29 58 58 58 58 58 58 58 58 58 58 58 58 58 58 58 58 58 58  bottom cycle 1.80 kWh
+    13:00  26 31 60 61 61 61 61 61 61 61 61 61 61 61 61 61 61 61 61 61  bottom cycle 0.90 kWh
+    13:30  27 33 60 61 61 61 61 61 61 61 61 61 61 61 61 61 61 61 61 61  bottom cycle 0.12 kWh
+    14:00  27 34 58 60 61 61 61 61 61 61 61 61 61 61 61 61 61 61 61 61
+    14:30  28 35 56 60 61 61 61 61 61 61 61 61 61 61 61 61 61 61 61 61
+    15:00  28 36 55 60 60 60 60 60 60 60 60 60 60 60 60 60 60 60 60 60
+    15:30  29 37 54 59 60 60 60 60 60 60 60 60 60 60 60 60 60 60 60 60
+    16:00  30 38 53 59 60 60 60 60 60 60 60 60 60 60 60 60 60 60 60 60
+    16:30  30 38 52 58 60 60 60 60 60 60 60 60 60 60 60 60 60 60 60 60
+    17:00  31 39 52 58 60 60 60 60 60 60 60 60 60 60 60 60 60 60 60 60
+    17:30  31 39 51 58 60 60 60 60 60 60 60 60 60 60 60 60 60 60 60 60
+    18:00  32 39 51 57 59 60 60 60 60 60 60 60 60 60 60 60 60 60 60 60
+    18:30  32 39 50 57 59 60 60 60 60 60 60 60 60 60 60 60 60 60 60 60
+    19:00  33 40 50 56 59 60 60 60 60 60 60 60 60 60 60 60 60 60 60 60
+    19:30  33 40 49 56 59 59 60 60 60 60 60 60 60 60 60 60 60 60 60 60
+    20:00  34 40 49 56 58 59 59 60 60 60 60 60 60 60 60 60 60 60 60 60
+    20:30  34 40 49 55 58 59 59 59 59 59 59 59 59 59 59 59 59 59 59 59
+    21:00  35 40 49 55 58 59 59 59 59 59 59 59 59 59 59 59 59 59 59 59
+    21:30  35 41 48 55 58 59 59 59 59 59 59 59 59 59 59 59 59 59 59 59
+    22:00  35 41 48 54 57 59 59 59 59 59 59 59 59 59 59 59 59 59 59 59
+    22:30  36 41 48 54 57 59 59 59 59 59 59 59 59 59 59 59 59 59 59 59
+    23:00  36 41 48 54 57 58 59 59 59 59 59 59 59 59 59 59 59 59 59 59
+    23:30  36 41 48 53 57 58 59 59 59 59 59 59 59 59 59 59 59 59 59 59
+
+    """
+
+  expect run_on(home, csv, "--day 2026-03-04") == CommandResult { stdout }
+}
