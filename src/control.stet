@@ -1,14 +1,15 @@
 // The control options, and which element each one runs.
 import json { Json }
 import ./readings { Reading, Watts }
-import ./schedule { Hours, MinuteOfDay }
+import ./schedule { Hours }
 import ./tariff { Price, Supply }
 
 type Name = Text
   where not it.is_blank(), "can't be blank",
     not it.char_list().any(letter => letter.is_unsafe_to_print()), "can't have control characters"
 
-pub type Dollars = Decimal(2) where 0 <= it <= 1_000_000
+// What an option costs to install, in dollars.
+pub type InstallPrice = Decimal(2) where 0 <= it <= 1_000_000
 
 // An element's full power, in watts.
 pub type Rating = Int where 100 <= it <= 20_000
@@ -17,7 +18,7 @@ pub type Rating = Int where 100 <= it <= 20_000
 // backup does both.
 pub data Control {
   name: Name,
-  install_dollars: Dollars = 0,
+  install_dollars: InstallPrice = 0,
   diverts_solar: Bool = false,
   bottom_hours: List<Hours> = [],
   top_hours: List<Hours> = [],
@@ -39,7 +40,7 @@ pub data Heating { element: Position, watts: Watts, supply: Supply, reason: Reas
 pub data Calls { cycle: Rating?, bottom: Rating?, top: Rating? }
 
 // Prices have no say here, so they can't put a cycle off.
-pub fn Control.choose(self, minute: MinuteOfDay, reading: Reading, calls: Calls) -> Heating? {
+pub fn Control.choose(self, now: Int, reading: Reading, calls: Calls) -> Heating? {
   claim if calls.cycle is some(watts) {
     result is some(on) and on.reason is :cycle and on.element is :bottom and on.watts == watts
   }
@@ -53,7 +54,7 @@ pub fn Control.choose(self, minute: MinuteOfDay, reading: Reading, calls: Calls)
     calls.top is none and calls.bottom is none
   }
 
-  is_bottom_time = @bottom_hours.any(hours => hours.includes(minute))
+  is_bottom_time = schedule.is_within(@bottom_hours, now)
   bottom_supply: Supply = if is_bottom_time and @controlled_load_cents is some(price) {
     :controlled_load(price)
   } else {
@@ -64,7 +65,7 @@ pub fn Control.choose(self, minute: MinuteOfDay, reading: Reading, calls: Calls)
     return Heating { element: :bottom, watts, supply: bottom_supply, reason: :cycle }
   }
 
-  if calls.top is some(watts) and @top_hours.any(hours => hours.includes(minute)) {
+  if calls.top is some(watts) and schedule.is_within(@top_hours, now) {
     return Heating { element: :top, watts, supply: :house, reason: :timer }
   }
 

@@ -31,7 +31,7 @@ test "a diverter follows the surplus up to the element's rating, and heats the t
     == Heating { element: :top, watts: 2400, supply: :house, reason: :diverter }
 }
 
-test "nothing runs while nothing calls for heat" (control: Control, minute: MinuteOfDay) {
+test "nothing runs while nothing calls for heat" (control: Control, minute: schedule.MinuteOfDay) {
   expect control.choose(minute, sunny, Calls { cycle: none, bottom: none, top: none }) is none
 }
 

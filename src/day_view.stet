@@ -3,6 +3,7 @@ import time
 import ./control { Control, Heating }
 import ./house { House }
 import ./readings { Readings }
+import ./report { kilowatt_hours }
 import ./schedule { ClockTime }
 import ./simulation { Minute }
 import ./tank { Tank, layer_count }
@@ -59,7 +60,7 @@ fn Events.words(self) -> Text {
   }
 
   for name, joules in @joules {
-    parts.push("{name} {(F64(joules) / 3_600_000.0).to_fixed(2)} kWh")
+    parts.push("{name} {kilowatt_hours(joules).to_fixed(2)} kWh")
   }
 
   parts.join(", ")

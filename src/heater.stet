@@ -209,7 +209,7 @@ fn Heater.take_turn(
   }
 
   @read_thermostats()
-  heating = try control.choose(schedule.minute_of(now), reading, @calls(now, is_away))
+  heating = try control.choose(now, reading, @calls(now, is_away))
   burn = @apply(heating, seconds_left)
 
   // A thermostat has to see the peak, or the next minute's cooling would keep it closed.

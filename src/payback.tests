@@ -1,5 +1,5 @@
 import server/scenarios { CommandResult }
-import ./control { Control, Dollars }
+import ./control { Control, InstallPrice }
 import ./showers { Count }
 import ./simulation { Day }
 import ./tariff
@@ -11,7 +11,12 @@ import ./testing/portal { days_of, hourly, on_daylight_clock }
 import ./testing/weather { arched_sun, flat_sun }
 
 // A week in which every day is like this one.
-fn week(name: Str, install_dollars: Dollars, daily_cents: Int, take day: Day = Day {}) -> Outcome {
+fn week(
+  name: Str,
+  install_dollars: InstallPrice,
+  daily_cents: Int,
+  take day: Day = Day {},
+) -> Outcome {
   day.cost = daily_cents * tariff.cost_per_cent
   control = Control { name, install_dollars }
   Outcome { control, days: List.filled(7, day) }
@@ -24,7 +29,7 @@ test "a daily saving is scaled to a year, and set against the extra price" {
 }
 
 test "an upgrade that saves nothing never pays back, even if it's free" {
-  (price, daily_cents): (Dollars, Int) = each((1200, 150), (1200, 151), (250, 150))
+  (price, daily_cents): (InstallPrice, Int) = each((1200, 150), (1200, 151), (250, 150))
   expect row(week("Diverter", price, daily_cents), week("Timer", 250, 150))[5] == "never"
 }
 

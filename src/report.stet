@@ -12,7 +12,9 @@ pub fn dollars(cents: Int) -> Text {
   "{sign}${Dollars.units(cents.abs()).text().with_commas()}"
 }
 
-fn kilowatt_hours(joules: Int) -> Text { (F64(joules) / 3_600_000.0).to_fixed(1).with_commas() }
+pub fn kilowatt_hours(joules: Int) -> F64 { F64(joules) / 3_600_000.0 }
+
+fn energy_cell(joules: Int) -> Text { kilowatt_hours(joules).to_fixed(1).with_commas() }
 
 // Lines up a column of labels, and then columns of figures.
 fn columns(rows: [List<Text>]) -> Text {
@@ -62,13 +64,13 @@ pub fn comparison(outcomes: [Outcome]) -> Text {
     row("Cost", sums, sum => dollars(sum.cents)),
     row("Comfortable showers", sums, sum => sum.comfortable.with_commas()),
     row("Too cool showers", sums, sum => sum.too_cool.with_commas()),
-    row("Solar used (kWh)", sums, sum => kilowatt_hours(sum.solar)),
-    row("Grid used (kWh)", sums, sum => kilowatt_hours(sum.grid)),
-    row("  by forced cycles", sums, sum => kilowatt_hours(sum.grid_for_cycle)),
+    row("Solar used (kWh)", sums, sum => energy_cell(sum.solar)),
+    row("Grid used (kWh)", sums, sum => energy_cell(sum.grid)),
+    row("  by forced cycles", sums, sum => energy_cell(sum.grid_for_cycle)),
     row("Days using the grid", sums, sum => sum.grid_days.with_commas()),
     row("Days forcing a cycle", sums, sum => sum.forced_days.with_commas()),
-    row("Heat to taps (kWh)", sums, sum => kilowatt_hours(sum.delivered)),
-    row("Heat lost (kWh)", sums, sum => kilowatt_hours(sum.lost)),
+    row("Heat to taps (kWh)", sums, sum => energy_cell(sum.delivered)),
+    row("Heat lost (kWh)", sums, sum => energy_cell(sum.lost)),
   ])
 }
 
