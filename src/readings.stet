@@ -14,11 +14,6 @@ pub data Reading { solar: Watts, house: Watts }
 // The solar power that the house isn't using.
 pub fn Reading.surplus(self) -> Watts { max(@solar - @house, 0) }
 
-// Whether the inverter may have been holding solar power back, which it doesn't record.
-fn Reading.is_at_limit(self, export_limit: Watts) -> Bool {
-  @solar > 0 and (@solar - @house - export_limit).abs() <= 50
-}
-
 pub type Interval = Int where 1 <= it <= 60
 
 pub type Readings {
@@ -116,9 +111,7 @@ fn tally_of(marks: [Bool]) -> Tally {
   Tally { filled: marks.count(is_filled => is_filled), total: marks.size }
 }
 
-pub fn Readings.count_at_limit(self, export_limit: Watts) -> Size {
-  @rows.count(reading => reading.is_at_limit(export_limit))
-}
+pub fn Readings.count(self, is_wanted: fn(Reading) -> Bool) -> Size { @rows.count(is_wanted) }
 
 // Outside the days that they cover, the readings repeat. This returns the day that stands in.
 pub fn Readings.recorded_day(self, day: Int) -> time.DayNumber {

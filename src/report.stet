@@ -1,6 +1,7 @@
 // The comparison that the customer sees.
 import time
 import unicode
+import ./export_limit
 import ./readings { Readings, Tally, Watts }
 import ./totals { Outcome }
 import ./trips { Trip }
@@ -48,11 +49,11 @@ pub fn ignored_note(readings: Readings) -> Text {
   "Note: ignored {ignored}, and found no heater column such as heater_kw.\n"
 }
 
-pub fn limit_note(export_limit: Watts?, readings: Readings) -> Text {
-  limit = export_limit else return ""
-  count = readings.count_at_limit(limit)
+pub fn limit_note(limit_watts: Watts?, readings: Readings) -> Text {
+  limit = limit_watts else return ""
+  count = export_limit.count_at(limit, readings)
   total = readings.tally().total
-  if 20 * count <= total { return "" }
+  if not export_limit.needs_note(count, total) { return "" }
   "Note: {count.with_commas()} of {total.with_commas()} readings sit at the export limit, "
     + "so solar may be understated.\n"
 }
