@@ -7,13 +7,14 @@ import ./gaps
 import ./heater { Burn, Design, Element }
 import ./house { House }
 import ./jobs { FewTrips, HouseParts, Recording, RecordingParts }
-import ./readings { Reading, Watts }
+import ./power { Reading, Watts }
 import ./schedule { ClockTime, Days, Hours }
 import ./showers { Count }
 import ./simulation { Day, Minute }
 import ./tank { Celsius, Tank }
 import ./testing/houses { example_house }
 import ./testing/literals { date_from, trip }
+import ./testing/parsing { readings_from }
 import ./totals { Totals }
 
 const weekday_names: [Str; 7] = [
@@ -334,7 +335,7 @@ fn audited(house: House, control: Control, recording: Recording) -> Totals {
     due_at: start * 1440 + house.heater.cycle.start.minute,
   }
 
-  days = simulation.run(house, control, readings.parse(recording.csv), (minute, heater) => {
+  days = simulation.run(house, control, readings_from(recording.csv), (minute, heater) => {
     audit.see(recording, minute, heater.tank)
     rule = house.heater.cycle
     expect heater.progress.due_day(rule) * 1440 + rule.start.minute == audit.due_at
@@ -350,7 +351,7 @@ fn audited(house: House, control: Control, recording: Recording) -> Totals {
 // A generated recording may be mostly days of zeros, and then it has to be refused.
 fn audit_or_refuse(house: House, recording: Recording) {
   if recording.dates.is_empty() {
-    expect readings.parse(recording.csv) fails gaps.Refusal(_)
+    expect readings_from(recording.csv) fails gaps.Refusal(_)
   } else {
     _ = audited(house, house.options[0], recording)
   }

@@ -1,7 +1,8 @@
 // The times of the readings' rows, as minutes from the start of 1970, and daylight saving.
 import csv
 import time { Date }
-import ./readings { Interval, Invalid }
+import ./bad_line { BadLine }
+import ./power { Interval }
 import ./schedule { ClockTime }
 
 // Clocks change on the first Sundays of these months.
@@ -34,14 +35,14 @@ pub fn read_timeline(
   var last_minutes = 0, equal_steps = 0
   while reader.next() {
     line = reader.line
-    shown = parse(reader.row[column].trim()) else fail Invalid {
+    shown = parse(reader.row[column].trim()) else fail BadLine {
       line,
       reason: "the time must look like 2026-01-31 13:30 or 31/1/2026 13:30",
     }
 
     now = if has_daylight_saving {
       standard_time(shown, times.last())
-        else fail Invalid { line, reason: "the time is in the hour that daylight saving skips" }
+        else fail BadLine { line, reason: "the time is in the hour that daylight saving skips" }
     } else {
       shown
     }
@@ -49,7 +50,7 @@ pub fn read_timeline(
     if times.last() is some(before) {
       minutes = now - before
       if minutes <= 0 {
-        fail Invalid { line, reason: out_of_order(shown, has_daylight_saving) }
+        fail BadLine { line, reason: out_of_order(shown, has_daylight_saving) }
       }
 
       equal_steps = if minutes == last_minutes { equal_steps + 1 } else { 1 }
@@ -77,7 +78,7 @@ fn interval_of(steps: [Step]) -> Interval {
   // Fewer than two rows can't cover a day at any interval, and are refused for that later.
   commonest = steps.min_by(step => (-step.count, step.minutes)) else return 60
   if 60 % commonest.minutes == 0 { return commonest.minutes }
-  fail Invalid {
+  fail BadLine {
     line: commonest.line,
     reason: "the interval between readings must divide an hour evenly, as 5 or 30 minutes does",
   }
@@ -89,7 +90,7 @@ fn refuse_change(steps: [Step], interval: Interval) {
     .filter(step => step.minutes > interval)
     .filter_map(step => (try step.steady_line, step.minutes))
   (line, minutes) = changes.min() else return
-  fail Invalid {
+  fail BadLine {
     line,
     reason: "the interval changes from {interval} to {minutes} minutes: "
       + "give energy at one interval throughout, or give power in W or kW",

@@ -1,6 +1,7 @@
 // Finds the columns of the readings, and turns each row's cells into watts.
 import csv
-import ./readings { Interval, Invalid, Reading, Watts }
+import ./bad_line { BadLine }
+import ./power { Interval, Reading, Watts }
 
 // Meters read a little below zero when nothing is flowing.
 const noise_watts = 100
@@ -15,16 +16,24 @@ table Unit | exponent: Int | is_energy: Bool {
 
 data Column { index: Int, unit: Unit }
 
-pub type Columns { pub readonly time: Int, solar: Column, house: Column, heater: Column? }
+pub type Columns {
+  pub readonly time: Int,
+  solar: Column,
+  house: Column,
+  heater: Column?,
+  pub readonly ignored_count: Size,  // This leaves out columns that have no name.
+}
 
 pub fn Columns.new(header: csv.Reader) -> Columns {
-  Columns {
-    time: header.names.find("time")
-      else fail Invalid { line: header.line, reason: "there's no column called time" },
-    solar: find_needed(header, "solar"),
-    house: find_needed(header, "house"),
-    heater: find_heater(header),
-  }
+  time = header.names.find("time")
+    else fail BadLine { line: header.line, reason: "there's no column called time" }
+  solar = find_needed(header, "solar")
+  house = find_needed(header, "house")
+  heater = find_heater(header)
+
+  used_count = if heater is none { 3 } else { 4 }
+  ignored_count = header.names.count(name => not name.is_empty()) - used_count
+  Columns { time, solar, house, heater, ignored_count }
 }
 
 fn find(header: csv.Reader, thing: Str) -> Column? {
@@ -34,14 +43,14 @@ fn find(header: csv.Reader, thing: Str) -> Column? {
   })
 
   if found.size > 1 {
-    fail Invalid { line: header.line, reason: "there's more than one {thing} column" }
+    fail BadLine { line: header.line, reason: "there's more than one {thing} column" }
   }
 
   found.first()
 }
 
 fn find_needed(header: csv.Reader, thing: Str) -> Column {
-  find(header, thing) else fail Invalid {
+  find(header, thing) else fail BadLine {
     line: header.line,
     reason: "there's no column called {thing}_kw, {thing}_w, {thing}_kwh or {thing}_wh",
   }
@@ -50,7 +59,7 @@ fn find_needed(header: csv.Reader, thing: Str) -> Column {
 // Ignoring a heater that has no unit would leave it in `house`, and skew the payback unseen.
 fn find_heater(header: csv.Reader) -> Column? {
   if header.names.has("heater") {
-    fail Invalid {
+    fail BadLine {
       line: header.line,
       reason: "the heater column needs a unit: call it heater_kw, heater_w, heater_kwh or heater_wh",
     }
@@ -65,19 +74,14 @@ pub fn Columns.has_energy(self) -> Bool {
     or @heater is some(column) and column.unit.is_energy
 }
 
-// How many named columns are ignored, if one of them could be the heater under another name.
-pub fn Columns.suspect_count(self, header: csv.Reader) -> Size {
-  if @heater is not none { return 0 }
-  used = [@time, @solar.index, @house.index]
-  header.names.count(name => not name.is_empty()) - used.size
-}
+pub fn Columns.has_heater(self) -> Bool { @heater is not none }
 
 // The reading in the reader's current row, or none if a power is blank. The rest are still checked.
 pub fn Columns.reading(self, reader: csv.Reader, interval: Interval) -> Reading? {
   solar = @solar.power(reader, interval)
   house = @house.power(reader, interval)
   heater: Watts? = if @heater is some(column) { column.power(reader, interval) } else { 0 }
-  rest_of_house = without_noise((try house) - (try heater)) else fail Invalid {
+  rest_of_house = without_noise((try house) - (try heater)) else fail BadLine {
     line: reader.line,
     reason: "the heater uses over {noise_watts} W more than the whole house",
   }
@@ -97,8 +101,8 @@ fn Column.power(self, reader: csv.Reader, interval: Interval) -> Watts? {
   watts
 }
 
-fn Column.invalid(self, reader: csv.Reader, rule: Str) -> Invalid {
-  Invalid { line: reader.line, reason: "{reader.names[@index]} {rule}" }
+fn Column.invalid(self, reader: csv.Reader, rule: Str) -> BadLine {
+  BadLine { line: reader.line, reason: "{reader.names[@index]} {rule}" }
 }
 
 // The same power gives the very same float in every unit, so that half a watt rounds the same way.

@@ -1,6 +1,6 @@
 // The control options, and which element each one runs.
 import json { Json }
-import ./readings { Reading, Watts }
+import ./power { Reading, Watts }
 import ./schedule { Hours }
 import ./tariff { Price, Supply }
 

@@ -1,5 +1,6 @@
 // Whether an inverter may have been holding solar power back, which it doesn't record.
-import ./readings { Reading, Readings, Watts }
+import ./power { Reading, Watts }
+import ./readings { Readings }
 
 // A reading this close to the limit, on either side, sits at it.
 const margin_watts = 50

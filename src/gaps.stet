@@ -1,5 +1,5 @@
 // Decides which days the real readings cover, and fills in those that are missing from them.
-import ./readings { Interval, Reading }
+import ./power { Interval, Reading }
 import ./schedule { ClockTime, minutes_per_day }
 
 // A reading that the file gives, and the standard time at which it starts.

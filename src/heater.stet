@@ -2,7 +2,7 @@
 import json { Json }
 import ./control { Calls, Control, Heating, Position, Rating }
 import ./cycle
-import ./readings { Reading }
+import ./power { Reading }
 import ./schedule
 import ./tank { Celsius, Delivery, Layer, Millimetres, Mixer, Shape, Tank }
 import ./tariff { Rates, added_to_bill, watts_bought }

@@ -4,7 +4,8 @@ import ./control { Control }
 import ./cycle { Progress }
 import ./heater { Design, is_cycle_hot, is_full_burn, may_rest }
 import ./house { House }
-import ./readings { Reading, Readings }
+import ./power { Reading }
+import ./readings { Readings }
 import ./showers { Count, Draw }
 import ./simulation { Day, Minute, warm_up_days }
 import ./tank { Tank }

@@ -5,7 +5,7 @@ import ./control { Control, Rating }
 import ./cycle
 import ./heater { Deadband, Design, Element, Setting, Thermostat }
 import ./house { Air, House, Mains, Warm, Water }
-import ./readings { Reading, Watts }
+import ./power { Reading, Watts }
 import ./showers { Draw }
 import ./tank { Shape }
 import ./tariff { Tariff }

@@ -7,6 +7,7 @@ import ./day_view
 import ./house { House }
 import ./payback
 import ./readings { Readings }
+import ./readings_file { ReadingsFile }
 import ./report
 import ./simulation
 import ./totals { Outcome }
@@ -31,7 +32,8 @@ fn load<T: Owned, E: Shown>(file: cli.File, parse: fn(Str) -> T fails E) -> T {
   parse(text) catch e { fail BadInput { message: "{file.text()}: {e}" } }
 }
 
-fn compare(home: House, recorded: Readings, shows_months: Bool) -> Text {
+fn compare(home: House, file: ReadingsFile, shows_months: Bool) -> Text {
+  recorded = file.readings
   outcomes = home.options.map(control => Outcome {
     control,
     days: simulation.run(home, control, recorded, (_, _) => {}).days,
@@ -39,7 +41,7 @@ fn compare(home: House, recorded: Readings, shows_months: Bool) -> Text {
 
   notes = report.filled_note(recorded.tally())
     + report.away_note(home.away, recorded)
-    + report.ignored_note(recorded)
+    + report.ignored_note(file.columns)
     + report.limit_note(home.tariff.export_limit_watts, recorded)
   sections: List<Text> = [
     report.heading(recorded) + notes,
@@ -64,9 +66,9 @@ fn show_day(home: House, recorded: Readings, date: time.Date) -> Text {
 
 fn run(options: Options) -> Text {
   home = load(options.house, text => house.parse(text))
-  recorded = load(options.readings, text => readings.parse(text, options.daylight_saving))
-  if options.day is some(date) { return show_day(home, recorded, date) }
-  compare(home, recorded, options.months)
+  file = load(options.readings, text => readings_file.parse(text, options.daylight_saving))
+  if options.day is some(date) { return show_day(home, file.readings, date) }
+  compare(home, file, options.months)
 }
 
 fn main() -> u8 {

@@ -7,6 +7,7 @@ import ./testing/commands { run_on }
 import ./testing/edits { edited }
 import ./testing/houses { example_house, plain_house, sunny_house }
 import ./testing/moments { date_of, moment, times }
+import ./testing/parsing { readings_from }
 import ./testing/portal { days_of, hourly, on_daylight_clock }
 import ./testing/weather { arched_sun, flat_sun }
 
@@ -67,7 +68,7 @@ test "readings that are shorter than a cycle give no payback" {
 fn days_lacking(day_count: Size, missing: Size) -> Readings {
   whole = hourly(List.filled(day_count, flat_sun(0)))
   lines = whole.lines()
-  readings.parse((lines[..2] + lines[2 + missing..]).join("\n"))
+  readings_from((lines[..2] + lines[2 + missing..]).join("\n"))
 }
 
 test "a tenth of the readings may be filled, and no more" {

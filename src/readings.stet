@@ -1,56 +1,17 @@
-// The solar output and household demand through whole days, from a monitoring portal's CSV file.
-import csv
+// The solar output and household demand through whole days, with any gaps filled.
 import time
-import ./clock
-import ./columns { Columns }
 import ./gaps { Real }
+import ./power { Interval, Reading }
 import ./schedule { MinuteOfDay, minutes_per_day }
-
-pub type Watts = Int where 0 <= it <= 1_000_000
-
-// The average power over one interval. The house's demand leaves out the water heater.
-pub data Reading { solar: Watts, house: Watts }
-
-// The solar power that the house isn't using.
-pub fn Reading.surplus(self) -> Watts { max(@solar - @house, 0) }
-
-pub type Interval = Int where 1 <= it <= 60
 
 pub type Readings {
   pub readonly first_day: time.DayNumber,
   pub readonly interval_minutes: Interval,
-  pub readonly suspect_columns: Size,  // How many ignored columns could be the heater.
   rows: List<Reading>,
   is_filled: List<Bool>,  // For each row, whether it was missing from the file.
 }
 
-pub data Invalid { line: Int, reason: Text }
-
-Invalid is Shown {
-  fn text(self) -> Text { "line {@line}: {@reason}" }
-}
-
-pub fn parse(text: Str, has_daylight_saving: Bool = false) -> Readings {
-  var reader = open(text), real = List<Real>()
-  layout = Columns.new(reader)
-
-  // The times are read first, since it takes all of them to find the interval.
-  timeline = clock.read_timeline(open(text), layout.time, has_daylight_saving, layout.has_energy())
-  var index = 0
-  while reader.next() {
-    if timeline.problem(index) is some(reason) { fail Invalid { line: reader.line, reason } }
-    if layout.reading(reader, timeline.interval) is some(reading) {
-      real.push(Real { start: timeline.times[index], reading })
-    }
-
-    index += 1
-  }
-
-  gaps.drop_outages(edit real)
-  Readings.new(real, timeline.interval, layout.suspect_count(reader))
-}
-
-fn Readings.new(real: [Real], interval: Interval, suspect_columns: Size) -> Readings {
+pub fn Readings.new(real: [Real], interval: Interval) -> Readings {
   // A real reading is kept at its own time, and just the others are marked as filled.
   claim if succeeds { result.is_filled.size == result.rows.size }
   claim if succeeds and gaps.is_in_step(real, interval) {
@@ -73,16 +34,9 @@ fn Readings.new(real: [Real], interval: Interval, suspect_columns: Size) -> Read
   Readings {
     first_day: grid.first_day,
     interval_minutes: interval,
-    suspect_columns,
     rows: gaps.fill(grid.slots, interval),
     is_filled: grid.slots.map(slot => slot is none),
   }
-}
-
-fn open(text: Str) -> csv.Reader {
-  var reader = csv.named_reader(text, ',')
-  reader.rename_columns(name => name.trim().lower_ascii())
-  reader
 }
 
 pub fn Readings.day_count(self) -> Int { @rows.size * @interval_minutes / minutes_per_day }

@@ -1,8 +1,10 @@
 // The comparison that the customer sees.
 import time
 import unicode
+import ./columns { Columns }
 import ./export_limit
-import ./readings { Readings, Tally, Watts }
+import ./power { Watts }
+import ./readings { Readings, Tally }
 import ./totals { Outcome }
 import ./trips { Trip }
 
@@ -18,7 +20,7 @@ pub fn kilowatt_hours(joules: Int) -> F64 { F64(joules) / 3_600_000.0 }
 fn energy_cell(joules: Int) -> Text { kilowatt_hours(joules).to_fixed(1).with_commas() }
 
 // Lines up a column of labels, and then columns of figures.
-fn columns(rows: [List<Text>]) -> Text {
+fn line_up(rows: [List<Text>]) -> Text {
   unicode.format_table(rows, List.filled_by(rows[0].size, at => if at == 0 {
     :left
   } else {
@@ -43,9 +45,10 @@ pub fn away_note(away: [Trip], readings: Readings) -> Text {
   "Note: away on {count.with_commas()} of {readings.day_count().with_noun("day", "days")}.\n"
 }
 
-pub fn ignored_note(readings: Readings) -> Text {
-  if readings.suspect_columns == 0 { return "" }
-  ignored = readings.suspect_columns.with_noun("column", "columns")
+// With no heater column, one that was ignored could be the heater under another name.
+pub fn ignored_note(layout: Columns) -> Text {
+  if layout.has_heater() or layout.ignored_count == 0 { return "" }
+  ignored = layout.ignored_count.with_noun("column", "columns")
   "Note: ignored {ignored}, and found no heater column such as heater_kw.\n"
 }
 
@@ -60,7 +63,7 @@ pub fn limit_note(limit_watts: Watts?, readings: Readings) -> Text {
 
 pub fn comparison(outcomes: [Outcome]) -> Text {
   sums = outcomes.map(outcome => totals.add_up(outcome.days))
-  columns([
+  line_up([
     row("", outcomes, outcome => outcome.control.name),
     row("Cost", sums, sum => dollars(sum.cents)),
     row("Comfortable showers", sums, sum => sum.comfortable.with_commas()),
@@ -101,7 +104,7 @@ pub fn by_month(outcomes: [Outcome], readings: Readings) -> Text {
     start = end
   }
 
-  columns(rows)
+  line_up(rows)
 }
 
 pub fn overdue_warnings(outcomes: [Outcome]) -> Text {

@@ -4,7 +4,8 @@ import ./control { Control }
 import ./heater { Burn, Heater }
 import ./history { Entry }
 import ./house { House }
-import ./readings { Reading, Readings }
+import ./power { Reading }
+import ./readings { Readings }
 import ./schedule { minutes_per_day }
 import ./showers { Count, Demand }
 import ./tariff

@@ -1,6 +1,6 @@
 // What power costs, and what an element adds to the bill.
 import json { Json }
-import ./readings { Reading, Watts }
+import ./power { Reading, Watts }
 import ./schedule { Days, Hours, MinuteOfDay }
 
 // Cents for each kWh. It's negative where a retailer charges for exports or pays for imports.

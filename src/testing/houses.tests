@@ -3,7 +3,7 @@ import ../control { Control }
 import ../cycle
 import ../heater { Setting }
 import ../house { House }
-import ../readings { Watts }
+import ../power { Watts }
 import ../trips { Trip }
 
 pub const example_json: Str = embed "../../examples/house.json"

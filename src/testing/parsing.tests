@@ -1,8 +1,9 @@
 // Reads a file of readings without running the command.
 import ../readings { Readings }
+import ../readings_file
 
 pub fn readings_from(csv: Str, has_daylight_saving: Bool = false) -> Readings {
-  readings.parse(csv, has_daylight_saving)
+  readings_file.parse(csv, has_daylight_saving).readings
 }
 
 pub type Parsed = accepted(Readings) | refused(Text)
