@@ -1,5 +1,4 @@
 // The times of the readings' rows, as minutes from the start of 1970, and daylight saving.
-import csv
 import time { Date }
 import ./bad_line { BadLine }
 import ./power { Interval }
@@ -11,61 +10,25 @@ const october = 10
 
 const option_advice = "use --daylight-saving if the readings' clock changes"
 
-// This many equal steps in a row are a new interval, and not a run of gaps.
-const steps_in_change = 12
-
-// The standard time of each row, in order, and the minutes that each reading lasts.
-pub data Timeline { times: List<Int>, interval: Interval, has_daylight_saving: Bool }
-
-// How often rows are some number of minutes apart, and the line where they first are.
-data Step {
-  minutes: Int,
-  line: Int,
-  count: Int = 0,
-  steady_line: Int? = none,  // Where `steps_in_change` of them in a row first end.
-}
-
-pub fn read_timeline(
-  take reader: csv.Reader,
-  column: Int,
-  has_daylight_saving: Bool,
-  has_energy: Bool,
-) -> Timeline {
-  var times = List<Int>(), steps = Map<Int, Step>()
-  var last_minutes = 0, equal_steps = 0
-  while reader.next() {
-    line = reader.line
-    shown = parse(reader.row[column].trim()) else fail BadLine {
-      line,
-      reason: "the time must look like 2026-01-31 13:30 or 31/1/2026 13:30",
-    }
-
-    now = if has_daylight_saving {
-      standard_time(shown, times.last())
-        else fail BadLine { line, reason: "the time is in the hour that daylight saving skips" }
-    } else {
-      shown
-    }
-
-    if times.last() is some(before) {
-      minutes = now - before
-      if minutes <= 0 {
-        fail BadLine { line, reason: out_of_order(shown, has_daylight_saving) }
-      }
-
-      equal_steps = if minutes == last_minutes { equal_steps + 1 } else { 1 }
-      last_minutes = minutes
-      edit step = steps.get_or_insert(minutes, Step { minutes, line })
-      step.count += 1
-      if equal_steps == steps_in_change and step.steady_line is none { step.steady_line = line }
-    }
-
-    times.push(now)
+// Reads a row's time, as standard time. `before` is the standard time of the row before.
+pub fn read(cell: Str, line: Int, before: Int?, has_daylight_saving: Bool) -> Int {
+  shown = parse(cell.trim()) else fail BadLine {
+    line,
+    reason: "the time must look like 2026-01-31 13:30 or 31/1/2026 13:30",
   }
 
-  interval = interval_of(steps.values())
-  if has_energy { refuse_change(steps.values(), interval) }
-  Timeline { times, interval, has_daylight_saving }
+  now = if has_daylight_saving {
+    standard_time(shown, before)
+      else fail BadLine { line, reason: "the time is in the hour that daylight saving skips" }
+  } else {
+    shown
+  }
+
+  if before is some(earlier) and now <= earlier {
+    fail BadLine { line, reason: out_of_order(shown, has_daylight_saving) }
+  }
+
+  now
 }
 
 fn out_of_order(shown: Int, has_daylight_saving: Bool) -> Text {
@@ -74,42 +37,11 @@ fn out_of_order(shown: Int, has_daylight_saving: Bool) -> Text {
   "{reason}: {option_advice}"
 }
 
-fn interval_of(steps: [Step]) -> Interval {
-  // Fewer than two rows can't cover a day at any interval, and are refused for that later.
-  commonest = steps.min_by(step => (-step.count, step.minutes)) else return 60
-  if 60 % commonest.minutes == 0 { return commonest.minutes }
-  fail BadLine {
-    line: commonest.line,
-    reason: "the interval between readings must divide an hour evenly, as 5 or 30 minutes does",
+// A clock that skips just October's lost hour has daylight saving, whatever the user said.
+pub fn refuse_lost_hour(before: Int, now: Int, interval: Interval, line: Int) {
+  if now - before == interval + 60 and now % 60 == 0 and is_changing(now - 60, october) {
+    fail BadLine { line, reason: "the rows skip from 02:00 to 03:00: {option_advice}" }
   }
-}
-
-// A row's energy is spread over one interval, so one that covers more would give too much power.
-fn refuse_change(steps: [Step], interval: Interval) {
-  changes = steps
-    .filter(step => step.minutes > interval)
-    .filter_map(step => (try step.steady_line, step.minutes))
-  (line, minutes) = changes.min() else return
-  fail BadLine {
-    line,
-    reason: "the interval changes from {interval} to {minutes} minutes: "
-      + "give energy at one interval throughout, or give power in W or kW",
-  }
-}
-
-// Says why the row at this index doesn't fit the interval, if it doesn't.
-pub fn Timeline.problem(self, index: Int) -> Text? {
-  now = @times[index]
-  if schedule.minute_of(now) % @interval != 0 {
-    return "the time must be a whole number of {@interval}-minute intervals from midnight"
-  }
-
-  follows_lost_hour = index > 0 and now - @times[index - 1] == @interval + 60 and now % 60 == 0
-  if follows_lost_hour and not @has_daylight_saving and is_changing(now - 60, october) {
-    return "the rows skip from 02:00 to 03:00: {option_advice}"
-  }
-
-  none
 }
 
 // The standard time at which a clock with daylight saving shows this, or none if it never does.

@@ -1,7 +1,5 @@
 // Finding the readings' interval, and refusing rows that don't keep to it.
-import csv
 import server/scenarios { CommandResult }
-import ./clock
 import ./schedule { MinuteOfDay, minute_of }
 import ./testing/commands { refusal, run_on }
 import ./testing/edits { edited }
@@ -18,9 +16,12 @@ test "the interval is the commonest step, and the shortest in a tie" {
     ([0, 15, 30, 60, 90], 15),
   )
 
-  text = rows_at(minutes)
-  expect clock.read_timeline(csv.named_reader(text, ','), 0, false, has_energy: false).interval
-    == interval
+  var steps = Steps.new()
+  for at in 1..minutes.size {
+    steps.add(Step { minutes: minutes[at] - minutes[at - 1], line: at + 2 })
+  }
+
+  expect steps.interval() == interval
 }
 
 test "a row that's between intervals is refused" {
