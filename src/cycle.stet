@@ -93,8 +93,8 @@ pub fn Progress.record(
   rule: Rule,
   now: Int,
   is_hot: Bool,
-  causes: Causes = Causes {},
-  bottom_hours: [Hours] = [],
+  causes: Causes,
+  bottom_hours: [Hours],
 ) {
   // Only an unbroken hold counts as a cycle. The first hot minute only starts the hold.
   claim if @last_day != old @last_day { is_hot and old @hot_minutes >= rule.hold_minutes }

@@ -1,7 +1,7 @@
 const rule = Rule { degrees: 60, hold_minutes: 32, every_days: 7, start: ClockTime { minute: 840 } }
 
 fn Progress.stay_hot(edit self, from: Int, minutes: Int) {
-  for now in from..from + minutes { @record(rule, now, true) }
+  for now in from..from + minutes { @record(rule, now, true, Causes {}, bottom_hours: []) }
 }
 
 test "the first cycle is due on the first day, and stays due" {
@@ -23,7 +23,7 @@ test "a hold that's broken starts again" {
   var progress = Progress.new(rule, 100)
   start = rule.start.on(100)
   progress.stay_hot(start, 32)
-  progress.record(rule, start + 32, false)
+  progress.record(rule, start + 32, false, Causes {}, bottom_hours: [])
   progress.stay_hot(start + 33, 32)
   expect progress.is_due(rule, start + 65)
   progress.stay_hot(start + 65, 1)
@@ -34,7 +34,7 @@ test "water that never cools is never overdue, even for a 24-hour hold that's re
   daily = Rule { ..rule, hold_minutes: 1440, every_days: 1 }
   var progress = Progress.new(daily, 0)
   for now in 1439..5 * 1440 {
-    progress.record(daily, now, true)
+    progress.record(daily, now, true, Causes {}, bottom_hours: [])
     if now > 1440 and now % 1440 == 1439 { expect not progress.is_overdue(daily, now / 1440) }
   }
 }
@@ -47,7 +47,7 @@ test "a cycle that falls due at 22:00 is in time if its hold ends by 10:00" {
   var progress = Progress.new(evening, 0), in_time = List<Int>()
   for now in ends_at - 33..ends_at + 100 {
     before = progress
-    progress.record(evening, now, true)
+    progress.record(evening, now, true, Causes {}, bottom_hours: [])
     if progress.has_ended_in_time(before, evening, now) { in_time.push(now + 1) }
   }
 

@@ -74,7 +74,7 @@ pub fn Heater.run(
   control: Control,
   now: Int,
   reading: Reading,
-  is_away: Bool = false,
+  is_away: Bool,
 ) -> List<Burn> {
   spec is_due = (old @progress).is_due((old @design).cycle, now)
   spec needs_cycle = is_due and not is_cycle_hot(old @tank, old @design)

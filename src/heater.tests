@@ -34,7 +34,7 @@ fn Heater.run_for(edit self, minutes: Int, control: Control, reading: Reading) -
   var burns = List<Burn>()
   for now in 0..minutes {
     _ = @stand(20)
-    burns.append(@run(control, now, reading))
+    burns.append(@run(control, now, reading, is_away: false))
   }
 
   burns
@@ -53,8 +53,8 @@ test "an element heats the water above it to its setting, and stops" {
 test "a thermostat stays open until the water has cooled by its deadband" {
   var inside = Heater.new(design, 50.1, first_day: 5)
   var below = Heater.new(design, 49.9, first_day: 5)
-  expect inside.run(always_on, 0, dark).is_empty()
-  expect below.run(always_on, 0, dark).size == 1
+  expect inside.run(always_on, 0, dark, is_away: false).is_empty()
+  expect below.run(always_on, 0, dark, is_away: false).size == 1
 }
 
 test "a thermostat opens even if the water reaches its setting in a minute's last second" {
@@ -67,12 +67,12 @@ test "a thermostat opens even if the water reaches its setting in a minute's las
   exact.top = design.top.map(top => Element { ..top, watts: 5225 })
   var heater = Heater.new(exact, 15, first_day: 5)
   for now in 0..minutes {
-    expect heater.run(control, now, dark).sum(burn => burn.seconds) == 60
+    expect heater.run(control, now, dark, is_away: false).sum(burn => burn.seconds) == 60
   }
 
   // The next minute's loss takes the water just below the setting.
   _ = heater.stand(20)
-  expect heater.run(control, minutes, dark).is_empty()
+  expect heater.run(control, minutes, dark, is_away: false).is_empty()
 }
 
 test "a higher thermostat lets more cold water in before it closes" {
@@ -81,7 +81,7 @@ test "a higher thermostat lets more cold water in before it closes" {
   moved = Design { ..design, bottom: Element { ..design.bottom, thermostat } }
   var heater = Heater.new(moved, 55, first_day: 5)
   _ = heater.draw(120_000, Mixer { mains: 15, target: 40, too_cool_below: 38 })
-  expect heater.run(always_on, 0, dark).is_empty() == not closes
+  expect heater.run(always_on, 0, dark, is_away: false).is_empty() == not closes
 }
 
 test "a diverter fills the top of the tank, and then the rest" {
@@ -98,8 +98,9 @@ test "an element that stops early leaves the rest of the minute to the other" {
 
   // The top's 75 litres need 35 degrees, which take 76 minutes and 12 seconds.
   sunny = Reading { solar: 9000, house: 0 }
-  for now in 0..76 { _ = heater.run(diverter, now, sunny) }
-  expect heater.run(diverter, 76, sunny).map(burn => (burn.heating.element, Int(burn.seconds)))
+  for now in 0..76 { _ = heater.run(diverter, now, sunny, is_away: false) }
+  expect heater.run(diverter, 76, sunny, is_away: false)
+      .map(burn => (burn.heating.element, Int(burn.seconds)))
     == [(:top, 12), (:bottom, 48)]
 }
 
@@ -119,7 +120,7 @@ test "each element heats from its own height, and no faster than its rating" {
   (control, lowest, watts) = each((diverter, 15, 2400), (always_on, 2, 3600))
   var heater = Heater.new(design, 15, first_day: 5)
   cold = design.tank.heat_at(15)
-  _ = heater.run(control, 0, Reading { solar: 9000, house: 0 })
+  _ = heater.run(control, 0, Reading { solar: 9000, house: 0 }, is_away: false)
   for layer, heat in heater.tank.layers {
     expect heat - cold == if layer < lowest { 0 } else { watts * 60 / (20 - lowest) }
   }
@@ -130,7 +131,7 @@ test "a forced cycle runs for the whole minute, unless that would pass its targe
   (degrees, seconds): (Celsius, Int) = each((15, 60), (59, 60), (59.5, 48), (59.9, 35))
   small = Design { ..design, tank: Shape { ..design.tank, litres: 30 } }
   var heater = Heater.new(small, degrees, first_day: 0)
-  expect heater.run(diverter, 0, dark).map(burn => Int(burn.seconds)) == [seconds]
+  expect heater.run(diverter, 0, dark, is_away: false).map(burn => Int(burn.seconds)) == [seconds]
   expect heater.tank.has_reached(2, 61) == (seconds < 60)
 }
 
@@ -139,7 +140,8 @@ test "in full sun, a controlled load is used in its hours and never outside them
   hours = Hours { start: 600, end: 660 }
   control = Control { ..diverter, bottom_hours: [hours], controlled_load_cents: 20 }
   var heater = Heater.new(Design { ..design, top: none }, 15, first_day: each(0, 5))
-  [burn] = heater.run(control, now, Reading { solar: 9000, house: 0 }) else panic("one runs")
+  [burn] = heater.run(control, now, Reading { solar: 9000, house: 0 }, is_away: false)
+    else panic("one runs")
   expect burn.heating.supply == if is_live { :controlled_load(20) } else { :house }
 }
 
@@ -148,7 +150,7 @@ test "no timer or diverter heats while the household is away, and each resumes a
   sunny = Reading { solar: 9000, house: 0 }
   var heater = Heater.new(design, 15, first_day: 5)
   expect heater.run(control, 1439, sunny, is_away: true).is_empty()
-  expect heater.run(control, 1440, sunny).size == 1
+  expect heater.run(control, 1440, sunny, is_away: false).size == 1
 }
 
 test "a due cycle runs while the household is away, on its usual supply" {

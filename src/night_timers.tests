@@ -88,7 +88,10 @@ fn next_due_day(heating: [(Int, Causes)], spans: Str) -> Int {
   hours = spans.split(' ').map(span => hours_from(span))
   causes = Map.of_pairs(heating)
   var progress = Progress.new(nightly, 0)
-  for now in 0..=33 { progress.record(nightly, now, is_hot: now < 33) }
+  for now in 0..=33 {
+    progress.record(nightly, now, now < 33, Causes {}, bottom_hours: [])
+  }
+
   for minute in 0..100 {
     progress.record(nightly, 2 * 1440 + 60 + minute, true, causes.get(minute) else Causes {}, hours)
   }
