@@ -97,9 +97,6 @@ pub fn Progress.record(
   bottom_hours: [Hours],
 ) {
   // Only an unbroken hold counts as a cycle. The first hot minute only starts the hold.
-  claim if @last_day != old @last_day { is_hot and old @hot_minutes >= rule.hold_minutes }
-  claim @last_day == old @last_day or @last_day * 1440 <= now
-  claim @hot_minutes == 0 or is_hot and (@hot_minutes == 1 or @hot_minutes == old @hot_minutes + 1)
   claim @follows(old self, rule, now, is_hot)
 
   spec ends_hold = is_hot and old @hot_minutes >= rule.hold_minutes

@@ -108,18 +108,7 @@ pub fn Heater.run(
   // Heating is put down to a forced cycle just when there's one to force.
   claim result.any(burn => burn.heating.reason is :cycle) == needs_cycle
 
-  // A minute only counts toward a cycle if the water really is hot enough.
-  claim if @progress.hot_minutes > 0 or @progress.last_day != old @progress.last_day {
-    is_cycle_hot(@tank, @design)
-  }
-
-  // The next cycle is only put back by a full hold, which is counted a minute at a time.
-  claim @progress.hot_minutes is 0 | 1 or @progress.hot_minutes == old @progress.hot_minutes + 1
-  claim if @progress.last_day != old @progress.last_day {
-    old @progress.hot_minutes >= @design.cycle.hold_minutes and @progress.last_day * 1440 <= now
-  }
-
-  // And every hot minute does count.
+  // A minute counts toward a hold just if the water really is hot enough.
   claim @progress.follows(old @progress, @design.cycle, now, is_cycle_hot(@tank, @design))
 
   var burns = List<Burn>(), seconds_left = 60
