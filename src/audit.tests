@@ -338,7 +338,7 @@ fn audited(house: House, control: Control, recording: Recording) -> Totals {
   days = simulation.run(house, control, readings_from(recording.csv), (minute, heater) => {
     audit.see(recording, minute, heater.tank)
     rule = house.heater.cycle
-    expect heater.progress.due_day(rule) * 1440 + rule.start.minute == audit.due_at
+    expect heater.progress.due_day * 1440 + rule.start.minute == audit.due_at
   }).days
 
   expect days.size == recording.dates.size and audit.day() == start + 7 + days.size + 1

@@ -26,38 +26,42 @@ fn Causes.plus(self, other: Causes) -> Causes {
   Causes { has_timer: @has_timer or other.has_timer, has_forced: @has_forced or other.has_forced }
 }
 
-pub type Progress {
-  pub readonly last_day: Int,  // When the last hold ended.
-  pub readonly hot_minutes: Int,
-  has_held: Bool = false,
-  is_late: Bool = false,            // Whether the last hold belongs to the day before's cycle.
-  hold_causes: Causes = Causes {},  // These leave out the minute in which the hold began.
+// The hold that's under way.
+pub data Hold { hot_minutes: Int = 0, causes: Causes = Causes {} }
 
-  // Whether the water has stayed hot since a due cycle ended, whose hold wasn't the timer's own.
-  is_hot_since_due: Bool = false,
+fn Hold.add_minute(edit self, causes: Causes) {
+  // Whatever brought the water up to the temperature has no say in whose hold it is.
+  if @hot_minutes > 0 { @causes = @causes.plus(causes) }
+  @hot_minutes += 1
+}
+
+// The first hot minute only starts the hold.
+fn Hold.is_full(self, rule: Rule) -> Bool { @hot_minutes > rule.hold_minutes }
+
+// Whose heat is in the water, which decides the day that a hold counts for.
+type Heat =
+  | cold_start  // No hold has ended yet.
+  | due_cycle   // It's still hot from a due cycle, whose hold wasn't the timer's own.
+  | ordinary
+
+pub type Progress {
+  pub readonly last_day: Int,  // When the last hold ended, which decides what's overdue.
+  pub readonly due_day: Int,   // When the next cycle falls due.
+  pub readonly hold: Hold = Hold {},
+  heat: Heat = :cold_start,
 }
 
 // Nothing is known of the time before, so the first cycle is due on the first day.
 pub fn Progress.new(rule: Rule, first_day: Int) -> Progress {
-  Progress { last_day: first_day - rule.every_days, hot_minutes: 0 }
+  Progress { last_day: first_day - rule.every_days, due_day: first_day }
 }
 
-pub spec fn Progress.due_at(self, rule: Rule) -> Int {
-  (@last_day + rule.every_days) * 1440 + rule.start.minute - if @is_late { 1440 } else { 0 }
-}
+pub spec fn Progress.due_at(self, rule: Rule) -> Int { @due_day * 1440 + rule.start.minute }
 
 pub fn Progress.is_due(self, rule: Rule, now: Int) -> Bool {
   claim result == (now >= @due_at(rule))
 
-  now >= rule.start.on(@due_day(rule))
-}
-
-// The day on which the next cycle falls due.
-pub fn Progress.due_day(self, rule: Rule) -> Int {
-  claim result * 1440 + rule.start.minute == @due_at(rule)
-
-  cycle_day = if @is_late { @last_day - 1 } else { @last_day }
-  cycle_day + rule.every_days
+  now >= rule.start.on(@due_day)
 }
 
 // Whether a day that has just ended should have had a cycle, and didn't.
@@ -72,19 +76,25 @@ pub fn Progress.has_ended_in_time(self, before: Progress, rule: Rule, now: Int) 
   claim result == (due_at <= now < @due_at(rule) and now + 1 - due_at <= 720)
 
   has_ended = before.is_due(rule, now) and not @is_due(rule, now)
-  has_ended and now < rule.start.on(before.due_day(rule)) + grace_minutes
+  has_ended and now < rule.start.on(before.due_day) + grace_minutes
 }
 
 // Whether this is the progress a minute after `before`.
 pub spec fn Progress.follows(self, before: Progress, rule: Rule, now: Int, is_hot: Bool) -> Bool {
-  hot_minutes = if is_hot { before.hot_minutes + 1 } else { 0 }
+  hot_minutes = if is_hot { before.hold.hot_minutes + 1 } else { 0 }
   if hot_minutes > rule.hold_minutes {
-    @hot_minutes == 1 and 0 <= now - @last_day * 1440 < 1440 and now < @due_at(rule)
+    @hold.hot_minutes == 1
+      and 0 <= now - @last_day * 1440 < 1440
+      and now < @due_at(rule)
+      and @is_spaced(rule)
   } else {
-    @hot_minutes == hot_minutes
-      and @last_day == before.last_day
-      and @due_at(rule) == before.due_at(rule)
+    @hold.hot_minutes == hot_minutes and @last_day == before.last_day and @due_day == before.due_day
   }
+}
+
+// Whether the next cycle is due `every_days` after the last hold's day, or after the day before.
+pub spec fn Progress.is_spaced(self, rule: Rule) -> Bool {
+  @last_day - 1 <= @due_day - rule.every_days <= @last_day
 }
 
 // Notes whether the water is hot enough at the end of this minute.
@@ -96,67 +106,73 @@ pub fn Progress.record(
   causes: Causes,
   bottom_hours: [Hours],
 ) {
-  // Only an unbroken hold counts as a cycle. The first hot minute only starts the hold.
+  // Only an unbroken hold counts as a cycle, or moves the time at which the next is due.
   claim @follows(old self, rule, now, is_hot)
 
-  spec ends_hold = is_hot and old @hot_minutes >= rule.hold_minutes
-  spec was_due = old @has_held and (old self).due_at(rule) <= now
-  spec is_timers_own = (old @hold_causes.has_timer or causes.has_timer)
-    and not (old @hold_causes.has_forced or causes.has_forced)
+  spec ends_hold = is_hot and old @hold.hot_minutes >= rule.hold_minutes
+  spec was_due = old @heat != :cold_start and (old self).due_at(rule) <= now
+  spec is_timers_own = (old @hold.causes.has_timer or causes.has_timer)
+    and not (old @hold.causes.has_forced or causes.has_forced)
     and can_make_up(bottom_hours, (old self).due_at(rule), now)
 
   // However late a due cycle ends, the next is due within `every_days` of that, and of any hold on
   // its leftover heat. A timer's own hold counts for the day on which it ends, as all others do.
-  spec is_cycles_heat = if was_due { not is_timers_own } else { old @is_hot_since_due }
+  spec is_cycles_heat = if was_due { not is_timers_own } else { old @heat == :due_cycle }
   claim if ends_hold and is_cycles_heat { @due_at(rule) <= now + rule.every_days * 1440 }
-  claim if ends_hold and not is_cycles_heat {
-    @due_at(rule) == (now.floor_div(1440) + rule.every_days) * 1440 + rule.start.minute
-  }
+  claim if ends_hold and not is_cycles_heat { @due_day == now.floor_div(1440) + rule.every_days }
 
-  claim @is_hot_since_due
-    == if ends_hold { is_cycles_heat } else { is_hot and old @is_hot_since_due }
-
-  // None is due a whole day too soon, and only a hold moves the time.
+  // None is due a whole day too soon.
   claim if ends_hold { @due_at(rule) > now + (rule.every_days - 1) * 1440 }
-  claim ends_hold or @due_at(rule) == (old self).due_at(rule)
-  claim @has_held == (old @has_held or ends_hold)
 
-  @hold_causes = @hold_causes.plus(causes)
-  if not is_hot {
-    @hot_minutes = 0
-    @is_hot_since_due = false
-  } else if @hot_minutes < rule.hold_minutes {
-    @hot_minutes += 1
+  // A cycle's heat lasts until the water cools, and a cold start until the first hold ends.
+  claim (@heat == :due_cycle)
+    == if ends_hold { is_cycles_heat } else { is_hot and old @heat == :due_cycle }
+  claim (@heat == :cold_start) == (old @heat == :cold_start and not ends_hold)
+
+  if is_hot {
+    @hold.add_minute(causes)
+    if @hold.is_full(rule) { @end_hold(rule, now, bottom_hours) }
   } else {
-    // The first cycle is only late because the tank starts cold. Making up for that could keep a
-    // daily cycle ahead of a night timer for good, though the timer needs none.
-    if @has_held and @is_due(rule, now) {
-      @is_hot_since_due = not @is_timers_own(rule, now, bottom_hours)
-    }
-
-    @has_held = true
-    @is_late = @is_hot_since_due and schedule.minute_of(now) < rule.start.minute
-    @last_day = schedule.day_of(now)
-    @hot_minutes = 1  // The next hold starts as this one ends.
+    @hold = Hold {}
+    if @heat is :due_cycle { @heat = :ordinary }
   }
+}
 
-  // Whatever brought the water up to the temperature has no say in whose hold it is.
-  if @hot_minutes <= 1 { @hold_causes = Causes {} }
+fn Progress.end_hold(edit self, rule: Rule, now: Int, bottom_hours: [Hours]) {
+  @heat = @heat_of_hold(rule, now, bottom_hours)
+  @last_day = schedule.day_of(now)
+  @due_day = rule.day_counted(now, @heat) + rule.every_days
+  @hold = Hold { hot_minutes: 1 }  // The next hold starts as this one ends.
+}
+
+// Whose heat kept up the hold that ends with this minute.
+fn Progress.heat_of_hold(self, rule: Rule, now: Int, bottom_hours: [Hours]) -> Heat {
+  // The first cycle is only late because the tank starts cold. Making up for that could keep a
+  // daily cycle ahead of a night timer for good, though the timer needs none.
+  if @heat is :cold_start { return :ordinary }
+  if not @is_due(rule, now) { return @heat }
+  if @is_timers_own(rule, now, bottom_hours) { :ordinary } else { :due_cycle }
+}
+
+// The day that a hold counts for, if it ends now. One on a due cycle's heat counts from the latest
+// `start`, so that running past midnight doesn't put the next cycle back.
+fn Rule.day_counted(self, now: Int, heat: Heat) -> Int {
+  schedule.day_of(if heat is :due_cycle { now - @start.minute } else { now })
 }
 
 // Whether the timer kept up the due cycle's hold that ends with this minute, and has enough of its
 // hours left that it could have done the whole cycle by itself.
 fn Progress.is_timers_own(self, rule: Rule, now: Int, bottom_hours: [Hours]) -> Bool {
   claim result
-    == (@hold_causes.has_timer
-      and not @hold_causes.has_forced
+    == (@hold.causes.has_timer
+      and not @hold.causes.has_forced
       and can_make_up(bottom_hours, @due_at(rule), now))
 
-  if @hold_causes.has_forced or not @hold_causes.has_timer { return false }
+  if @hold.causes.has_forced or not @hold.causes.has_timer { return false }
 
   // Each minute that was due outside the hours uses up one of those that are left.
   var last_needed = now
-  for minute in rule.start.on(@due_day(rule))..now + 1 {
+  for minute in rule.start.on(@due_day)..now + 1 {
     if schedule.is_within(bottom_hours, minute) { continue }
     last_needed += 1
     if not schedule.is_within(bottom_hours, last_needed) { return false }

@@ -96,7 +96,7 @@ fn next_due_day(heating: [(Int, Causes)], spans: Str) -> Int {
     progress.record(nightly, 2 * 1440 + 60 + minute, true, causes.get(minute) else Causes {}, hours)
   }
 
-  progress.due_day(nightly)
+  progress.due_day
 }
 
 test "a hold is the timer's own if it heated after the first minute, and nothing was forced" {

@@ -235,7 +235,7 @@ fn State.run_day(
     burns = @heater.run(control, now, reading, is_away)
     totals.add(burns, reading, rates)
     if @heater.progress.has_ended_in_time(before, rule, now) {
-      _ = @overdue_days.swap_remove(before.due_day(rule))
+      _ = @overdue_days.swap_remove(before.due_day)
     }
 
     happened = Minute { now, millilitres, is_warm: delivery.is_warm, burns }

@@ -5,14 +5,15 @@ pub spec fn tracks(progress: Progress, log: [Entry], design: Design, start: Int)
   opaque
   rule = design.cycle
   last_midnight = (progress.last_day - start) * 1440
-  hot_from = log.size - progress.hot_minutes
-  0 <= progress.hot_minutes <= min(rule.hold_minutes, log.size)
+  hot_from = log.size - progress.hold.hot_minutes
+  0 <= progress.hold.hot_minutes <= min(rule.hold_minutes, log.size)
     and (every at in hot_from..log.size { is_cycle_hot(log[at].tank, design) })
     // The count began with the log, after a cool minute, or as the last hold ended.
     and (hot_from == 0
       or not is_cycle_hot(log[hot_from - 1].tank, design)
       or hot_from < last_midnight + 1440)
     and last_midnight <= log.size
+    and progress.is_spaced(rule)
     and (progress.last_day == start - rule.every_days or has_hold(log, design, last_midnight))
     and not has_hold(log, design, last_midnight + 1439 + rule.hold_minutes)
 }
