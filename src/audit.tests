@@ -10,7 +10,7 @@ import ./jobs { FewTrips, HouseParts, Recording, RecordingParts }
 import ./power { Reading, Watts }
 import ./schedule { ClockTime, Days, Hours }
 import ./showers { Count }
-import ./simulation { Day, Minute }
+import ./simulation { Day, Minute, Usage }
 import ./tank { Celsius, Tank }
 import ./testing/houses { example_house }
 import ./testing/literals { date_from, trip }
@@ -70,7 +70,7 @@ type Audit {
   hold_days: Set<Int> = Set(),
   on_time_days: Set<Int> = Set(),  // When the cycles that took at most 12 hours fell due.
   cool: Set<Int> = Set(),
-  books: Map<Int, Day> = Map(),
+  books: Map<Int, Usage> = Map(),
   heat: Map<Int, Heat> = Map(),
 }
 
@@ -266,7 +266,7 @@ fn Audit.see_burn(edit self, burn: Burn, reading: Reading) {
     (max(net + watts, 0) - max(net, 0), @whole_bill(net + watts) - @whole_bill(net))
   }
 
-  edit today = @books.get_or_insert(@day(), Day {})
+  edit today = @books.get_or_insert(@day(), Usage {})
   today.cost += cost * burn.seconds
   today.grid += bought * burn.seconds
   today.solar += (watts - bought) * burn.seconds
@@ -288,16 +288,16 @@ fn Audit.whole_bill(self, net_watts: Int) -> Int {
 }
 
 fn Audit.check_day(self, number: Int, day: Day) {
-  booked = @books.get(number) else Day {}
-  expect day.cost == booked.cost
-  expect day.solar == booked.solar and day.grid == booked.grid
-  expect day.grid_for_cycle == booked.grid_for_cycle
-  expect day.is_cycle_forced == booked.is_cycle_forced
+  booked = @books.get(number) else Usage {}
+  expect day.usage.cost == booked.cost
+  expect day.usage.solar == booked.solar and day.usage.grid == booked.grid
+  expect day.usage.grid_for_cycle == booked.grid_for_cycle
+  expect day.usage.is_cycle_forced == booked.is_cycle_forced
   expect day.is_cycle_overdue == @is_overdue(number)
 
   heat = @heat[number]
-  expect (F64(day.delivered) - heat.delivered).abs() <= heat.rounding
-  expect (F64(day.lost) - heat.lost).abs() <= heat.rounding
+  expect (F64(day.usage.delivered) - heat.delivered).abs() <= heat.rounding
+  expect (F64(day.usage.lost) - heat.lost).abs() <= heat.rounding
 
   is_home = not @away_days.has(number)
   taken = @house.water.showers.filter(shower => is_home and falls_on(shower.days, number))
@@ -310,7 +310,7 @@ fn Audit.check_day(self, number: Int, day: Day) {
 }
 
 fn Audit.check_totals(self, numbers: [Int], sums: Totals) {
-  booked = numbers.map(number => @books.get(number) else Day {})
+  booked = numbers.map(number => @books.get(number) else Usage {})
   expect sums.solar == booked.sum(day => day.solar) and sums.grid == booked.sum(day => day.grid)
   expect sums.grid_for_cycle == booked.sum(day => day.grid_for_cycle)
   expect sums.grid_days == booked.count(day => day.grid != 0)

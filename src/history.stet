@@ -7,7 +7,7 @@ import ./house { House }
 import ./power { Reading }
 import ./readings { Readings }
 import ./showers { Count, Draw }
-import ./simulation { Day, Minute, warm_up_days }
+import ./simulation { Minute, Usage, warm_up_days }
 import ./tank { Tank }
 import ./tariff { Rates }
 import ./trips
@@ -134,13 +134,13 @@ spec fn Entry.is_for_cycle(self) -> Bool {
 }
 
 // Whether a day's power and cost are those of these minutes.
-pub spec fn adds_up(entries: [Entry], day: Day) -> Bool {
+pub spec fn adds_up(entries: [Entry], usage: Usage) -> Bool {
   opaque
-  day.solar + day.grid == entries.sum(entry => entry.joules_used())
-    and day.grid == entries.sum(entry => entry.joules_bought())
-    and day.grid_for_cycle == entries.sum(entry => entry.bought_for_cycle())
-    and day.cost == entries.sum(entry => entry.cost())
-    and day.is_cycle_forced == entries.any(entry => entry.is_for_cycle())
+  usage.solar + usage.grid == entries.sum(entry => entry.joules_used())
+    and usage.grid == entries.sum(entry => entry.joules_bought())
+    and usage.grid_for_cycle == entries.sum(entry => entry.bought_for_cycle())
+    and usage.cost == entries.sum(entry => entry.cost())
+    and usage.is_cycle_forced == entries.any(entry => entry.is_for_cycle())
 }
 
 // Whether a day is rightly called overdue or not. It ends just before the entry `midnight`.

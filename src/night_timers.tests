@@ -74,7 +74,7 @@ test "the warm-up's cold start doesn't make a night timer force its daily cycle"
   start = ClockTime { minute: each(20, 22) * 60 }
   home = example_with_cycle(Rule { ..example_house().heater.cycle, every_days: 1, start })
   for day in simulated_days(home, off_peak, days_of(List.filled(8, 0))) {
-    expect not day.is_cycle_forced and not day.is_cycle_overdue
+    expect not day.usage.is_cycle_forced and not day.is_cycle_overdue
   }
 }
 

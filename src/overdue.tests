@@ -227,7 +227,7 @@ test "a cycle that can't finish on its day carries on, and is overdue if it take
   late.heater.tank.litres = litres
   days = simulated_days(late, diverter, days_of([0, 0, 0, 0]))
   expect days.map(day => day.is_cycle_overdue) == overdue
-  expect days.map(day => day.is_cycle_forced) == forced
+  expect days.map(day => day.usage.is_cycle_forced) == forced
 }
 
 test "a daily cycle that starts at 22:00 runs every night" {

@@ -1,7 +1,7 @@
 import server/scenarios { CommandResult }
 import ./control { Control, InstallPrice }
 import ./showers { Count }
-import ./simulation { Day }
+import ./simulation { Day, Usage }
 import ./tariff
 import ./testing/commands { run_on }
 import ./testing/edits { edited }
@@ -9,6 +9,7 @@ import ./testing/houses { example_house, plain_house, sunny_house }
 import ./testing/moments { date_of, moment, times }
 import ./testing/parsing { readings_from }
 import ./testing/portal { days_of, hourly, on_daylight_clock }
+import ./testing/runs { made_up_day }
 import ./testing/weather { arched_sun, flat_sun }
 
 // A week in which every day is like this one.
@@ -16,15 +17,17 @@ fn week(
   name: Str,
   install_dollars: InstallPrice,
   daily_cents: Int,
-  take day: Day = Day {},
+  too_cool: Int = 0,
+  is_overdue: Bool = false,
 ) -> Outcome {
-  day.cost = daily_cents * tariff.cost_per_cent
+  usage = Usage { cost: daily_cents * tariff.cost_per_cent }
+  day = made_up_day(usage, Count { too_cool }, is_overdue)
   control = Control { name, install_dollars }
   Outcome { control, days: List.filled(7, day) }
 }
 
 test "a daily saving is scaled to a year, and set against the extra price" {
-  diverter = week("Diverter", 1200, 50, Day { showers: Count { too_cool: 1 } })
+  diverter = week("Diverter", 1200, 50, too_cool: 1)
   expect row(diverter, week("Timer", 250, 150))
     == ["Diverter", "Timer", "$950.00", "$365.00", "365 more", "2 yr 8 mo"]
 }
@@ -35,13 +38,13 @@ test "an upgrade that saves nothing never pays back, even if it's free" {
 }
 
 test "a saving that comes with overdue cycles gets no payback" {
-  diverter = week("Diverter", 1200, 0, Day { is_cycle_overdue: true })
+  diverter = week("Diverter", 1200, 0, is_overdue: true)
   expect row(diverter, week("Timer", 250, 150))[5] == "cycle overdue"
 }
 
 test "an upgrade isn't judged against an option whose cost comes with overdue cycles" {
   // Missed cycles make that option look cheap, and one that never finishes makes it look dear.
-  timer = week("Timer", 250, each(10, 900), Day { is_cycle_overdue: true })
+  timer = week("Timer", 250, each(10, 900), is_overdue: true)
   expect row(week("Diverter", 1200, 50), timer)[5] == "cycle overdue"
 }
 

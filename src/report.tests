@@ -1,13 +1,14 @@
 import server/scenarios { CommandResult }
 import ./control { Control }
 import ./showers { Count }
-import ./simulation { Day }
+import ./simulation { Day, Usage }
 import ./tariff { cost_per_cent }
 import ./testing/commands { run_on }
 import ./testing/houses { sunny_house }
 import ./testing/literals { trip }
 import ./testing/moments { hour_of, moment, times, year_first }
 import ./testing/portal { export }
+import ./testing/runs { made_up_day }
 import ./testing/weather { clear_sun }
 
 const kwh = 3_600_000
@@ -15,10 +16,18 @@ const kwh = 3_600_000
 test "each total is printed in its own row" {
   // No two totals are equal, so that a swap would show.
   days: List<Day> = [
-    Day { solar: 20 * kwh, delivered: 17 * kwh, lost: 8 * kwh, cost: 150 * cost_per_cent },
-    Day { grid: kwh, showers: Count { comfortable: 6, too_cool: 5 } },
-    Day { grid: 5 * kwh, grid_for_cycle: 4 * kwh, is_cycle_forced: true, is_cycle_overdue: true },
-    Day { grid: 3 * kwh, grid_for_cycle: 3 * kwh, is_cycle_forced: true },
+    made_up_day(Usage {
+      solar: 20 * kwh,
+      delivered: 17 * kwh,
+      lost: 8 * kwh,
+      cost: 150 * cost_per_cent,
+    }),
+    made_up_day(Usage { grid: kwh }, Count { comfortable: 6, too_cool: 5 }),
+    made_up_day(
+      Usage { grid: 5 * kwh, grid_for_cycle: 4 * kwh, is_cycle_forced: true },
+      is_cycle_overdue: true,
+    ),
+    made_up_day(Usage { grid: 3 * kwh, grid_for_cycle: 3 * kwh, is_cycle_forced: true }),
   ]
 
   outcomes = [Outcome { control: Control { name: "Timer" }, days }]

@@ -15,18 +15,20 @@ import ./trips
 // with the tank that it would really have, and can't gain by using up a full one.
 pub const warm_up_days = 7
 
-// What happened in a day. Energy is in joules, and the cost is in the tariff's units.
-pub data Day {
+// The power that a day used, where its heat went and what it cost. Energy is in joules, and the
+// cost is in the tariff's units.
+pub data Usage {
   solar: Int = 0,
   grid: Int = 0,
   grid_for_cycle: Int = 0,
   delivered: Int = 0,
   lost: Int = 0,
   cost: Int = 0,
-  showers: Count = Count {},
   is_cycle_forced: Bool = false,
-  is_cycle_overdue: Bool = false,
 }
+
+// A shower or a cycle may run past midnight, so a Day is only made once the next has been run.
+pub data Day { usage: Usage, showers: Count, is_cycle_overdue: Bool }
 
 // What happened in a minute, for a caller that wants to watch.
 pub data Minute { now: Int, millilitres: Int, is_warm: Bool, burns: List<Burn> }
@@ -60,7 +62,7 @@ pub fn run(house: House, control: Control, readings: Readings, watch: fn(Minute,
   // Each minute is run once, in order, on its own reading and prices, and counted in its own day.
   claim history.is_log_of(result.log, house, readings)
   claim every index, day in result.days {
-    history.adds_up(result.log[midnight(index)..midnight(index + 1)], day)
+    history.adds_up(result.log[midnight(index)..midnight(index + 1)], day.usage)
   }
 
   // Each minute is run by this option's own hours, prices and diverter.
@@ -68,12 +70,14 @@ pub fn run(house: House, control: Control, readings: Readings, watch: fn(Minute,
 
   // An option with no hours buys nothing but what its forced cycles use.
   claim if has_no_hours(control) {
-    every day in result.days { day.grid == day.grid_for_cycle }
+    every day in result.days { day.usage.grid == day.usage.grid_for_cycle }
   }
 
   // Nobody pays to heat a tank while they're away, except for a cycle.
   claim every index, day in result.days {
-    if history.is_away(house, readings, readings.first_day + index) { day.heats_only_for_cycle() }
+    if history.is_away(house, readings, readings.first_day + index) {
+      day.usage.heats_only_for_cycle()
+    }
   }
 
   start = readings.first_day - warm_up_days
@@ -84,39 +88,44 @@ pub fn run(house: House, control: Control, readings: Readings, watch: fn(Minute,
 
   for day in start..readings.first_day { _ = state.run_day(house, control, readings, day, watch) }
 
-  var days = List<Day>()
+  var usages = List<Usage>()
   for index in 0..readings.day_count() {
-    invariant days.size == index
-    invariant every day in days { day.showers == Count {} }
-
-    days.push(state.run_day(house, control, readings, readings.first_day + index, watch))
-  }
-
-  // A shower or a cycle may run past the last midnight, so it takes another day to judge them all.
-  _ = state.run_day(house, control, readings, readings.end_day(), watch)
-  for index in 0..days.size {
-    invariant every at in 0..index {
-      history.judges_cycle(state.log, midnight(at + 1), house.heater, days[at].is_cycle_overdue)
+    invariant usages.size == index
+    invariant every at, usage in usages {
+      history.adds_up(state.log[midnight(at)..midnight(at + 1)], usage)
     }
 
-    invariant every at, counted in days {
-      if at < index {
-        counts_each_once(counted.showers, house, readings, readings.first_day + at)
-      } else {
-        counted.showers == Count {}
-      }
+    invariant if has_no_hours(control) {
+      every usage in usages { usage.grid == usage.grid_for_cycle }
+    }
+
+    invariant every at, usage in usages {
+      if history.is_away(house, readings, readings.first_day + at) { usage.heats_only_for_cycle() }
+    }
+
+    usages.push(state.run_day(house, control, readings, readings.first_day + index, watch))
+  }
+
+  // It takes one more day to judge the last.
+  _ = state.run_day(house, control, readings, readings.end_day(), watch)
+
+  var days = List<Day>()
+  for index, usage in usages {
+    invariant days.size == index
+    invariant every at, judged in days {
+      judged.usage == usages[at]
+        and counts_each_once(judged.showers, house, readings, readings.first_day + at)
+        and history.judges_cycle(state.log, midnight(at + 1), house.heater, judged.is_cycle_overdue)
     }
 
     day = readings.first_day + index
-    if not trips.is_away(house.away, readings, day) {
-      count = showers.count(house.water.showers, day, state.cool_minutes)
-      proof history.counts_showers(state.log, state.cool_minutes, house, readings, day, count)
-      days[index].showers = count
-    }
-
     spec end = readings.end_day() + 1
     proof history.judges_day(state.overdue_days, state.log, house.heater, start, end, day)
-    days[index].is_cycle_overdue = state.overdue_days.has(day)
+    days.push(Day {
+      usage,
+      showers: state.count_showers(house, readings, day),
+      is_cycle_overdue: state.overdue_days.has(day),
+    })
   }
 
   Run { days, log: state.log }
@@ -135,7 +144,7 @@ spec fn has_no_hours(control: Control) -> Bool {
   control.bottom_hours.is_empty() and control.top_hours.is_empty()
 }
 
-spec fn Day.heats_only_for_cycle(self) -> Bool {
+spec fn Usage.heats_only_for_cycle(self) -> Bool {
   @grid == @grid_for_cycle and (@is_cycle_forced or @solar == 0 and @grid == 0 and @cost == 0)
 }
 
@@ -184,7 +193,7 @@ fn State.run_day(
   readings: Readings,
   day: Int,
   watch: fn(Minute, Heater),
-) -> Day {
+) -> Usage {
   spec start = readings.first_day - warm_up_days
   proved require @has_reached(house, control, readings, day * 1440)
   proved require @has_judged(house, start, day)
@@ -192,7 +201,6 @@ fn State.run_day(
   claim (old @log).is_prefix_of(@log)
   claim @has_judged(house, start, day + 1)
   claim history.adds_up(@log[old @log.size..], result)
-  claim result.showers == Count {}
   claim if has_no_hours(control) { result.grid == result.grid_for_cycle }
   claim if history.is_away(house, readings, day) { result.heats_only_for_cycle() }
 
@@ -206,11 +214,11 @@ fn State.run_day(
   air = house.water.air(month)
   is_away = trips.is_away(house.away, readings, day)
   was_away = trips.is_away(house.away, readings, day - 1)
-  var totals = Day {}
+  var usage = Usage {}
   for minute in 0..minutes_per_day {
     invariant @has_reached(house, control, readings, day * 1440 + minute)
-    invariant if has_no_hours(control) { totals.grid == totals.grid_for_cycle }
-    invariant if is_away { totals.heats_only_for_cycle() }
+    invariant if has_no_hours(control) { usage.grid == usage.grid_for_cycle }
+    invariant if is_away { usage.heats_only_for_cycle() }
     invariant if day >= @heater.progress.last_day + house.heater.cycle.every_days {
       history.is_forced(@log, house.heater, old @log.size + house.heater.cycle.start.minute)
     }
@@ -219,7 +227,7 @@ fn State.run_day(
     invariant @has_judged(house, start, day)
 
     before = @heater.progress
-    spec so_far = totals
+    spec so_far = usage
     spec overdue = @overdue_days
     now = day * minutes_per_day + minute
     from_today = if is_away { 0 } else { @demand.at(day, minute) }
@@ -227,13 +235,13 @@ fn State.run_day(
     millilitres = from_today + from_last_night
     delivery = @heater.draw(millilitres, mixer)
     if not delivery.is_warm { @cool_minutes.add(now) }
-    totals.delivered += delivery.joules
-    totals.lost += @heater.stand(air)
+    usage.delivered += delivery.joules
+    usage.lost += @heater.stand(air)
 
     reading = readings.at(day, minute)
     rates = house.tariff.rates(day, minute)
     burns = @heater.run(control, now, reading, is_away)
-    totals.add(burns, reading, rates)
+    usage.add(burns, reading, rates)
     if @heater.progress.has_ended_in_time(before, rule, now) {
       _ = @overdue_days.swap_remove(before.due_day)
     }
@@ -253,7 +261,7 @@ fn State.run_day(
       history.obeys_next(@log, entry, house.heater, control)
       history.tracks_next(before, @heater.progress, @log, entry, house.heater, start)
       history.forgives_next(before, overdue, @overdue_days, @log, entry, house.heater, start, day)
-      history.adds_next(@log, old @log.size, entry, so_far, totals)
+      history.adds_next(@log, old @log.size, entry, so_far, usage)
     }
 
     @log = proof_only(@log + [entry])
@@ -265,10 +273,10 @@ fn State.run_day(
   proof history.judges_at_midnight(
     @heater.progress, earlier, @overdue_days, @log, house.heater, start, day,
   )
-  totals
+  usage
 }
 
-fn Day.add(edit self, burns: [Burn], reading: Reading, rates: tariff.Rates) {
+fn Usage.add(edit self, burns: [Burn], reading: Reading, rates: tariff.Rates) {
   claim @solar + @grid == old @solar + old @grid + burns.sum(burn => burn.joules())
   claim @grid == old @grid + burns.sum(burn => burn.joules_bought(reading))
   claim @cost == old @cost + burns.sum(burn => burn.cost(reading, rates))
@@ -286,4 +294,18 @@ fn Day.add(edit self, burns: [Burn], reading: Reading, rates: tariff.Rates) {
       @is_cycle_forced = true
     }
   }
+}
+
+fn State.count_showers(self, house: House, readings: Readings, day: Int) -> Count {
+  spec start = readings.first_day - warm_up_days
+  proved require history.is_log_of(@log, house, readings)
+  proved require history.lists_cool(@cool_minutes, @log, start)
+  claim counts_each_once(result, house, readings, day)
+  claim history.is_away(house, readings, day)
+    or history.is_counted(@log, midnight(day - readings.first_day), house, day, result)
+
+  if trips.is_away(house.away, readings, day) { return Count {} }
+  count = showers.count(house.water.showers, day, @cool_minutes)
+  proof history.counts_showers(@log, @cool_minutes, house, readings, day, count)
+  count
 }

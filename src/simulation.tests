@@ -11,19 +11,19 @@ test "on sunny days a diverter needs no grid, and costs only the feed-in" {
   (thermostat, is_topped_up): (Setting, Bool) = each((62, false), (61, true))
   home = example_house(thermostat: thermostat)
   for index, day in simulated_days(home, diverter, days_of([4500, 4500])) {
-    expect day.grid == 0 and day.showers == Count { comfortable: 4 }
-    expect day.cost == day.solar * 4 * 10_000
+    expect day.usage.grid == 0 and day.showers == Count { comfortable: 4 }
+    expect day.usage.cost == day.usage.solar * 4 * 10_000
 
     // From 62 degrees, the element's layer stays hot for just a hold on some days. From 61 it never
     // does, so a due day tops it up.
-    expect day.is_cycle_forced == (is_topped_up and index == 0) and not day.is_cycle_overdue
+    expect day.usage.is_cycle_forced == (is_topped_up and index == 0) and not day.is_cycle_overdue
   }
 }
 
 test "no cycle is forced while the sun holds the water hot by itself" {
   hotter = example_house(thermostat: 65)
   for day in simulated_days(hotter, diverter, days_of(List.filled(8, 4500))) {
-    expect day.grid == 0 and not day.is_cycle_forced and not day.is_cycle_overdue
+    expect day.usage.grid == 0 and not day.usage.is_cycle_forced and not day.is_cycle_overdue
   }
 }
 
@@ -32,17 +32,17 @@ test "a top element that tops up in every minute doesn't keep the bottom one off
   edit top = tight.heater.top else panic("the example has one")
   top.thermostat.deadband = 0
   for day in simulated_days(tight, tight.options[each(2, 3)], days_of(List.filled(7, 2500))) {
-    expect day.showers.too_cool == 0 and day.grid < day.solar / 4
+    expect day.showers.too_cool == 0 and day.usage.grid < day.usage.solar / 4
   }
 }
 
 test "a controlled load uses no solar power, and pays its own price" {
   house = example_house()
   [day] = simulated_days(house, house.options[0], days_of([4500])) else panic("there's one day")
-  expect day.solar == 0 and day.cost == day.grid * 21 * 10_000
+  expect day.usage.solar == 0 and day.usage.cost == day.usage.grid * 21 * 10_000
 
   // 303 litres are warmed from 12 to 40 degrees.
-  expect (day.delivered - 303 * 28 * 4180).abs() < 30_000
+  expect (day.usage.delivered - 303 * 28 * 4180).abs() < 30_000
 }
 
 test "with no sun the showers run cool, and the cycle still runs each week at any price" {
@@ -50,8 +50,8 @@ test "with no sun the showers run cool, and the cycle still runs each week at an
   dear = House { ..example, tariff: tariff.Tariff { import_cents: 1000, feed_in_cents: 0 } }
   days = simulated_days(dear, diverter, days_of(List.filled(15, 0)))
   for index, day in days {
-    expect day.is_cycle_forced == (index % 7 == 0) and not day.is_cycle_overdue
-    expect day.grid == day.grid_for_cycle
+    expect day.usage.is_cycle_forced == (index % 7 == 0) and not day.is_cycle_overdue
+    expect day.usage.grid == day.usage.grid_for_cycle
   }
 
   expect days[0].showers == Count { comfortable: 2, too_cool: 2 }
@@ -100,12 +100,13 @@ test "a shower that runs cool after the last midnight is counted as too cool" {
 
 test "a run of one whole cycle isn't helped by the heat that the tank starts with" {
   days = simulated_days(example_house(), diverter, days_of(List.filled(7, 2000)))
-  stored = days.sum(day => day.solar + day.grid - day.delivered - day.lost)
-  expect stored.abs() < days[0].delivered / 100
+  stored = days.sum(day => day.usage.solar + day.usage.grid - day.usage.delivered - day.usage.lost)
+  expect stored.abs() < days[0].usage.delivered / 100
 }
 
 // This is why the report gives no payback for readings that are shorter than a cycle.
 test "a run that's shorter than a cycle pays for heat that's left in the tank" {
   [day] = simulated_days(example_house(), diverter, days_of([2000])) else panic("there's one day")
-  expect day.is_cycle_forced and day.solar + day.grid - day.delivered - day.lost > 5 * 3_600_000
+  expect day.usage.is_cycle_forced
+    and day.usage.solar + day.usage.grid - day.usage.delivered - day.usage.lost > 5 * 3_600_000
 }

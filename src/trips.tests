@@ -67,9 +67,9 @@ test "through a long trip the tank cools, and only its weekly cycle is paid for"
   home = House { ..example_house(), away: [trip("2026-01-01", "2026-12-31")] }
   for index, day in simulated_days(home, home.options[each(0..4)], days_of([4500; 15])) {
     is_due = index % 7 == 0
-    expect day.is_cycle_forced == is_due and not day.is_cycle_overdue
-    expect (day.solar + day.grid > 0) == is_due and (day.cost > 0) == is_due
-    expect day.delivered == 0 and day.lost > 0
+    expect day.usage.is_cycle_forced == is_due and not day.is_cycle_overdue
+    expect (day.usage.solar + day.usage.grid > 0) == is_due and (day.usage.cost > 0) == is_due
+    expect day.usage.delivered == 0 and day.usage.lost > 0
   }
 }
 

@@ -170,7 +170,7 @@ pub proof fn judges_day(
   claim judges_cycle(log, (day + 1 - start) * 1440, design, overdue.has(day))
 }
 
-pub proof fn adds_next(log: [Entry], from: Int, entry: Entry, before: Day, after: Day) {
+pub proof fn adds_next(log: [Entry], from: Int, entry: Entry, before: Usage, after: Usage) {
   require 0 <= from <= log.size, adds_up(log[from..], before)
   require after.solar + after.grid == before.solar + before.grid + entry.joules_used()
   require after.grid == before.grid + entry.joules_bought()
