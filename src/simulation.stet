@@ -1,15 +1,19 @@
 // Runs one control option through the readings, a minute at a time.
 import time
 import ./control { Control }
+import ./cycle { Progress }
 import ./heater { Burn, Heater }
 import ./history { Entry }
 import ./house { House }
 import ./power { Reading }
 import ./readings { Readings }
-import ./schedule { minutes_per_day }
+import ./schedule { MinuteOfDay, minutes_per_day }
 import ./showers { Count, Demand }
+import ./tank { Celsius, Mixer }
 import ./tariff
 import ./trips
+
+part proofs/simulation
 
 // Each option first runs for this long uncounted, on the last days of the readings. It then starts
 // with the tank that it would really have, and can't gain by using up a full one.
@@ -152,38 +156,33 @@ fn month_of(day: Int, readings: Readings) -> time.Month {
   time.Date.from_day_number(readings.recorded_day(day)).month
 }
 
+// What stays the same through a day.
+data Conditions { day: Int, mixer: Mixer, air: Celsius, is_away: Bool, was_away_yesterday: Bool }
+
+fn Conditions.new(house: House, readings: Readings, day: Int) -> Conditions {
+  month = month_of(day, readings)
+  Conditions {
+    day,
+    mixer: house.water.mixer(month),
+    air: house.water.air(month),
+    is_away: trips.is_away(house.away, readings, day),
+    was_away_yesterday: trips.is_away(house.away, readings, day - 1),
+  }
+}
+
+// No use starts on an away day, but one from the night before runs to its end.
+fn Conditions.millilitres_wanted(self, demand: Demand, minute: MinuteOfDay) -> Int {
+  from_today = if @is_away { 0 } else { demand.at(@day, minute) }
+  if @was_away_yesterday { return from_today }
+  from_today + demand.at(@day - 1, minutes_per_day + minute)
+}
+
 type State {
   heater: Heater,
   demand: Demand,
   cool_minutes: Set<Int> = Set(),
   overdue_days: Set<Int> = Set(),  // The latest may yet be forgiven.
   log: ProofOnly<List<Entry>> = proof_only([]),
-}
-
-// Whether this is the state of a run just before the minute `now`.
-spec fn State.has_reached(
-  self,
-  house: House,
-  control: Control,
-  readings: Readings,
-  now: Int,
-) -> Bool {
-  start = readings.first_day - warm_up_days
-  @heater.design == house.heater
-    and @log.size == now - start * 1440
-    and history.is_log_of(@log, house, readings)
-    and history.obeys(@log, house.heater, control)
-    and @demand.draws == house.water.showers + house.water.other_uses
-    and (@log.last() is not some(last) or last.tank == @heater.tank)
-    and (@log.last() is not some(latest) or latest.progress == @heater.progress)
-    and history.lists_cool(@cool_minutes, @log, start)
-    and history.tracks(@heater.progress, @log, house.heater, start)
-}
-
-// Whether the days before `today` are rightly called overdue or not, so far.
-spec fn State.has_judged(self, house: House, start: Int, today: Int) -> Bool {
-  history.lists_overdue(@overdue_days, @log, house.heater, start, today)
-    and history.awaits_cycle(@heater.progress, @overdue_days, @log, house.heater, start, today)
 }
 
 fn State.run_day(
@@ -208,17 +207,12 @@ fn State.run_day(
   claim result.solar + result.grid
     == result.delivered + result.lost + @heater.tank.layers.sum() - old @heater.tank.layers.sum()
 
-  rule = house.heater.cycle
-  month = month_of(day, readings)
-  mixer = house.water.mixer(month)
-  air = house.water.air(month)
-  is_away = trips.is_away(house.away, readings, day)
-  was_away = trips.is_away(house.away, readings, day - 1)
+  today = Conditions.new(house, readings, day)
   var usage = Usage {}
   for minute in 0..minutes_per_day {
     invariant @has_reached(house, control, readings, day * 1440 + minute)
     invariant if has_no_hours(control) { usage.grid == usage.grid_for_cycle }
-    invariant if is_away { usage.heats_only_for_cycle() }
+    invariant if today.is_away { usage.heats_only_for_cycle() }
     invariant if day >= @heater.progress.last_day + house.heater.cycle.every_days {
       history.is_forced(@log, house.heater, old @log.size + house.heater.cycle.start.minute)
     }
@@ -226,32 +220,18 @@ fn State.run_day(
     // Yesterday's verdict is right at every minute, since it changes just as its cycle ends.
     invariant @has_judged(house, start, day)
 
-    before = @heater.progress
-    spec so_far = usage
+    spec before = @heater.progress
     spec overdue = @overdue_days
-    now = day * minutes_per_day + minute
-    from_today = if is_away { 0 } else { @demand.at(day, minute) }
-    from_last_night = if was_away { 0 } else { @demand.at(day - 1, minutes_per_day + minute) }
-    millilitres = from_today + from_last_night
-    delivery = @heater.draw(millilitres, mixer)
-    if not delivery.is_warm { @cool_minutes.add(now) }
-    usage.delivered += delivery.joules
-    usage.lost += @heater.stand(air)
+    spec so_far = usage
+    happened = @run_minute(house, control, readings, today, minute, edit usage)
+    watch(happened, @heater)
 
-    reading = readings.at(day, minute)
-    rates = house.tariff.rates(day, minute)
-    burns = @heater.run(control, now, reading, is_away)
-    usage.add(burns, reading, rates)
-    if @heater.progress.has_ended_in_time(before, rule, now) {
-      _ = @overdue_days.swap_remove(before.due_day)
-    }
-
-    happened = Minute { now, millilitres, is_warm: delivery.is_warm, burns }
+    // The rest of the loop only keeps the log, and isn't built.
     spec entry = Entry {
       minute: happened,
-      reading,
-      rates,
-      is_away,
+      reading: readings.at(day, minute),
+      rates: house.tariff.rates(day, minute),
+      is_away: today.is_away,
       tank: @heater.tank,
       progress: @heater.progress,
     }
@@ -265,15 +245,57 @@ fn State.run_day(
     }
 
     @log = proof_only(@log + [entry])
-    watch(happened, @heater)
   }
 
   spec earlier = @overdue_days
-  if @heater.progress.is_overdue(rule, day) { @overdue_days.add(day) }
+  if @heater.progress.is_overdue(house.heater.cycle, day) { @overdue_days.add(day) }
   proof history.judges_at_midnight(
     @heater.progress, earlier, @overdue_days, @log, house.heater, start, day,
   )
   usage
+}
+
+// The taps run, the tank stands, and then the elements heat it and are paid for.
+fn State.run_minute(
+  edit self,
+  house: House,
+  control: Control,
+  readings: Readings,
+  today: Conditions,
+  minute: MinuteOfDay,
+  edit usage: Usage,
+) -> Minute {
+  // With no hours, only a cycle buys power. With nobody home, only a cycle uses any.
+  claim if has_no_hours(control) and old usage.grid == old usage.grid_for_cycle {
+    usage.grid == usage.grid_for_cycle
+  }
+
+  claim if today.is_away and (old usage).heats_only_for_cycle() { usage.heats_only_for_cycle() }
+
+  now = today.day * minutes_per_day + minute
+  before = @heater.progress
+
+  millilitres = today.millilitres_wanted(@demand, minute)
+  delivery = @heater.draw(millilitres, today.mixer)
+  if not delivery.is_warm { @cool_minutes.add(now) }
+  usage.delivered += delivery.joules
+
+  usage.lost += @heater.stand(today.air)
+
+  reading = readings.at(today.day, minute)
+  burns = @heater.run(control, now, reading, today.is_away)
+  proof buys_only_for_cycle(burns, control, now, reading)
+  usage.add(burns, reading, house.tariff.rates(today.day, minute))
+
+  @forgive_if_in_time(before, house.heater.cycle, now)
+  Minute { now, millilitres, is_warm: delivery.is_warm, burns }
+}
+
+// A day that was overdue at midnight is forgiven when its cycle ends within its grace.
+fn State.forgive_if_in_time(edit self, before: Progress, rule: cycle.Rule, now: Int) {
+  if @heater.progress.has_ended_in_time(before, rule, now) {
+    _ = @overdue_days.swap_remove(before.due_day)
+  }
 }
 
 fn Usage.add(edit self, burns: [Burn], reading: Reading, rates: tariff.Rates) {
