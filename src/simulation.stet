@@ -116,11 +116,6 @@ pub fn run(house: House, control: Control, readings: Readings, watch: fn(Minute,
   var days = List<Day>()
   for index, usage in usages {
     invariant days.size == index
-    invariant every at, judged in days {
-      judged.usage == usages[at]
-        and counts_each_once(judged.showers, house, readings, readings.first_day + at)
-        and history.judges_cycle(state.log, midnight(at + 1), house.heater, judged.is_cycle_overdue)
-    }
 
     day = readings.first_day + index
     spec end = readings.end_day() + 1
@@ -211,40 +206,20 @@ fn State.run_day(
   var usage = Usage {}
   for minute in 0..minutes_per_day {
     invariant @has_reached(house, control, readings, day * 1440 + minute)
+    invariant history.adds_up(@log[old @log.size..], usage)
     invariant if has_no_hours(control) { usage.grid == usage.grid_for_cycle }
     invariant if today.is_away { usage.heats_only_for_cycle() }
-    invariant if day >= @heater.progress.last_day + house.heater.cycle.every_days {
-      history.is_forced(@log, house.heater, old @log.size + house.heater.cycle.start.minute)
-    }
+    invariant @has_forced_if_needed(house, start, day)
+
+    // The heat adds up after every minute.
+    invariant usage.solar + usage.grid
+      == usage.delivered + usage.lost + @heater.tank.layers.sum() - old @heater.tank.layers.sum()
 
     // Yesterday's verdict is right at every minute, since it changes just as its cycle ends.
     invariant @has_judged(house, start, day)
 
-    spec before = @heater.progress
-    spec overdue = @overdue_days
-    spec so_far = usage
-    happened = @run_minute(house, control, readings, today, minute, edit usage)
+    happened = @run_and_log_minute(house, control, readings, today, minute, edit usage)
     watch(happened, @heater)
-
-    // The rest of the loop only keeps the log, and isn't built.
-    spec entry = Entry {
-      minute: happened,
-      reading: readings.at(day, minute),
-      rates: house.tariff.rates(day, minute),
-      is_away: today.is_away,
-      tank: @heater.tank,
-      progress: @heater.progress,
-    }
-
-    proof {
-      history.logs_next(@log, entry, house, readings)
-      history.obeys_next(@log, entry, house.heater, control)
-      history.tracks_next(before, @heater.progress, @log, entry, house.heater, start)
-      history.forgives_next(before, overdue, @overdue_days, @log, entry, house.heater, start, day)
-      history.adds_next(@log, old @log.size, entry, so_far, usage)
-    }
-
-    @log = proof_only(@log + [entry])
   }
 
   spec earlier = @overdue_days

@@ -18,7 +18,7 @@ pub spec fn tracks(progress: Progress, log: [Entry], design: Design, start: Int)
     and not has_hold(log, design, last_midnight + 1439 + rule.hold_minutes)
 }
 
-// This and the other lemmas about one more entry keep the proof of `run_day` small and quick.
+// This and the other lemmas about one more entry keep the proof of a minute small and quick.
 pub proof fn tracks_next(
   before: Progress,
   after: Progress,
@@ -36,6 +36,28 @@ pub proof fn tracks_next(
   )
   claim tracks(after, log + [entry], design, start)
   claim after.last_day >= before.last_day
+}
+
+// On a day that needs a hold, the cycle is due from `start` on, so the heater does all it can.
+pub proof fn forces_next(
+  before: Progress,
+  log: [Entry],
+  entry: Entry,
+  design: Design,
+  start: Int,
+  today: Int,
+) {
+  spec rule = design.cycle
+  spec from = (today - start) * 1440 + rule.start.minute
+
+  require tracks(before, log, design, start)
+  require if before.due_at(rule) <= start * 1440 + log.size {
+    is_cycle_hot(entry.tank, design) or is_full_burn(entry.minute.burns, design)
+  }
+
+  claim if today >= before.last_day + rule.every_days and is_forced(log, design, from) {
+    is_forced(log + [entry], design, from)
+  }
 }
 
 // Whether the set has just the days before `today` that are overdue, as far as this log can tell.
