@@ -6,13 +6,13 @@ import ./cycle
 import ./gaps
 import ./heater { Burn, Design, Element }
 import ./house { House }
-import ./jobs { FewTrips, HouseParts, Recording, RecordingParts }
 import ./power { Reading, Watts }
 import ./schedule { ClockTime, Days, Hours }
 import ./showers { Count }
 import ./simulation { Day, Minute, Usage }
 import ./tank { Celsius, Tank }
 import ./testing/houses { example_house }
+import ./testing/jobs { FewTrips, HouseParts, Recording, RecordingParts }
 import ./testing/literals { date_from, trip }
 import ./testing/parsing { readings_from }
 import ./totals { Totals }

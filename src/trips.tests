@@ -13,7 +13,6 @@ import ./testing/literals { time_from, trip }
 import ./testing/portal { days_of, hourly }
 import ./testing/runs { simulated_days }
 import ./testing/weather { arched_sun, flat_sun }
-import ./trips { Trip }
 
 // Marks the away days of readings from 29 June to 3 July, and of the uncounted days around them.
 fn calendar(trips: [Trip]) -> Text {

@@ -1,15 +1,15 @@
 // Made-up jobs for the audit. Each keeps its own record of the readings that it writes as CSV.
 import random
 import time { Date }
-import ./control { Control, Rating }
-import ./cycle
-import ./heater { Deadband, Design, Element, Setting, Thermostat }
-import ./house { Air, House, Mains, Warm, Water }
-import ./power { Reading, Watts }
-import ./showers { Draw }
-import ./tank { Shape }
-import ./tariff { Tariff }
-import ./trips { Trip }
+import ../control { Control, Rating }
+import ../cycle
+import ../heater { Deadband, Design, Element, Setting, Thermostat }
+import ../house { Air, House, Mains, Warm, Water }
+import ../power { Reading, Watts }
+import ../showers { Draw }
+import ../tank { Shape }
+import ../tariff { Tariff }
+import ../trips { Trip }
 
 // The parts of a house that are generated. Heights are percentages, so that they fit any tank.
 type Percent = Int where 0 <= it <= 98
