@@ -1,10 +1,25 @@
 # Solar Hot Water Layers
 
-`hotwater` shows whether a solar power diverter will pay off. It steps a tank of 20 layers through a
-house's solar and demand readings, a minute at a time, as hot water leaves, cold water enters and
-warm water rises. Then it compares timers and diverters by cost, cool showers and grid heating.
+`hotwater` is for an Australian solar electrician who wants to show a customer whether a diverter will
+pay off. You give it a description of the house, and readings of its solar output and demand. It compares
+ways to control the electric hot water tank by their cost, their cool showers and their use of the grid.
+
+It treats the tank as 20 layers of water, and steps them a minute at a time as hot water leaves, cold
+water enters and warm water rises. This page uses a few words from the trade, and two of its own:
+
+- A **timer** lets a heating element run at full power in set hours, whether or not the sun is out.
+- A **diverter** is a device that sends the element just the solar surplus. That's the rooftop power
+  which the house isn't using, and would otherwise export for a small feed-in credit.
+- A **controlled load** is a circuit with its own meter and price, which the network switches on in
+  off-peak hours. It can't use the house's solar power.
+- The **cycle** is a regular spell at a high temperature, which keeps Legionella bacteria down. It's
+  *forced* if the tank hasn't had one by the time it's due, whatever the power then costs.
+- An **option** is one way to control the tank, such as a timer, a diverter or both.
+- The **warm-up** is a week that each option runs before the readings begin, and that isn't counted.
 
 ## Running it
+
+From the top of the project, these commands build the program and compare the example's four options:
 
     stet release -o out/hotwater
     python3 examples/make_year.py > out/year.csv    # a made-up year in Sydney
@@ -42,6 +57,8 @@ To see each month's cost and cool showers, or the layers and all the heating in 
 A mistake in either file is named by its field or line, if one is at fault, and the exit code is 2.
 
 ## The readings
+
+The readings are a CSV file, such as an inverter's monitoring portal exports:
 
     time,solar_kw,house_kw
     2026-01-01 00:00,0.000,0.300
@@ -229,32 +246,42 @@ These are proved of any real readings that are in order, and on an interval that
   The days that are left out are the ones that those rules say.
 - **No payback is shown if more than a tenth of the readings were filled.**
 
-These are only tested:
+The rest is only tested:
 
-- Getting those real readings from the file, and checking their order. That covers units, dates, the
-  heater column, daylight saving and the interval, and that **the same readings give the same report in
-  any unit, date form or clock,** unless they're energy and their interval changes.
-- Which files are refused, and printing the notes. So is counting the away days, one day's filled
-  readings, the ignored columns and the readings at the export limit.
-- That **a house with no away day in its readings gets the same figures** as one with no trips.
-- How much heat a draw takes, how heat spreads and leaks, and that a thermostat stays closed until its
-  setting. They're tested against a plain model and sums done by hand, and haven't been compared with
-  a real tank.
-- Whether a timer or the diverter goes first, on which element, and that it uses all the power it may.
-- That only an option with `diverts_solar` diverts.
-- That cycles which run past midnight keep in step over a whole run. Nothing proves that a forced cycle
-  was needed.
-- That an option gets a warning just when it has an overdue day, and that forgiving a day changes no
-  heating or cost. The heater is never told which days are forgiven.
-- The calendar: a date's weekday, its month's mains and air, the number of days in the readings, and
-  which of them stand in for the warm-up.
-- Reading the house file, turning the sums into dollars and kWh, and printing each option's own run in
-  its column. `--day` is proved to count all of a minute's heating, but putting the minutes into lines
-  is only tested.
-- That a run finishes. Every number's range is checked as it's read, and sums are checked for overflow
-  as the program runs.
+- **Reading the files is only tested.** That covers the house file, and the readings' order, units,
+  dates, heater column, daylight saving and interval. Tests check which files are refused. They also
+  check that the same readings give the same report in any unit, date form or clock, unless they're
+  energy and their interval changes.
+- **The tank's physics hasn't been compared with a real tank.** Tests use a plain model and sums done by
+  hand to check how much heat a draw takes, how heat spreads and leaks, and that a thermostat stays
+  closed until its setting.
+- **The choice of what heats is only tested.** Tests check whether a timer or the diverter goes first,
+  on which element, and that it uses all the power it may. They check that only an option with
+  `diverts_solar` diverts.
+- **Nothing proves that a forced cycle was needed.** Tests check that cycles which run past midnight
+  keep in step over a whole run, and that an option gets a warning just when it has an overdue day. They
+  also check that forgiving a day changes no heating or cost. The heater is never told which days are
+  forgiven.
+- **The calendar is only tested.** That covers a date's weekday, its month's mains and air, the number
+  of days in the readings, and which of them stand in for the warm-up. A test checks that a house with
+  no away day in its readings gets the same figures as one with no trips.
+- **Printing the report is only tested.** Tests check that the sums become the right dollars and kWh,
+  and that each option's own run is in its column. They check the notes, with their counts of away days,
+  one day's filled readings, ignored columns and readings at the export limit. `--day` is proved to
+  count all of a minute's heating, but putting the minutes into lines is only tested.
+- **Nothing proves that a run finishes.** Every number's range is checked as it's read, and sums are
+  checked for overflow as the program runs.
 
 [src/audit.tests](src/audit.tests) also keeps its own books of every minute of a run, with its own
 readings, calendar, prices and taps, and checks each day against them. It runs generated houses for
 up to ten days across the end of a month or a year, at every interval, with trips and without, and the
 example for 75 days.
+
+## Running the proofs and tests
+
+    stet prove --thorough
+    stet test --thorough --scripts
+
+Each `.tests` file in src/ is named for its subject, as are the scripts in test/, which run the built
+program on years of readings. The helpers that tests share are in [src/testing/](src/testing). To test
+the command, take a house from `example_house` and readings from `hourly`, and give them to `run_on`.
